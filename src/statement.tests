@@ -1,0 +1,42 @@
+fn span(start: Int, length: Int) -> Span { Span { start: whole(start), length: whole(length) } }
+
+fn complaint(line: Str) -> Text {
+  _ = read(line) catch e { return e.reason }
+  "accepted"
+}
+
+expect read(each("", " \t", "# move 0 90")) is none
+expect read("travel -1 40  # mm") == :travel(Travel { low: whole(-1), high: whole(40) })
+expect read("move 0 120") == :piece(span(0, 120), :move(none))
+expect read("move 0 360 degree 4") == :piece(span(0, 360), :move(4))
+expect read("joint 360 C2") == :joint(whole(0), 2)
+expect read("joints C1") == :other_joints(1)
+
+test "a piece may run on through 360" {
+  expect read("hold 300 30") == :piece(span(300, 90), :hold)
+  expect read("hold 300 0") == :piece(span(300, 60), :hold)
+  expect read("hold 360 30") == :piece(span(0, 30), :hold)
+}
+
+test "one line may state several quantities" {
+  targets: List<Target> = [
+    Target { quantity: :position, value: whole(20) },
+    Target { quantity: :speed, value: fraction.ratio(1, 4) },
+  ]
+  expect read("after 90 position 20 speed 0.25") == :conditions(:after, whole(90), targets)
+}
+
+test "a mistake is explained" {
+  expect complaint("hold 0") == "expected hold FROM TO"
+  expect complaint("dwell 0 90").starts_with("expected a line that begins with travel")
+  expect complaint("hold 0 361") == `expected an angle from 0 to 360, but found "361"`
+  expect complaint("at -1 speed 0") == `expected an angle from 0 to 360, but found "-1"`
+  expect complaint(each("hold 90 90", "hold 360 0")) == "the piece has no length"
+  expect complaint("travel 40 0") == "the travel's low end has to come first"
+  expect complaint("travel 0 4O") == `expected a number such as 12, -0.375 or 100/3, but found "4O"`
+  expect complaint("move 0 9 degree -1") == `expected a degree from 0 to 65535, but found "-1"`
+  expect complaint("joints 2") == `expected a smoothness such as C0, C1 or C2, but found "2"`
+  expect complaint("at 9 lift 2") == `expected position, speed or acceleration, but found "lift"`
+  expect complaint(each("at", "at 9", "at 9 speed", "at 9 speed 1 position"))
+    == "expected at ANGLE QUANTITY VALUE, as in at 90 position 20"
+}
