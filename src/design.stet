@@ -1,0 +1,129 @@
+// What the designer asks for: pieces that cover the turn once, and the conditions on them.
+import ./fraction { Fraction, whole }
+import ./statement { Shape, Side, Span, Target, Travel, full_turn, wrapped }
+
+// Why a design can't be passed. Each reason is for the designer to read.
+pub type Refusal { pub reasons: List<Text> }
+
+// The lift and this many of its derivatives are continuous at the joint.
+pub data Joint { line: Int, smoothness: u16 }
+
+// `joint` is the one at the piece's start.
+pub data Piece { line: Int, span: Span, shape: Shape, joint: Joint }
+
+pub data Condition { line: Int, side: Side, angle: Fraction, target: Target }
+
+// The pieces are in order of their starts, and the last one ends where the first one starts.
+pub data Design { travel: Travel, pieces: List<Piece>, conditions: List<Condition> }
+
+data Outline { line: Int, span: Span, shape: Shape }
+
+// The statements of a file, before they're checked against each other.
+type Draft {
+  travel: (Int, Travel)? = none,
+  outlines: List<Outline> = [],
+  joints: Map<Fraction, Joint> = Map(),
+  other_joints: Joint? = none,
+  conditions: List<Condition> = [],
+  problems: List<Text> = [],
+}
+
+pub fn read(text: Str) -> Design {
+  var draft = Draft {}
+  for index, line in text.trim_prefix("\u{feff}").lines() {
+    draft.add_line(index + 1, line) catch e { draft.problems.push("line {index + 1}: {e.reason}") }
+  }
+
+  // A line that couldn't be read would also be reported as missing, so stop here.
+  if not draft.problems.is_empty() { fail Refusal { reasons: draft.problems } }
+
+  draft.outlines.sort_with((a, b) => a.span.start.is_below(b.span.start))
+  draft.finish()
+}
+
+fn Draft.add_line(edit self, line: Int, text: Str) {
+  match statement.read(text) else return {
+    :travel(travel) => {
+      if @travel is some((earlier, _)) { fail repeated("the travel", earlier) }
+      @travel = (line, travel)
+    }
+    :piece(span, shape) => @outlines.push(Outline { line, span, shape })
+    :joint(angle, smoothness) => {
+      if @joints.get(angle) is some(earlier) { fail repeated("the joint at {angle}", earlier.line) }
+      @joints[angle] = Joint { line, smoothness }
+    }
+    :other_joints(smoothness) => {
+      if @other_joints is some(earlier) { fail repeated("the joints' smoothness", earlier.line) }
+      @other_joints = Joint { line, smoothness }
+    }
+    :conditions(side, angle, targets) => for target in targets {
+      @conditions.push(Condition { line, side, angle, target })
+    }
+  }
+}
+
+fn repeated(what: Str, earlier_line: Int) -> statement.Unreadable {
+  statement.Unreadable { reason: "{what} is already given on line {earlier_line}" }
+}
+
+fn Draft.finish(self) -> Design {
+  var problems = coverage_problems(@outlines), pieces = List<Piece>()
+  for outline in @outlines {
+    start = outline.span.start
+    if (@joints.get(start) else @other_joints) is some(joint) {
+      pieces.push(Piece { line: outline.line, span: outline.span, shape: outline.shape, joint })
+    } else {
+      problems.push("missing: the smoothness of the joint at {start}, as in: joint {start} C2")
+    }
+  }
+
+  starts = Set.of(@outlines.map(outline => outline.span.start))
+  for angle, joint in @joints {
+    if not starts.has(angle) {
+      problems.push("line {joint.line}: no piece starts at {angle}")
+    }
+  }
+
+  some((_, travel)) = @travel
+    else fail Refusal { reasons: problems + ["missing: the permitted travel, as in: travel 0 40"] }
+
+  if not problems.is_empty() { fail Refusal { reasons: problems } }
+  Design { travel, pieces, conditions: @conditions }
+}
+
+// Names the gaps and overlaps among pieces that are in order of their starts.
+fn coverage_problems(outlines: [Outline]) -> List<Text> {
+  if outlines.is_empty() { return ["missing: a move or a hold from 0 to 360"] }
+
+  var problems = List<Text>()
+  for index, outline in outlines {
+    next = outlines[(index + 1) % outlines.size]
+    lap = if index + 1 == outlines.size { full_turn } else { 0 }
+    next_start = next.span.start.add(whole(lap))
+    end = outline.span.start.add(outline.span.length)
+    if next_start.is_below(end) {
+      problems.push("conflict: the pieces on lines {outline.line} and {next.line} overlap")
+    } else if end.is_below(next_start) and not is_covered(outlines, wrapped(end)) {
+      problems.push("missing: a move or a hold from {wrapped(end)} to {as_end(next.span.start)}")
+    }
+  }
+
+  problems
+}
+
+// An earlier piece may overlap a short one, and go on past its end.
+fn is_covered(outlines: [Outline], angle: Fraction) -> Bool {
+  outlines.any(outline => wrapped(angle.sub(outline.span.start)).is_below(outline.span.length))
+}
+
+// People write the end of the turn as 360, and not as 0.
+fn as_end(angle: Fraction) -> Fraction {
+  if angle.is_zero() { whole(full_turn) } else { angle }
+}
+
+pub fn Piece.end(self) -> Fraction { as_end(wrapped(@span.start.add(@span.length))) }
+
+pub fn Piece.name(self) -> Text {
+  kind = if @shape is :hold { "hold" } else { "move" }
+  "{kind} from {@span.start} to {@end()}"
+}

@@ -1,0 +1,61 @@
+fn problems(text: Str) -> List<Text> {
+  _ = read(text) catch e { return e.reasons }
+  []
+}
+
+test "pieces are put in order, and a joint's own line wins" {
+  design = read("\u{feff}travel 0 1\r\nhold 300 30\njoints C2\nmove 30 300\njoint 300 C1\n")
+  expect design.pieces.map(piece => piece.name()) == ["move from 30 to 300", "hold from 300 to 30"]
+  expect design.pieces.map(piece => piece.joint)
+    == [Joint { line: 3, smoothness: 2 }, Joint { line: 5, smoothness: 1 }]
+}
+
+expect problems("travel 0 1\njoints C2\nhold 0 360") == []
+
+test "every unreadable or repeated line is named" {
+  expect problems("travel 0 1\nhold\ntravel 0 2\njoint 0 C1\njoint 360 C2\njoints C1\njoints C1")
+    == [
+      "line 2: expected hold FROM TO",
+      "line 3: the travel is already given on line 1",
+      "line 5: the joint at 0 is already given on line 4",
+      "line 7: the joints' smoothness is already given on line 6",
+    ]
+}
+
+test "what's left out is named" {
+  expect problems("") == [
+    "missing: a move or a hold from 0 to 360",
+    "missing: the permitted travel, as in: travel 0 40",
+  ]
+  expect problems("travel 0 1\nmove 0 90\nhold 100 350\njoint 0 C2\njoint 95 C2") == [
+    "missing: a move or a hold from 90 to 100",
+    "missing: a move or a hold from 350 to 360",
+    "missing: the smoothness of the joint at 100, as in: joint 100 C2",
+    "line 5: no piece starts at 95",
+  ]
+}
+
+test "an overlap is named, and isn't taken for a gap too" {
+  expect problems("travel 0 1\njoints C2\nmove 0 360\nhold 10 20")
+    == ["conflict: the pieces on lines 3 and 4 overlap"]
+  expect problems("travel 0 1\njoints C2\nmove 20 300\nhold 300 30")
+    == ["conflict: the pieces on lines 4 and 3 overlap"]
+}
+
+type Quarter = Int where 0 <= it <= 3
+
+test "pieces are accepted just if they cover each quarter once" (a: Quarter, lengths: [Quarter]) {
+  var text = "travel 0 1\njoints C2\n", covers = [0; 4], start: Int = a
+  for length in lengths.first_items(4) {
+    if length == 0 {
+      start += 1
+      continue
+    }
+
+    text.add("hold {start % 4 * 90} {(start + length) % 4 * 90}\n")
+    for quarter in start..start + length { covers[quarter % 4] += 1 }
+    start += length
+  }
+
+  expect problems(text).is_empty() == (covers == [1; 4])
+}
