@@ -1,0 +1,53 @@
+// A piece's lift, speed or acceleration, as a function of u, which runs from 0 to 1 across it.
+import big { Integer }
+import ./fraction { Fraction, exact_quotient }
+import ./polynomial { Polynomial }
+
+pub data Curve { numerator: Polynomial, denominator: Integer } where denominator.sign() > 0
+
+// The curve's value at top / bottom is `numerator.at(top, bottom)` over this.
+pub spec fn Curve.divisor(self, bottom: Int) -> Int {
+  @denominator.value() * big.power(bottom, @numerator.degree())
+}
+
+// The constant comes first.
+pub fn Curve.new(coefficients: [Fraction]) -> Curve {
+  require coefficients.size > 0
+  claim result.numerator.coefficients.size == coefficients.size
+
+  var denominator = Integer.from_int(1)
+  for coefficient in coefficients {
+    denominator = denominator.mul(Fraction(denominator, coefficient.bottom).bottom)
+  }
+
+  tops = coefficients.map(each => each.top.mul(exact_quotient(denominator, each.bottom)))
+  Curve { numerator: Polynomial { coefficients: tops }, denominator }
+}
+
+pub fn Curve.coefficients(self) -> List<Fraction> {
+  @numerator.coefficients.map(top => Fraction(top, @denominator))
+}
+
+pub fn Curve.at(self, u: Fraction) -> Fraction {
+  claim result.is_ratio(@numerator.at(u.top.value(), u.bottom.value()), @divisor(u.bottom.value()))
+
+  scale = u.bottom.pow(@numerator.degree())
+  Fraction(@numerator.evaluate(u.top, u.bottom), @denominator.mul(scale))
+}
+
+// How fast the curve changes per degree, on a piece that's `length` degrees long.
+pub fn Curve.rate(self, length: Fraction) -> Curve {
+  require length.sign() > 0
+  claim result.denominator.value() == @denominator.value() * length.top.value()
+  claim result.numerator.degree() == max(@numerator.degree() - 1, 0)
+  claim if @numerator.degree() == 0 { result.numerator.coefficients[0].value() == 0 }
+  claim every i in 0..@numerator.degree() {
+    result.numerator.coefficients[i].value()
+      == (i + 1) * @numerator.coefficients[i + 1].value() * length.bottom.value()
+  }
+
+  Curve {
+    numerator: @numerator.derivative().scaled(length.bottom),
+    denominator: @denominator.mul(length.top),
+  }
+}
