@@ -1,6 +1,6 @@
 // What the designer asks for: pieces that cover the turn once, and the conditions on them.
 import ./fraction { Fraction, whole }
-import ./statement { Shape, Side, Span, Target, Travel, full_turn, wrapped }
+import ./statement { Quantity, Shape, Side, Span, Target, Travel, full_turn, wrapped }
 
 // Why a design can't be passed. Each reason is for the designer to read.
 pub type Refusal { pub reasons: List<Text> }
@@ -126,4 +126,63 @@ pub fn Piece.end(self) -> Fraction { as_end(wrapped(@span.start.add(@span.length
 pub fn Piece.name(self) -> Text {
   kind = if @shape is :hold { "hold" } else { "move" }
   "{kind} from {@span.start} to {@end()}"
+}
+
+// A place on a piece, where u runs from 0 at its start to 1 at its end.
+pub data Spot { piece: Size, u: Fraction }
+
+// The end of the piece before this one, which is the other side of this one's joint.
+pub fn Design.before_joint(self, piece: Size) -> Spot {
+  Spot { piece: (piece + @pieces.size - 1) % @pieces.size, u: whole(1) }
+}
+
+// At a joint, this is the start of the later piece.
+pub fn Design.locate(self, angle: Fraction) -> Spot {
+  started = @pieces.partition_point(piece => not angle.is_below(piece.span.start))
+  piece = if started == 0 { @pieces.size - 1 } else { started - 1 }
+  span = @pieces[piece].span
+  Spot { piece, u: wrapped(angle.sub(span.start)).div(span.length) }
+}
+
+// The one or two places where a condition has to hold.
+pub fn Design.spots(self, condition: Condition) -> List<Spot> {
+  spot = @locate(condition.angle)
+  if not spot.u.is_zero() { return [spot] }
+  match condition.side {
+    :at => [spot, @before_joint(spot.piece)]
+    :before => [@before_joint(spot.piece)]
+    :after => [spot]
+  }
+}
+
+// The joint that a spot is on, if it's at an end of its piece.
+pub fn Design.joint_at(self, spot: Spot) -> Joint? {
+  if spot.u.is_zero() { return @pieces[spot.piece].joint }
+  if spot.u == whole(1) { @pieces[(spot.piece + 1) % @pieces.size].joint } else { none }
+}
+
+// Whether the spot is on a joint that keeps this quantity the same on both sides.
+pub fn Design.is_joined(self, spot: Spot, quantity: Quantity) -> Bool {
+  @joint_at(spot) is some(joint) and quantity.order <= joint.smoothness
+}
+
+// Each piece's degree. A move that states none has a coefficient for each value that its joints
+// keep continuous, and one for each other value that a condition names.
+pub fn Design.degrees(self) -> List<Size> {
+  var named = List.filled(@pieces.size, Set<(Fraction, Quantity)>())
+  for condition in @conditions {
+    quantity = condition.target.quantity
+    for spot in @spots(condition) {
+      if not @is_joined(spot, quantity) { named[spot.piece].add((spot.u, quantity)) }
+    }
+  }
+
+  List.filled_by(@pieces.size, index => match @pieces[index].shape {
+    :hold => 0
+    :move(some(degree)) => degree
+    :move(none) => {
+      next = @pieces[(index + 1) % @pieces.size]
+      Int(@pieces[index].joint.smoothness) + next.joint.smoothness + 1 + named[index].size
+    }
+  })
 }

@@ -59,3 +59,21 @@ test "pieces are accepted just if they cover each quarter once" (a: Quarter, len
 
   expect problems(text).is_empty() == (covers == [1; 4])
 }
+
+const wrapping = "travel 0 1\njoints C1\nmove 30 300\nhold 300 30\n"
+
+test "a condition on a joint is on the sides that it names" {
+  design = read("{wrapping}at 30 speed 0\nbefore 30 speed 0\nafter 30 speed 0\nbefore 0 speed 0")
+  (start, end) = (Spot { piece: 0, u: whole(0) }, Spot { piece: 1, u: whole(1) })
+  expect design.conditions.map(condition => design.spots(condition))
+    == [[start, end], [end], [start], [Spot { piece: 1, u: fraction.ratio(2, 3) }]]
+}
+
+test "a move's degree follows from its joints and conditions" {
+  expect read(wrapping).degrees() == [3, 0]
+  expect read("{wrapping}joint 300 C2").degrees() == [4, 0]
+  expect read("{wrapping}at 30 position 0 speed 0\nat 0 position 0").degrees() == [3, 0]
+  expect read("{wrapping}at 30 acceleration 0\nbefore 300 acceleration 0").degrees() == [5, 0]
+  expect read("{wrapping}at 90 position 1 speed 0\nat 90 speed 0").degrees() == [5, 0]
+  expect read("travel 0 1\njoints C1\nmove 0 360 degree 9").degrees() == [9]
+}
