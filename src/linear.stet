@@ -42,7 +42,7 @@ pub fn System.add(edit self, take equation: Equation, label: Size) -> Outcome {
   if rest.total.is_zero() { :implied } else { :conflict(@sources(subtracted) + [label]) }
 }
 
-fn Equation.minus(self, other: Equation, times: Fraction) -> Equation {
+pub fn Equation.minus(self, other: Equation, times: Fraction) -> Equation {
   var terms = List<Term>(), next = 0
   for term in other.terms {
     while next < @terms.size and @terms[next].unknown < term.unknown {

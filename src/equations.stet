@@ -1,0 +1,73 @@
+// Turns a design into linear equations. The unknowns are all the pieces' coefficients.
+import ./design { Design, Spot }
+import ./fraction { Fraction, whole }
+import ./linear { Equation, Term }
+
+// Where an equation comes from. `order` is the derivative that the joint keeps continuous.
+pub type Source = condition(index: Size, spot: Spot) | joint(piece: Size, order: Size)
+
+pub data Demand { source: Source, equation: Equation }
+
+// A piece's coefficients are the unknowns from `first` to `first + degree`.
+pub data Block { first: Size, degree: Size, length: Fraction }
+
+pub fn Block.end(self) -> Size { @first + @degree + 1 }
+
+pub fn blocks(design: Design) -> List<Block> {
+  var blocks = List<Block>()
+  for index, degree in design.degrees() {
+    first = blocks.last()?.end() else 0
+    blocks.push(Block { first, degree, length: design.pieces[index].span.length })
+  }
+
+  blocks
+}
+
+// Says that the lift's derivative of this order, by the angle, has this value at u.
+pub fn Block.equation(self, u: Fraction, order: Size, value: Fraction) -> Equation {
+  // The term of u^power gets the factor power! / (power - order)! * u^(power - order) /
+  // length^order.
+  var factor = whole(1), terms = List<Term>()
+  for step in 1..=order { factor = factor.mul(whole(step)).div(@length) }
+  for power in order..=@degree {
+    if factor.is_zero() { break }
+    terms.push(Term { unknown: @first + power, factor })
+    factor = factor.mul(u).mul(fraction.ratio(power + 1, power + 1 - order))
+  }
+
+  Equation { terms, total: value }
+}
+
+// The joint where the turn wraps around comes last, since it's the only one that ties distant
+// unknowns together, and would fill in every row that came after it.
+pub fn demands(design: Design, blocks: [Block]) -> List<Demand> {
+  var demands = List<Demand>()
+  for index, condition in design.conditions {
+    target = condition.target
+    for spot in design.spots(condition) {
+      equation = blocks[spot.piece].equation(spot.u, target.quantity.order, target.value)
+      demands.push(Demand { source: :condition(index, spot), equation })
+
+      // The joint carries the value to its other side, and one mistake should be one conflict.
+      if design.is_joined(spot, target.quantity) { break }
+    }
+  }
+
+  for position in 1..=blocks.size {
+    piece = position % blocks.size
+    (before, after) = (blocks[position - 1], blocks[piece])
+
+    // Higher derivatives than this are zero on both sides.
+    highest = min(Int(design.pieces[piece].joint.smoothness), max(before.degree, after.degree))
+    for order in 0..=highest {
+      arriving = before.equation(whole(1), order, whole(0))
+      leaving = after.equation(whole(0), order, whole(0))
+      demands.push(Demand {
+        source: :joint(piece, order),
+        equation: arriving.minus(leaving, whole(1)),
+      })
+    }
+  }
+
+  demands
+}
