@@ -1,0 +1,11 @@
+# Lift a pusher by 40 mm, hold it, return it and rest.
+travel 0 40
+
+move 0 120
+hold 120 180
+move 180 300
+hold 300 360
+joints C2
+
+at 0 position 0
+at 120 position 40
