@@ -47,3 +47,51 @@ test "a condition that the others imply is accepted" {
   expect solved("{pusher}joints C2\nat 60 position 20\nat 150 position 40 speed 0")[0]
     == "0 0 0 400 -600 240 0"
 }
+
+fn refusal(text: Str) -> Text {
+  _ = solved(text) catch e { return e.reasons.join("\n") }
+  "solved"
+}
+
+test "a hold can't be given a speed, or two positions" {
+  expect refusal("{pusher}joints C2\nat 150 speed 1") == """
+    conflict: these can't all hold
+      line 3: the hold from 120 to 180 stays still
+      line 9: speed is 1 at 150
+    """
+  expect refusal("{pusher}joints C2\nat 150 position 40.000000000000000000001") == """
+    conflict: these can't all hold
+      line 3: the hold from 120 to 180 stays still
+      line 7: position is 40 at 120
+      line 9: position is 40.000000000000000000001 at 150
+    """
+}
+
+test "a conflict across the wrap names that joint, once" {
+  expect refusal("{pusher}joints C2\nat 330 position 1") == """
+    conflict: these can't all hold
+      line 2: the move from 0 to 120 has degree 5
+      line 5: the hold from 300 to 360 stays still
+      line 6: position is 0 at 0
+      line 8: position is continuous at 0
+      line 9: position is 1 at 330
+    """
+}
+
+test "a degree that's too low is named" {
+  expect refusal("{pusher.replace("move 0 120", "move 0 120 degree 2")}joints C1") == """
+    conflict: these can't all hold
+      line 2: the move from 0 to 120 has degree 2
+      line 3: the hold from 120 to 180 stays still
+      line 5: the hold from 300 to 360 stays still
+      line 6: position is 0 at 0
+      line 7: position is 40 at 120
+      line 8: position is continuous at 120
+      line 8: speed is continuous at 120
+      line 8: speed is continuous at 0
+    """
+}
+
+test "separate conflicts are all named" {
+  expect refusal("{pusher}joints C2\nat 150 speed 1\nat 330 acceleration 1").count("conflict:") == 2
+}
