@@ -15,7 +15,7 @@ pub type Outcome =
 
 // What's left of an equation after multiples of earlier pivots were subtracted. Each of those is in
 // `subtracted`, under its first unknown, which is lower than this one's.
-data Pivot { rest: Equation, label: Size, subtracted: List<Term> }
+data Pivot { rest: Equation, label: Size?, subtracted: List<Term> }
 
 // A pivot is stored under its first unknown.
 pub type System { pivots: List<Pivot?> }
@@ -26,20 +26,32 @@ pub fn System.new(unknown_count: Size) -> System {
 
 // Keeps the equation only if it's independent of those so far.
 pub fn System.add(edit self, take equation: Equation, label: Size) -> Outcome {
-  var rest = equation, subtracted = List<Term>()
-  while rest.terms.first() is some(first) {
+  reduced = @eliminate(equation, label) else return :independent
+  if reduced.rest.total.is_zero() { return :implied }
+  :conflict(@sources(reduced.subtracted) + [label])
+}
+
+// The same, for an equation that's only tried, and so is left out of any conflict's labels.
+pub fn System.add_if_independent(edit self, take equation: Equation) -> Bool {
+  @eliminate(equation, none) is none
+}
+
+// Keeps the equation as a new pivot, or else returns it with no terms left.
+fn System.eliminate(edit self, take equation: Equation, label: Size?) -> Pivot? {
+  var reduced = Pivot { rest: equation, label, subtracted: [] }
+  while reduced.rest.terms.first() is some(first) {
     unknown = first.unknown
     some(pivot) = @pivots[unknown] else {
-      @pivots[unknown] = Pivot { rest, label, subtracted }
-      return :independent
+      @pivots[unknown] = reduced
+      return none
     }
 
     factor = first.factor.div(pivot.rest.terms[0].factor)
-    rest = rest.minus(pivot.rest, factor)
-    subtracted.push(Term { unknown, factor })
+    reduced.rest = reduced.rest.minus(pivot.rest, factor)
+    reduced.subtracted.push(Term { unknown, factor })
   }
 
-  if rest.total.is_zero() { :implied } else { :conflict(@sources(subtracted) + [label]) }
+  reduced
 }
 
 pub fn Equation.minus(self, other: Equation, times: Fraction) -> Equation {
@@ -72,7 +84,7 @@ fn System.sources(self, sum: [Term]) -> List<Size> {
     weight = weights[unknown]
     if weight.is_zero() { continue }
     pivot = @pivots[unknown] else panic("only pivots are subtracted")
-    labels.push(pivot.label)
+    if pivot.label is some(label) { labels.push(label) }
     for term in pivot.subtracted {
       weights[term.unknown] = weights[term.unknown].sub(weight.mul(term.factor))
     }
@@ -84,8 +96,10 @@ fn System.sources(self, sum: [Term]) -> List<Size> {
 // How many more independent equations it would take to fix every unknown.
 pub fn System.free_count(self) -> Size { @pivots.count(pivot => pivot is none) }
 
-// Whether the equations so far let this unknown be chosen, once all the later ones have been.
-pub fn System.is_free(self, unknown: Size) -> Bool { @pivots[unknown] is none }
+// Whether one of these unknowns can be chosen freely, once all the later ones have been.
+pub fn System.has_free(self, first: Size, end: Size) -> Bool {
+  @pivots[first..end].any(pivot => pivot is none)
+}
 
 // Returns none unless there's just one solution.
 pub fn System.solution(self) -> List<Fraction>? {

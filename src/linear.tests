@@ -62,5 +62,5 @@ test "an equation that's used and then cancels out isn't blamed" {
   expect system.add(equation([1, 0, 1, 0]), 0) == :independent
   expect system.add(equation([1, 1, 0, 1]), 1) == :independent
   expect system.add(equation([2, 2, 0, 1]), 2) == :conflict([1, 2])
-  expect system.is_free(2) and not system.is_free(1)
+  expect system.has_free(2, 3) and not system.has_free(0, 2)
 }

@@ -4,6 +4,7 @@ import ./curve { Curve }
 import ./design { Design, Refusal }
 import ./equations
 import ./linear { System }
+import ./missing
 
 // Returns each piece's lift, if just one motion meets the design's conditions.
 pub fn solve(design: Design) -> List<Curve> {
@@ -17,7 +18,9 @@ pub fn solve(design: Design) -> List<Curve> {
     }
   }
 
+  some(values) = system.solution()
+    else fail Refusal { reasons: reasons + [missing.explain(design, blocks, system)] }
+
   if not reasons.is_empty() { fail Refusal { reasons } }
-  values = system.solution() else fail Refusal { reasons: ["conditions are missing"] }
   blocks.map(block => Curve(values[block.first..block.end()]))
 }

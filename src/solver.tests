@@ -95,3 +95,33 @@ test "a degree that's too low is named" {
 test "separate conflicts are all named" {
   expect refusal("{pusher}joints C2\nat 150 speed 1\nat 330 acceleration 1").count("conflict:") == 2
 }
+
+test "a hold with no height is named" {
+  expect refusal("{pusher.replace("at 120 position 40", "")}joints C2") == """
+    missing: 1 condition, such as
+      at 180 position VALUE  # for the move from 180 to 300
+    """
+}
+
+test "two moves that meet need the values that they share" {
+  expect refusal("joints C2\nmove 0 90\nmove 90 180\nhold 180 0\nat 0 position 0\nat 90 position 9")
+    == """
+      missing: 2 conditions, such as
+        at 90 speed VALUE  # for the move from 90 to 180
+        at 90 acceleration VALUE  # for the move from 90 to 180
+      """
+}
+
+test "a conflict doesn't hide what's missing, even when the counts match" {
+  // The seventh coefficient adds a symmetric bump, which has no speed in the middle.
+  text = refusal("{pusher}joints C2\nat 60 speed 1")
+  expect text.starts_with("conflict:")
+  expect text.ends_with(
+    `at 60 position VALUE  # for the move from 0 to 120, with "degree 6" added to line 2`
+  )
+}
+
+test "a mistyped degree is answered at once" {
+  text = refusal("{pusher.replace("move 0 120", "move 0 120 degree 155")}joints C2")
+  expect text.starts_with("missing: 150 conditions") and text.ends_with("\n  and 135 more")
+}

@@ -1,0 +1,68 @@
+// Names conditions that would fix a motion which the design leaves open.
+import ./design { Design, Spot }
+import ./equations { Block }
+import ./fraction { whole }
+import ./linear { System }
+import ./statement { Quantity, Side, wrapped }
+
+data Candidate { spot: Spot, side: Side, quantity: Quantity }
+
+// Where positions are asked for inside a piece, in sixteenths of it. A piece that lacks more than
+// these most likely has a mistyped degree, so the rest are only counted.
+const sixteenths = [8, 4, 12, 2, 6, 10, 14, 1, 3, 5, 7, 9, 11, 13, 15]
+
+// Each condition that's named is independent of the design's and of the others, so any values for
+// them are consistent.
+pub fn explain(design: Design, blocks: [Block], take system: System) -> Text {
+  needed = system.free_count()
+  var lines: List<Text> = ["missing: {needed.with_noun("condition", "conditions")}, such as"]
+  for index, block in blocks {
+    for candidate in candidates(design, index) {
+      if not system.has_free(block.first, block.end()) { break }
+      if system.add_if_independent(
+        block.equation(candidate.spot.u, candidate.quantity.order, whole(0))
+      ) {
+        lines.push("  {suggestion(design, block, candidate)}")
+      }
+    }
+  }
+
+  unnamed = system.free_count()
+  if unnamed > 0 { lines.push("  and {unnamed} more") }
+  lines.join("\n")
+}
+
+// The values that the piece's joints share come first, then the others at its ends, and last the
+// positions inside it.
+fn candidates(design: Design, piece: Size) -> List<Candidate> {
+  var candidates = List<Candidate>()
+  for quantity in Quantity.all {
+    for (u, one_side) in [(0, Side.after), (1, Side.before)] {
+      spot = Spot { piece, u: whole(u) }
+      side = if design.is_joined(spot, quantity) { Side.at } else { one_side }
+      candidates.push(Candidate { spot, side, quantity })
+    }
+  }
+
+  candidates.sort_by(candidate => candidate.side != :at)
+  for count in sixteenths {
+    spot = Spot { piece, u: fraction.ratio(count, 16) }
+    candidates.push(Candidate { spot, side: :at, quantity: :position })
+  }
+
+  candidates
+}
+
+// A line that the designer can paste and fill in.
+fn suggestion(design: Design, block: Block, candidate: Candidate) -> Text {
+  piece = design.pieces[candidate.spot.piece]
+  angle = wrapped(piece.span.start.add(piece.span.length.mul(candidate.spot.u)))
+  line = "{candidate.side} {angle} {candidate.quantity} VALUE  # for the {piece.name()}"
+
+  // Otherwise the new condition would raise the move's degree, and leave it as open as before.
+  if piece.shape is :move(none) and not design.is_joined(candidate.spot, candidate.quantity) {
+    return "{line}, with \"degree {block.degree}\" added to line {piece.line}"
+  }
+
+  line
+}
