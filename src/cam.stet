@@ -1,12 +1,23 @@
 // A cam that has passed. Only this module can make one, and only a Cam can be reported.
+import ./audit
 import ./curve { Curve }
 import ./design { Design }
 import ./solver
 
-// `lifts` has a curve for each of the design's pieces.
 pub type Cam { pub readonly design: Design, pub readonly lifts: List<Curve> }
+  claim @lifts.size == @design.pieces.size
+  // Every stated condition holds, and every joint is as smooth as it was asked to be.
+  claim audit.meets_conditions(@design, @lifts) and audit.has_smooth_joints(@design, @lifts)
+  // A hold's lift is a constant.
+  claim every index, piece in @design.pieces {
+    if piece.shape is :hold { @lifts[index].numerator.degree() == 0 }
+  }
 
 pub fn Cam.new(take design: Design) -> Cam {
   lifts = solver.solve(design)
+  if not (audit.meets_conditions(design, lifts) and audit.has_smooth_joints(design, lifts)) {
+    panic("the solver's answer doesn't meet the design")
+  }
+
   Cam { design, lifts }
 }

@@ -169,6 +169,11 @@ pub fn Design.is_joined(self, spot: Spot, quantity: Quantity) -> Bool {
 // Each piece's degree. A move that states none has a coefficient for each value that its joints
 // keep continuous, and one for each other value that a condition names.
 pub fn Design.degrees(self) -> List<Size> {
+  claim result.size == @pieces.size
+  claim every index, piece in @pieces {
+    if piece.shape is :hold { result[index] == 0 }
+  }
+
   var named = List.filled(@pieces.size, Set<(Fraction, Quantity)>())
   for condition in @conditions {
     quantity = condition.target.quantity

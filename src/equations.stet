@@ -14,6 +14,11 @@ pub data Block { first: Size, degree: Size, length: Fraction }
 pub fn Block.end(self) -> Size { @first + @degree + 1 }
 
 pub fn blocks(design: Design) -> List<Block> {
+  claim result.size == design.pieces.size
+  claim every index, piece in design.pieces {
+    if piece.shape is :hold { result[index].degree == 0 }
+  }
+
   var blocks = List<Block>()
   for index, degree in design.degrees() {
     first = blocks.last()?.end() else 0

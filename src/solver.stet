@@ -8,6 +8,13 @@ import ./missing
 
 // Returns each piece's lift, if just one motion meets the design's conditions.
 pub fn solve(design: Design) -> List<Curve> {
+  claim if succeeds { result.size == design.pieces.size }
+  claim if succeeds {
+    every index, piece in design.pieces {
+      if piece.shape is :hold { result[index].numerator.degree() == 0 }
+    }
+  }
+
   blocks = equations.blocks(design)
   demands = equations.demands(design, blocks)
   var system = System(blocks.sum(block => block.degree + 1))

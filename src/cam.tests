@@ -1,0 +1,111 @@
+// Solves generated designs, and measures the answers with a model that's written from the README.
+import ./design
+import ./fraction { Fraction, ratio, whole }
+import ./statement { Quantity, Side }
+
+type Small = Int where 0 <= it <= 3
+type Kind = hold | move | cubic | quintic
+
+// A piece is `extra + 1` steps of 15 degrees long, except that the last one fills the turn.
+data Stretch { kind: Kind, extra: Small, smoothness: Small }
+type Stretches = List<Stretch> where 1 <= it.size <= 4
+
+type Step = Int where 0 <= it < 24
+data Wish { side: Side, step: Step, quantity: Quantity, value: Small }
+type Wishes = List<Wish> where it.size <= 4
+
+// The angles of the joints, with the first repeated a turn later.
+fn joint_angles(offset: Step, stretches: Stretches) -> List<Int> {
+  var angles: List<Int> = [15 * offset]
+  for index, stretch in stretches[..stretches.size - 1] {
+    angles.push(angles[index] + 15 * (stretch.extra + 1))
+  }
+
+  angles + [15 * offset + 360]
+}
+
+fn design_lines(angles: [Int], stretches: Stretches, wishes: [Wish]) -> List<Text> {
+  var lines: List<Text> = ["travel -1{"0".repeat(40)} 1{"0".repeat(40)}"]
+  for index, stretch in stretches {
+    span = "{angles[index] % 360} {(angles[index + 1] - 1) % 360 + 1}"
+    lines.push(match stretch.kind {
+      :hold => "hold {span}"
+      :move => "move {span}"
+      :cubic => "move {span} degree 3"
+      :quintic => "move {span} degree 5"
+    })
+
+    lines.push("joint {angles[index] % 360} C{stretch.smoothness}")
+  }
+
+  lines + wishes.map(wish => "{wish.side} {15 * wish.step} {wish.quantity} {wish.value}")
+}
+
+// Does what the reasons say: fills in each missing line, and states a degree where one is asked
+// for.
+fn follow_advice(edit lines: List<Text>, reason: Str) {
+  for index, advice in reason.lines()[1..] {
+    lines.push(advice.replace("VALUE", "{index}"))
+    if advice.split('"').list() is [_, degree, place] {
+      line = place.trim_prefix(" added to line ").to_int() else panic("a line is named")
+      if not lines[line - 1].contains("degree") { lines[line - 1].add(" {degree}") }
+    }
+  }
+}
+
+// A derivative by the angle, just before or just after it.
+fn model_value(cam: Cam, angle: Int, is_before: Bool, order: Int) -> Fraction {
+  for index, piece in cam.design.pieces {
+    length = piece.span.length.top.to_int() else panic("lengths are small")
+    start = piece.span.start.top.to_int() else panic("angles are small")
+    into = if is_before {
+      (angle - start - 1).floor_mod(360) + 1
+    } else {
+      (angle - start).floor_mod(360)
+    }
+
+    if into > length or (into == length and not is_before) { continue }
+
+    var total = whole(0)
+    for power, coefficient in cam.lifts[index].coefficients() {
+      var term = coefficient
+      for step in 0..order { term = term.mul(ratio(power - step, length)) }
+      for _ in order..power { term = term.mul(ratio(into, length)) }
+      total = total.add(term)
+    }
+
+    return total
+  }
+
+  panic("the pieces cover the turn")
+}
+
+test "with the missing conditions added, a design solves, and all that it states holds" (
+  offset: Step,
+  stretches: Stretches,
+  wishes: Wishes,
+) {
+  angles = joint_angles(if stretches.size == 1 { 0 } else { offset }, stretches)
+  var lines = design_lines(angles, stretches, wishes)
+  _ = solver.solve(design.read(lines.join("\n"))) catch refusal {
+    if refusal.reasons[0].starts_with("conflict: these can't all hold") { return }
+    follow_advice(edit lines, refusal.reasons[0])
+  }
+
+  cam = Cam(design.read(lines.join("\n")))
+  for wish in wishes {
+    for is_before in [true, false] {
+      if wish.side == (if is_before { Side.after } else { Side.before }) { continue }
+      expect model_value(cam, 15 * wish.step, is_before, wish.quantity.order) == whole(wish.value)
+    }
+  }
+
+  for index, stretch in stretches {
+    joint = angles[index]
+    for order in 0..=stretch.smoothness {
+      expect model_value(cam, joint, true, order) == model_value(cam, joint, false, order)
+    }
+
+    if stretch.kind is :hold { expect model_value(cam, joint + 7, false, 1).is_zero() }
+  }
+}
