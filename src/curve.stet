@@ -1,14 +1,16 @@
 // A piece's lift, speed or acceleration, as a function of u, which runs from 0 to 1 across it.
 import big { Integer }
 import ./fraction { Fraction, exact_quotient }
-import ./polynomial { Polynomial }
+import ./polynomial { Point, Polynomial }
 
 pub data Curve { numerator: Polynomial, denominator: Integer } where denominator.sign() > 0
 
-// The curve's value at top / bottom is `numerator.at(top, bottom)` over this.
-pub spec fn Curve.divisor(self, bottom: Int) -> Int {
-  @denominator.value() * big.power(bottom, @numerator.degree())
+// The curve's value at a point is `numerator.at(point)` over this.
+pub spec fn Curve.divisor(self, point: Point) -> Int {
+  @denominator.value() * big.power(point.bottom, @numerator.degree())
 }
+
+spec fn point_of(u: Fraction) -> Point { Point { top: u.top.value(), bottom: u.bottom.value() } }
 
 // The constant comes first.
 pub fn Curve.new(coefficients: [Fraction]) -> Curve {
@@ -29,7 +31,7 @@ pub fn Curve.coefficients(self) -> List<Fraction> {
 }
 
 pub fn Curve.at(self, u: Fraction) -> Fraction {
-  claim result.is_ratio(@numerator.at(u.top.value(), u.bottom.value()), @divisor(u.bottom.value()))
+  claim result.is_ratio(@numerator.at(point_of(u)), @divisor(point_of(u)))
 
   scale = u.bottom.pow(@numerator.degree())
   Fraction(@numerator.evaluate(u.top, u.bottom), @denominator.mul(scale))

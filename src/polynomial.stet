@@ -9,15 +9,14 @@ pub spec data Point { top: Int, bottom: Int }
 
 // The sum of coefficients[i] * top^i * bottom^(degree - i). That's the polynomial's value at
 // top / bottom, times bottom^degree, which keeps its sign and lets claims stay in whole numbers.
-pub spec fn scaled_value(coefficients: [Integer], top: Int, bottom: Int) -> Int {
+pub spec fn scaled_value(coefficients: [Integer], point: Point) -> Int {
   last = coefficients.last() else return 0
   degree = coefficients.size - 1
-  scaled_value(coefficients[..degree], top, bottom) * bottom + last.value() * top.power(degree)
+  scaled_value(coefficients[..degree], point) * point.bottom
+    + last.value() * point.top.power(degree)
 }
 
-pub spec fn Polynomial.at(self, top: Int, bottom: Int) -> Int {
-  scaled_value(@coefficients, top, bottom)
-}
+pub spec fn Polynomial.at(self, point: Point) -> Int { scaled_value(@coefficients, point) }
 
 pub fn of(coefficients: [Int]) -> Polynomial {
   require coefficients.size > 0
@@ -29,11 +28,12 @@ pub fn Polynomial.degree(self) -> Size { @coefficients.size - 1 }
 
 // Returns the value at top / bottom, times bottom^degree.
 pub fn Polynomial.evaluate(self, top: Integer, bottom: Integer) -> Integer {
-  claim result.value() == @at(top.value(), bottom.value())
+  claim result.value() == @at(Point { top: top.value(), bottom: bottom.value() })
 
   var total = Integer.from_int(0), power = Integer.from_int(1)
   for index, coefficient in @coefficients {
-    invariant total.value() == scaled_value(@coefficients[..index], top.value(), bottom.value())
+    invariant total.value()
+      == scaled_value(@coefficients[..index], Point { top: top.value(), bottom: bottom.value() })
     invariant power.value() == top.value().power(index)
 
     total = total.mul(bottom).add(coefficient.mul(power))
@@ -49,7 +49,14 @@ pub fn Polynomial.scaled(self, factor: Integer) -> Polynomial {
     result.coefficients[i].value() == coefficient.value() * factor.value()
   }
 
-  Polynomial { coefficients: @coefficients.map(coefficient => coefficient.mul(factor)) }
+  claim every point: Point { result.at(point) == @at(point) * factor.value() }
+
+  products = @coefficients.map(coefficient => coefficient.mul(factor))
+  prove every point: Point { scaled_value(products, point) == @at(point) * factor.value() } by {
+    values_scale(products, @coefficients, factor.value(), point)
+  }
+
+  Polynomial { coefficients: products }
 }
 
 pub fn Polynomial.derivative(self) -> Polynomial {
@@ -61,4 +68,129 @@ pub fn Polynomial.derivative(self) -> Polynomial {
 
   if @degree() == 0 { return of([0]) }
   Polynomial { coefficients: List.filled_by(@degree(), i => @coefficients[i + 1].mul_int(i + 1)) }
+}
+
+// Returns this polynomial plus `factor` times the other.
+pub fn Polynomial.plus(self, other: Polynomial, factor: Integer) -> Polynomial {
+  require other.degree() == @degree()
+  claim result.degree() == @degree()
+  claim every point: Point {
+    result.at(point) == @at(point) + factor.value() * other.at(point)
+  }
+
+  sums =
+    List.filled_by(@coefficients.size, i => @coefficients[i].add(other.coefficients[i].mul(factor)))
+  prove every point: Point {
+    scaled_value(sums, point) == @at(point) + factor.value() * other.at(point)
+  } by {
+    values_add(sums, @coefficients, other.coefficients, factor.value(), point)
+  }
+
+  Polynomial { coefficients: sums }
+}
+
+// The same polynomial, counted as one degree higher.
+fn Polynomial.raised(take self) -> Polynomial {
+  claim result.degree() == @degree() + 1
+  claim every point: Point { result.at(point) == @at(point) * point.bottom }
+
+  Polynomial { coefficients: @coefficients + [Integer.from_int(0)] }
+}
+
+// Multiplies by the variable.
+fn Polynomial.shifted(take self) -> Polynomial {
+  claim result.degree() == @degree() + 1
+  claim every point: Point { result.at(point) == @at(point) * point.top }
+
+  zero = Integer.from_int(0)
+  prove every point: Point {
+    scaled_value([zero] + @coefficients, point) == @at(point) * point.top
+  } by {
+    value_of_shift(zero, @coefficients, point)
+  }
+
+  Polynomial { coefficients: [zero] + @coefficients }
+}
+
+pub fn Polynomial.times(self, other: Polynomial) -> Polynomial {
+  claim result.degree() == @degree() + other.degree()
+  claim every point: Point { result.at(point) == @at(point) * other.at(point) }
+
+  var product = @scaled(other.coefficients[0]), row = copy self
+  for index in 1..other.coefficients.size {
+    invariant product.degree() == @degree() + index - 1 and row.degree() == product.degree()
+    invariant every point: Point { row.at(point) == @at(point) * point.top.power(index - 1) }
+    invariant every point: Point {
+      product.at(point) == @at(point) * scaled_value(other.coefficients[..index], point)
+    }
+
+    row = row.shifted()
+    product = product.raised().plus(row, other.coefficients[index])
+  }
+
+  product
+}
+
+// Puts top / bottom in place of the variable, and clears the denominators.
+pub fn Polynomial.substitute(self, top: Polynomial, bottom: Polynomial) -> Polynomial {
+  require top.degree() == 1, bottom.degree() == 1
+  claim result.degree() == @degree()
+  claim every point: Point {
+    result.at(point) == @at(Point { top: top.at(point), bottom: bottom.at(point) })
+  }
+
+  var total = constant(@coefficients[0]), power = constant(Integer.from_int(1))
+  for index in 1..@coefficients.size {
+    invariant total.degree() == index - 1 and power.degree() == index - 1
+    invariant every point: Point { power.at(point) == top.at(point).power(index - 1) }
+    invariant every point: Point {
+      total.at(point) == scaled_value(@coefficients[..index], Point {
+        top: top.at(point),
+        bottom: bottom.at(point),
+      })
+    }
+
+    power = power.times(top)
+    total = total.times(bottom).plus(power, @coefficients[index])
+  }
+
+  total
+}
+
+pub fn constant(value: Integer) -> Polynomial {
+  claim result.degree() == 0
+  claim every point: Point { result.at(point) == value.value() }
+
+  Polynomial { coefficients: [value] }
+}
+
+proof fn values_add(sums: [Integer], a: [Integer], b: [Integer], factor: Int, point: Point) {
+  require sums.size == a.size, sums.size == b.size
+  require every i, sum in sums { sum.value() == a[i].value() + b[i].value() * factor }
+  claim scaled_value(sums, point) == scaled_value(a, point) + factor * scaled_value(b, point)
+
+  if sums.size > 0 {
+    last = sums.size - 1
+    values_add(sums[..last], a[..last], b[..last], factor, point)
+  }
+}
+
+proof fn values_scale(products: [Integer], a: [Integer], factor: Int, point: Point) {
+  require products.size == a.size
+  require every i, product in products { product.value() == a[i].value() * factor }
+  claim scaled_value(products, point) == scaled_value(a, point) * factor
+
+  if a.size > 0 {
+    values_scale(products[..a.size - 1], a[..a.size - 1], factor, point)
+  }
+}
+
+proof fn value_of_shift(zero: Integer, a: [Integer], point: Point) {
+  require zero.value() == 0
+  claim scaled_value([zero] + a, point) == scaled_value(a, point) * point.top
+
+  if a.size > 0 {
+    value_of_shift(zero, a[..a.size - 1], point)
+    prove ([zero] + a)[..a.size] == [zero] + a[..a.size - 1]
+  }
 }
