@@ -166,6 +166,13 @@ pub fn constant(value: Integer) -> Polynomial {
   Polynomial { coefficients: [value] }
 }
 
+pub fn line(start: Int, slope: Int) -> Polynomial {
+  claim result.degree() == 1
+  claim every point: Point { result.at(point) == start * point.bottom + slope * point.top }
+
+  Polynomial { coefficients: [Integer.from_int(start), Integer.from_int(slope)] }
+}
+
 proof fn values_add(sums: [Integer], a: [Integer], b: [Integer], factor: Int, point: Point) {
   require sums.size == a.size, sums.size == b.size
   require every i, sum in sums { sum.value() == a[i].value() + b[i].value() * factor }

@@ -1,0 +1,110 @@
+// Decides a polynomial's sign from 0 to 1, exactly.
+import big { Integer }
+import ./polynomial { Point, Polynomial, line, scaled_value }
+import ./squares
+
+pub spec fn is_from_0_to_1(point: Point) -> Bool {
+  0 <= point.top <= point.bottom and point.bottom > 0
+}
+
+pub spec fn never_negative(whole: Polynomial) -> Bool {
+  every point: Point {
+    if is_from_0_to_1(point) { whole.at(point) >= 0 }
+  }
+}
+
+pub fn is_never_negative(whole: Polynomial) -> Bool {
+  claim if result { never_negative(whole) }
+
+  if has_no_negative_weight(whole) { return true }
+
+  // With no repeated root, a short enough part either has no negative weight or a negative end.
+  var pending: List<Polynomial> = [squares.without_squares(whole)]
+  while not pending.is_empty() {
+    invariant if every part in pending { never_negative(part) } { never_negative(whole) }
+
+    part = pending.pop() else panic("it isn't empty")
+    if has_no_negative_weight(part) { continue }
+    if has_negative_end(part) { return false }
+    (left, right) = halves(part)
+    pending.push(left)
+    pending.push(right)
+  }
+
+  true
+}
+
+// The weights w for which the polynomial is the sum of w[i] * u^i * (1 - u)^(degree - i). They have
+// the signs of its Bernstein coefficients.
+fn weights(whole: Polynomial) -> Polynomial {
+  claim every point: Point {
+    result.at(point) == whole.at(Point { top: point.top, bottom: point.top + point.bottom })
+  }
+
+  whole.substitute(line(0, 1), line(1, 1))
+}
+
+fn has_no_negative_weight(whole: Polynomial) -> Bool {
+  claim if result { never_negative(whole) }
+
+  weighted = weights(whole)
+  if weighted.coefficients.any(weight => weight.negative) { return false }
+  prove every point: Point {
+    if is_from_0_to_1(point) { whole.at(point) >= 0 }
+  } by {
+    shares = Point { top: point.top, bottom: point.bottom - point.top }
+    sum_is_not_negative(weighted.coefficients, shares)
+    prove weighted.at(shares) == whole.at(point)
+  }
+
+  true
+}
+
+fn has_negative_end(whole: Polynomial) -> Bool {
+  one = Integer.from_int(1)
+  whole.coefficients[0].negative or whole.evaluate(one, one).negative
+}
+
+// The halves from 0 to 1/2 and from 1/2 to 1, each stretched to run from 0 to 1.
+fn halves(whole: Polynomial) -> (Polynomial, Polynomial) {
+  claim if never_negative(result.0) and never_negative(result.1) { never_negative(whole) }
+
+  left = whole.substitute(line(0, 1), line(2, 0))
+  right = whole.substitute(line(1, 1), line(2, 0))
+  prove every point: Point {
+    if never_negative(left) and never_negative(right) and is_from_0_to_1(point) {
+      whole.at(point) >= 0
+    }
+  } by {
+    doubled = Point { top: 2 * point.top, bottom: 2 * point.bottom }
+    doubling_scales(whole.coefficients, point)
+    if 2 * point.top <= point.bottom {
+      prove left.at(Point { top: 2 * point.top, bottom: point.bottom }) == whole.at(doubled)
+    } else {
+      prove right.at(Point { top: 2 * point.top - point.bottom, bottom: point.bottom })
+        == whole.at(doubled)
+    }
+  }
+
+  (left, right)
+}
+
+proof fn sum_is_not_negative(coefficients: [Integer], point: Point) {
+  require point.top >= 0, point.bottom >= 0
+  require every coefficient in coefficients { coefficient.value() >= 0 }
+  claim scaled_value(coefficients, point) >= 0
+
+  if coefficients.size > 0 {
+    sum_is_not_negative(coefficients[..coefficients.size - 1], point)
+  }
+}
+
+proof fn doubling_scales(coefficients: [Integer], point: Point) {
+  claim 2 * scaled_value(coefficients, Point { top: 2 * point.top, bottom: 2 * point.bottom })
+    == Int(2).power(coefficients.size) * scaled_value(coefficients, point)
+
+  if coefficients.size > 0 {
+    doubling_scales(coefficients[..coefficients.size - 1], point)
+    power_of_product(2, point.top, coefficients.size - 1)
+  }
+}
