@@ -1,7 +1,8 @@
 // A cam that has passed. Only this module can make one, and only a Cam can be reported.
 import ./audit
 import ./curve { Curve }
-import ./design { Design }
+import ./design { Design, Refusal }
+import ./overshoot
 import ./solver
 
 pub type Cam { pub readonly design: Design, pub readonly lifts: List<Curve> }
@@ -12,6 +13,10 @@ pub type Cam { pub readonly design: Design, pub readonly lifts: List<Curve> }
   claim every index, piece in @design.pieces {
     if piece.shape is :hold { @lifts[index].numerator.degree() == 0 }
   }
+  // No piece leaves the permitted travel, at any angle.
+  claim every lift in @lifts {
+    lift.never_below(@design.travel.low) and lift.never_above(@design.travel.high)
+  }
 
 pub fn Cam.new(take design: Design) -> Cam {
   lifts = solver.solve(design)
@@ -19,5 +24,7 @@ pub fn Cam.new(take design: Design) -> Cam {
     panic("the solver's answer doesn't meet the design")
   }
 
+  reasons = overshoot.explain_all(design, lifts)
+  if not reasons.is_empty() { fail Refusal { reasons } }
   Cam { design, lifts }
 }

@@ -2,6 +2,7 @@
 import big { Integer }
 import ./fraction { Fraction, exact_quotient }
 import ./polynomial { Point, Polynomial }
+import ./signs
 
 pub data Curve { numerator: Polynomial, denominator: Integer } where denominator.sign() > 0
 
@@ -52,4 +53,44 @@ pub fn Curve.rate(self, length: Fraction) -> Curve {
     numerator: @numerator.derivative().scaled(length.bottom),
     denominator: @denominator.mul(length.top),
   }
+}
+
+// Whether the curve is at least `limit` at every u from 0 to 1.
+pub spec fn Curve.never_below(self, limit: Fraction) -> Bool {
+  every u: Point {
+    if signs.is_from_0_to_1(u) {
+      @numerator.at(u) * limit.bottom.value() >= limit.top.value() * @divisor(u)
+    }
+  }
+}
+
+// Whether the curve is at most `limit` at every u from 0 to 1.
+pub spec fn Curve.never_above(self, limit: Fraction) -> Bool {
+  every u: Point {
+    if signs.is_from_0_to_1(u) {
+      @numerator.at(u) * limit.bottom.value() <= limit.top.value() * @divisor(u)
+    }
+  }
+}
+
+pub fn Curve.goes_below(self, limit: Fraction) -> Bool {
+  claim result or @never_below(limit)
+
+  not signs.is_never_negative(@excess_over(limit))
+}
+
+pub fn Curve.goes_above(self, limit: Fraction) -> Bool {
+  claim result or @never_above(limit)
+
+  not signs.is_never_negative(@excess_over(limit).scaled(Integer.from_int(-1)))
+}
+
+// A positive multiple of the curve minus the limit.
+fn Curve.excess_over(self, limit: Fraction) -> Polynomial {
+  claim every u: Point {
+    result.at(u) == @numerator.at(u) * limit.bottom.value() - limit.top.value() * @divisor(u)
+  }
+
+  one = polynomial.one(@numerator.degree())
+  @numerator.scaled(limit.bottom).plus(one, limit.top.mul(@denominator).neg())
 }

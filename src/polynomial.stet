@@ -141,7 +141,7 @@ pub fn Polynomial.substitute(self, top: Polynomial, bottom: Polynomial) -> Polyn
     result.at(point) == @at(Point { top: top.at(point), bottom: bottom.at(point) })
   }
 
-  var total = constant(@coefficients[0]), power = constant(Integer.from_int(1))
+  var total = constant(@coefficients[0]), power = one(0)
   for index in 1..@coefficients.size {
     invariant total.degree() == index - 1 and power.degree() == index - 1
     invariant every point: Point { power.at(point) == top.at(point).power(index - 1) }
@@ -159,11 +159,27 @@ pub fn Polynomial.substitute(self, top: Polynomial, bottom: Polynomial) -> Polyn
   total
 }
 
-pub fn constant(value: Integer) -> Polynomial {
+fn constant(value: Integer) -> Polynomial {
   claim result.degree() == 0
   claim every point: Point { result.at(point) == value.value() }
 
   Polynomial { coefficients: [value] }
+}
+
+// The constant 1, counted as having this degree.
+pub fn one(degree: Size) -> Polynomial {
+  claim result.degree() == degree
+  claim every point: Point { result.at(point) == big.power(point.bottom, degree) }
+
+  var padded = constant(Integer.from_int(1))
+  for done in 0..degree {
+    invariant padded.degree() == done
+    invariant every point: Point { padded.at(point) == big.power(point.bottom, done) }
+
+    padded = padded.raised()
+  }
+
+  padded
 }
 
 pub fn line(start: Int, slope: Int) -> Polynomial {

@@ -1,0 +1,31 @@
+import ./solver
+
+fn overshoots(text: Str) -> List<Text> {
+  design = design.read(text)
+  explain_all(design, solver.solve(design))
+}
+
+// Its peak is exactly 4, a third of the way along.
+const lopsided = """
+  move 0 90 degree 3
+  hold 90 360
+  joint 0 C0
+  joint 90 C1
+  at 0 position 0
+  at 45 position 27/8
+
+  """
+
+test "touching a limit is allowed" { expect overshoots("{lopsided}travel 0 4") == [] }
+
+test "the least overshoot between the stated points is caught" {
+  expect overshoots("{lopsided}travel 0 3.99999999999999999999")
+    == ["overshoot: line 1: the move from 0 to 90 goes above 3.99999999999999999999"]
+}
+
+test "a hold outside the travel is caught too" {
+  expect overshoots("{lopsided}travel 1 4") == [
+    "overshoot: line 1: the move from 0 to 90 goes below 1",
+    "overshoot: line 2: the hold from 90 to 360 goes below 1",
+  ]
+}
