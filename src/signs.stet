@@ -36,7 +36,7 @@ pub fn is_never_negative(whole: Polynomial) -> Bool {
 
 // The weights w for which the polynomial is the sum of w[i] * u^i * (1 - u)^(degree - i). They have
 // the signs of its Bernstein coefficients.
-fn weights(whole: Polynomial) -> Polynomial {
+pub fn weights(whole: Polynomial) -> Polynomial {
   claim every point: Point {
     result.at(point) == whole.at(Point { top: point.top, bottom: point.top + point.bottom })
   }
@@ -66,7 +66,7 @@ fn has_negative_end(whole: Polynomial) -> Bool {
 }
 
 // The halves from 0 to 1/2 and from 1/2 to 1, each stretched to run from 0 to 1.
-fn halves(whole: Polynomial) -> (Polynomial, Polynomial) {
+pub fn halves(whole: Polynomial) -> (Polynomial, Polynomial) {
   claim if never_negative(result.0) and never_negative(result.1) { never_negative(whole) }
 
   left = whole.substitute(line(0, 1), line(2, 0))

@@ -1,0 +1,80 @@
+// Isolates the places where a polynomial changes sign, by halving and Descartes' rule of signs.
+import ./fraction { Fraction, ratio, whole }
+import ./polynomial { Polynomial }
+import ./signs
+import ./squares
+
+// One change of sign. It's strictly between `low` and `high`, unless they're equal.
+pub type Crossing {
+  simple: Frozen<Polynomial>,
+  pub readonly low: Fraction,
+  pub readonly high: Fraction,
+  pub readonly sign_before: Int,
+}
+
+// Every change of sign strictly between 0 and 1, in order.
+pub fn crossings(original: Polynomial) -> List<Crossing> {
+  if variations(original) == 0 { return [] }
+
+  simple = Frozen.of(squares.without_squares(original))
+  var found = List<Crossing>()
+  var pending: List<(Polynomial, Fraction, Fraction)> = [(copy simple, whole(0), whole(1))]
+  while pending.pop() is some((part, low, high)) {
+    count = variations(part)
+    if count == 1 {
+      found.push(Crossing { simple, low, high, sign_before: first_sign(part) })
+    }
+
+    if count <= 1 { continue }
+
+    middle = halfway(low, high)
+    (left, right) = signs.halves(part)
+    if right.coefficients[0].is_zero() {
+      found.push(Crossing { simple, low: middle, high: middle, sign_before: -first_sign(right) })
+    }
+
+    pending.push((left, low, middle))
+    pending.push((right, middle, high))
+  }
+
+  found.sort_with((a, b) => a.middle().is_below(b.middle()))
+  found
+}
+
+// The sign just after 0, which is 0 only if the polynomial is 0 everywhere.
+pub fn first_sign(part: Polynomial) -> Int {
+  part.coefficients.first_where(coefficient => not coefficient.is_zero())?.sign() else 0
+}
+
+// The number of roots strictly between 0 and 1 is this, or less by an even number.
+fn variations(part: Polynomial) -> Int {
+  var count = 0, previous = 0
+  for weight in signs.weights(part).coefficients {
+    if weight.is_zero() { continue }
+    if weight.sign() == -previous { count += 1 }
+    previous = weight.sign()
+  }
+
+  count
+}
+
+fn halfway(low: Fraction, high: Fraction) -> Fraction { low.add(high).mul(ratio(1, 2)) }
+
+pub fn Crossing.middle(self) -> Fraction { halfway(@low, @high) }
+
+pub fn Crossing.is_exact(self) -> Bool { @low == @high }
+
+// Keeps the side of u that has the crossing.
+pub fn Crossing.split_at(edit self, u: Fraction) {
+  require @low.is_below(u), u.is_below(@high)
+
+  sign = @simple.evaluate(u.top, u.bottom).sign()
+  if sign != -@sign_before { @low = u }
+  if sign != @sign_before { @high = u }
+}
+
+pub fn Crossing.narrow_to(edit self, width: Fraction) {
+  require width.sign() > 0
+
+  while width.is_below(@high.sub(@low)) { @split_at(@middle()) }
+}
