@@ -11,6 +11,7 @@ import ./report
 // Solves a cam's motion from its design, and checks that it stays within its travel.
 data Options {
   file: cli.File?,  // the design, which is otherwise read from standard input
+  places: u16 = 6,  // round to N decimal places
 }
 
 Options is cli.Cli { file as "FILE" }
@@ -27,7 +28,10 @@ fn main() -> u8 {
     return 1
   }
 
-  io.with_stdout(add => add(report.pieces(cam))) catch e {
+  io.with_stdout(add => {
+    add("{report.pieces(cam)}\n")
+    add(report.turning_points(cam, options.places))
+  }) catch e {
     return io.report(3, "cam: the output is incomplete: {e}")
   }
 

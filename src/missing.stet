@@ -56,7 +56,7 @@ fn candidates(design: Design, piece: Size) -> List<Candidate> {
 // A line that the designer can paste and fill in.
 fn suggestion(design: Design, block: Block, candidate: Candidate) -> Text {
   piece = design.pieces[candidate.spot.piece]
-  angle = wrapped(piece.span.start.add(piece.span.length.mul(candidate.spot.u)))
+  angle = wrapped(piece.span.angle_at(candidate.spot.u))
   line = "{candidate.side} {angle} {candidate.quantity} VALUE  # for the {piece.name()}"
 
   // Otherwise the new condition would raise the move's degree, and leave it as open as before.

@@ -1,6 +1,7 @@
 // What's printed for a cam that has passed.
 import ./cam { Cam }
 import ./curve { Curve }
+import ./turning
 
 pub fn pieces(cam: Cam) -> Text {
   var text = "Pieces (u runs from 0 to 1 across each)\n"
@@ -27,4 +28,23 @@ fn formula(lift: Curve) -> Text {
   }
 
   if text.is_empty() { "0" } else { text }
+}
+
+pub fn turning_points(cam: Cam, places: Size) -> Text {
+  points = turning.points(cam.design, cam.lifts, places)
+  var text = "Turning points\n"
+  if points.is_empty() { text.add("  none, since the pusher never moves\n") }
+  for point in points {
+    kind = if point.is_top { "top" } else { "bottom" }
+    text.add(match point.place {
+      :at(angle) => "  {kind} at {angle}: lift {point.lift}\n"
+      :resting(from, to) => "  {kind} from {from} to {to}: lift {point.lift}\n"
+      :between(low, high) => {
+        angles = "{low.decimal(places)} and {high.decimal(places)}"
+        "  {kind} between {angles}: lift about {point.lift.decimal(places)}\n"
+      }
+    })
+  }
+
+  text
 }

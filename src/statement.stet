@@ -19,6 +19,9 @@ pub data Travel { low: Fraction, high: Fraction }
 // A stretch of the turn, in degrees. It may run on through 360.
 pub data Span { start: Fraction, length: Fraction }
 
+// The angle this far along the span, which may be past 360.
+pub fn Span.angle_at(self, u: Fraction) -> Fraction { @start.add(@length.mul(u)) }
+
 pub type Shape = hold | move(degree: u16?)
 
 pub data Target { quantity: Quantity, value: Fraction }
