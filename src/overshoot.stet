@@ -1,7 +1,14 @@
 // Checks that a motion stays within its permitted travel.
 import ./curve { Curve }
 import ./design { Design, Piece }
-import ./fraction { Fraction }
+import ./fraction { Fraction, last_place }
+import ./statement { wrapped }
+import ./turning
+
+table Limit | passing: Str | outward: Int | inward: Round {
+  low       | "below"      | -1           | :ceiling
+  high      | "above"      | 1            | :floor
+}
 
 // Returns a reason for each limit that each piece passes.
 pub fn explain_all(design: Design, lifts: [Curve]) -> List<Text> {
@@ -16,13 +23,25 @@ pub fn explain_all(design: Design, lifts: [Curve]) -> List<Text> {
   var reasons = List<Text>()
   for index, lift in lifts {
     piece = design.pieces[index]
-    if lift.goes_below(low) { reasons.push(explain(piece, "below", low)) }
-    if lift.goes_above(high) { reasons.push(explain(piece, "above", high)) }
+    if lift.goes_below(low) { reasons.push(explain(piece, lift, :low, low)) }
+    if lift.goes_above(high) { reasons.push(explain(piece, lift, :high, high)) }
   }
 
   reasons
 }
 
-fn explain(piece: Piece, direction: Str, limit: Fraction) -> Text {
-  "overshoot: line {piece.line}: the {piece.name()} goes {direction} {limit}"
+// Uses more decimal places until the overshoot shows, however small it is.
+fn explain(piece: Piece, lift: Curve, limit: Limit, value: Fraction) -> Text {
+  var places: Size = 6
+  loop {
+    worst = turning.extreme(lift, limit.outward, last_place(places + 3))
+    reached = worst.value.rounded(places, limit.inward)
+    if reached.sub(value).sign() == limit.outward {
+      angle = wrapped(piece.span.angle_at(worst.u).rounded(3, :half_even))
+      what = "the {piece.name()} goes {limit.passing} {value}"
+      return "overshoot: line {piece.line}: {what}, and reaches {reached} near {angle} degrees"
+    }
+
+    places *= 2
+  }
 }

@@ -19,13 +19,20 @@ const lopsided = """
 test "touching a limit is allowed" { expect overshoots("{lopsided}travel 0 4") == [] }
 
 test "the least overshoot between the stated points is caught" {
-  expect overshoots("{lopsided}travel 0 3.99999999999999999999")
-    == ["overshoot: line 1: the move from 0 to 90 goes above 3.99999999999999999999"]
+  expect overshoots("{lopsided}travel 0 3.99999999999999999999") == [
+    "overshoot: line 1: the move from 0 to 90 goes above 3.99999999999999999999, and reaches 3.999999999999999999999999 near 30 degrees",
+  ]
 }
 
 test "a hold outside the travel is caught too" {
   expect overshoots("{lopsided}travel 1 4") == [
-    "overshoot: line 1: the move from 0 to 90 goes below 1",
-    "overshoot: line 2: the hold from 90 to 360 goes below 1",
+    "overshoot: line 1: the move from 0 to 90 goes below 1, and reaches 0 near 0 degrees",
+    "overshoot: line 2: the hold from 90 to 360 goes below 1, and reaches 0 near 90 degrees",
+  ]
+}
+
+test "a dip at an irrational angle is found" {
+  expect overshoots("travel -6.9282 7\njoints C1\nmove 0 360\nat 0 position 0 speed 0.2") == [
+    "overshoot: line 3: the move from 0 to 360 goes below -6.9282, and reaches -6.928203 near 283.923 degrees",
   ]
 }

@@ -44,8 +44,22 @@ pub fn points(design: Design, lifts: [Curve], places: Size) -> List<TurningPoint
 // 1 if the curve starts by rising, -1 if by falling, and 0 if it never moves.
 fn first_direction(curve: Curve) -> Int { roots.first_sign(curve.numerator.derivative()) }
 
+pub data Sample { u: Fraction, value: Fraction }
+
+// The curve's exact value at some u, where it's within `tolerance` of its highest, or of its lowest
+// if `direction` is -1.
+pub fn extreme(curve: Curve, direction: Int, tolerance: Fraction) -> Sample {
+  var best = Sample { u: whole(0), value: curve.at(whole(0)) }
+  for u in turns(curve, tolerance).map(crossing => crossing.middle()) + [whole(1)] {
+    value = curve.at(u)
+    if value.sub(best.value).sign() == direction { best = Sample { u, value } }
+  }
+
+  best
+}
+
 // Where a curve turns. Anywhere in each bracket, it's within `tolerance` of its value at the turn.
-pub fn turns(curve: Curve, tolerance: Fraction) -> List<Crossing> {
+fn turns(curve: Curve, tolerance: Fraction) -> List<Crossing> {
   var crossings = roots.crossings(curve.numerator.derivative())
   if crossings.is_empty() { return crossings }
 
