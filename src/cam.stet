@@ -4,6 +4,7 @@ import ./curve { Curve }
 import ./design { Design, Refusal }
 import ./overshoot
 import ./solver
+import ./statement { Quantity }
 
 pub type Cam { pub readonly design: Design, pub readonly lifts: List<Curve> }
   claim @lifts.size == @design.pieces.size
@@ -27,4 +28,15 @@ pub fn Cam.new(take design: Design) -> Cam {
   reasons = overshoot.explain_all(design, lifts)
   if not reasons.is_empty() { fail Refusal { reasons } }
   Cam { design, lifts }
+}
+
+pub fn Cam.curve(self, piece: Size, quantity: Quantity) -> Curve {
+  require piece < @lifts.size
+
+  (lift, length) = (@lifts[piece], @design.pieces[piece].span.length)
+  match quantity {
+    :position => lift
+    :speed => lift.rate(length)
+    :acceleration => lift.rate(length).rate(length)
+  }
 }

@@ -110,6 +110,12 @@ pub Fraction is Shown {
   }
 }
 
+pub Fraction is FromText {
+  misfit = "must be a number such as 12, 0.375 or 100/3"
+
+  fn read(text: Str) -> Fraction? { parse(text) }
+}
+
 // Reads a number such as 12, -0.375 or 100/3.
 pub fn parse(text: Str) -> Fraction? {
   if text.strip_prefix("-") is some(rest) { return parse_unsigned(rest).map(size => size.neg()) }

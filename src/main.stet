@@ -1,4 +1,4 @@
-// cam [FILE]
+// cam [FILE] [--step DEGREES] [--places N]
 //
 // Exits with 0 if the cam passes, 1 if its design is refused, 2 if the command line is wrong or the
 // file can't be read, and 3 if output was lost.
@@ -6,15 +6,19 @@ import cli
 import io
 import ./cam { Cam }
 import ./design
+import ./fraction { Fraction, whole }
 import ./report
+
+type Step = Fraction where it.sign() > 0, "has to be above 0"
 
 // Solves a cam's motion from its design, and checks that it stays within its travel.
 data Options {
-  file: cli.File?,  // the design, which is otherwise read from standard input
-  places: u16 = 6,  // round to N decimal places
+  file: cli.File?,         // the design, which is otherwise read from standard input
+  step: Step = whole(10),  // degrees between the rows of the lift table
+  places: u16 = 6,         // round to N decimal places
 }
 
-Options is cli.Cli { file as "FILE" }
+Options is cli.Cli { file as "FILE", step as "--step DEGREES" }
 
 fn read_input(file: cli.File?) -> List<u8> { io.reader_or_stdin(file?.path()).read_all() }
 
@@ -30,7 +34,9 @@ fn main() -> u8 {
 
   io.with_stdout(add => {
     add("{report.pieces(cam)}\n")
-    add(report.turning_points(cam, options.places))
+    add("{report.turning_points(cam, options.places)}\n")
+    add("{report.peak_bounds(cam, options.places)}\n")
+    report.lift_table(cam, options.step, options.places, add)
   }) catch e {
     return io.report(3, "cam: the output is incomplete: {e}")
   }

@@ -54,3 +54,21 @@ test "a reader that goes away ends the tool with 141" with scenarios {
     expect process.wait_for_exit(1m) == 141
   })
 }
+
+test "the table's step and places can be chosen" with scenarios {
+  with_tool(() => {
+    rows =
+      run_command("pusher.cam --step 100/3 --places 1").stdout.cut_text("Lift table\n").1 else ""
+    expect rows.lines().size == 12
+    expect rows.lines()[2].words().list() == ["100/3", "5.4", "0.4", "0.0"]
+    expect run_command("pusher.cam --step {each("0", "-1", "x")}").exit_code == 2
+  })
+}
+
+test "a cam that overshoots gets no table to be cut from" with scenarios {
+  with_tool(() => {
+    expect run_command("", input: concat([pusher, "at 60 position 39"])) == refused(
+      "overshoot: line 4: the move from 0 to 120 goes above 40, and reaches 44.950113 near 79.737 degrees"
+    )
+  })
+}

@@ -44,3 +44,54 @@ test "any other is bracketed by the last place" {
 }
 
 expect turns("{corners}hold 0 360") == ["none, since the pusher never moves"]
+
+fn bounds(text: Str, places: Size) -> List<Text> {
+  peak_bounds(cam(text), places).lines()[1..].map(line => "{line.trim()}")
+}
+
+const quick_return = """
+  joints C2
+  move 0 120
+  hold 120 240
+  move 240 300
+  hold 300 360
+  at 0 position 0
+  at 120 position 40
+  """
+
+test "the peaks of a 3-4-5 return are 15/8 h/L and 10/sqrt(3) h/L^2" {
+  // Its two peaks of acceleration tie, and the upward one is the one that's shown.
+  expect bounds(quick_return, 8) == [
+    "speed per degree: at most 1.25000000, and reaches 1.25000000 near 270 degrees",
+    "acceleration per degree^2: at most 0.06415003, and reaches 0.06415002 near 287.321 degrees",
+  ]
+}
+
+test "a peak that's a hair above a round number gets the next bound" {
+  // The speed peaks a third of the way along, which halving never samples.
+  design = "{corners}move 0 90\nmove 90 0\nat 90 position 60.00000000000000000001\n"
+  expect bounds("{design}at 30 speed 1.000000000000000000001 acceleration 0", 2)[0]
+    .starts_with("speed per degree: at most 1.01, and reaches 0.99 near ")
+  expect bounds("{design}at 30 speed 1 acceleration 0", 2)[0]
+    .starts_with("speed per degree: at most 1.00, and reaches 0.99 near ")
+}
+
+test "where the speed jumps, no bound on acceleration is promised" {
+  expect bounds(
+    "{corners}move 0 90\nmove 90 180\nmove 180 0\nat 90 position 9\nat 180 position 18",
+    1,
+  )
+    == [
+      "speed per degree: at most 0.1, and reaches 0.1 near 0 degrees",
+      "acceleration per degree^2: unbounded, since the speed jumps at 0, 180",
+      "between the jumps: at most 0.0, and reaches 0.0 near 0 degrees",
+    ]
+}
+
+test "the table starts at 0, even inside a piece, and has the values after each joint" {
+  var text = List<u8>()
+  wrapping = cam("joints C0\nmove 270 90\nmove 90 270\nat 270 position 0\nat 90 position 60")
+  lift_table(wrapping, whole(90), 2, line => text.extend(line))
+  expect text.utf8_lossy().lines()[2..].map(row => row.words().list().join(" "))
+    == ["0 30.00 0.33 0.00", "90 60.00 -0.33 0.00", "180 30.00 -0.33 0.00", "270 0.00 0.33 0.00"]
+}
