@@ -76,5 +76,6 @@ pub fn Crossing.split_at(edit self, u: Fraction) {
 pub fn Crossing.narrow_to(edit self, width: Fraction) {
   require width.sign() > 0
 
+  // allow(slow-guard): two comparisons cost less than the evaluation that follows them
   while width.is_below(@high.sub(@low)) { @split_at(@middle()) }
 }

@@ -78,6 +78,8 @@ fn inner_point(span: Span, lift: Curve, take crossing: Crossing, places: Size) -
   // At most one angle with this many places is left inside the bracket.
   above = span.angle_at(crossing.low).rounded(places, :floor).add(step)
   u = above.sub(span.start).div(span.length)
+
+  // allow(slow-guard): it's two comparisons for each turning point
   if u.is_below(crossing.high) { crossing.split_at(u) }
 
   angle = wrapped(span.angle_at(crossing.low))
