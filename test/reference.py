@@ -151,6 +151,9 @@ def check_report(design, lifts, report):
         later = u + (Fraction(high) - Fraction(low)) / design.lengths[piece]
         sign = 1 if kind == "top" else -1
         assert sign * value(speeds[piece], u) > 0 > sign * value(speeds[piece], later), turns
+        for _ in range(40):  # A steep lift changes by more than its last place across the bracket.
+            middle = (u + later) / 2
+            u, later = (middle, later) if sign * value(speeds[piece], middle) > 0 else (u, middle)
         assert abs(value(lifts[piece], u) - Fraction(lift)) <= LAST_PLACE, turns
 
     bounds = re.findall(r"at most (\S+), and reaches (\S+)", peaks)
