@@ -1,0 +1,31 @@
+#!/bin/sh
+# Runs designs that are far larger than a real cam's through the built program.
+set -eu
+
+# A periodic quintic spline through a point at every degree, which ties 2,160 coefficients together.
+{
+  echo "joints C4"
+  for angle in $(seq 0 359); do
+    echo "move $angle $((angle + 1)) degree 5"
+    echo "at $angle position $((angle * angle * (360 - angle) * (360 - angle)))/1000000"
+  done
+} > spline
+
+{ cat spline; echo "travel -1 1050"; } | "$PROGRAM" --step 0.01 > out
+[ "$(grep -c '^  move' out)" = 360 ]
+[ "$(sed '1,/^Lift table/d' out | wc -l)" = 36001 ]
+grep -qxF '  top at 180: lift 1049.76' out
+
+expect_refusal() {
+  code=0
+  "$PROGRAM" > out 2> err || code=$?
+  [ "$code" = 1 ] && [ ! -s out ] && grep -q "$1" err
+}
+
+{ cat spline; echo "travel -1 1049.759999"; } | expect_refusal '^overshoot: .* near 180 degrees'
+{ cat spline; echo "travel -1 1050"; echo "at 0.5 position 1"; } | expect_refusal '^conflict:'
+{ grep -v '^at 7 ' spline; echo "travel -1 1050"; } | expect_refusal '^missing: 1 condition'
+
+# Moves of degree 81.
+sed 's/C2/C40/' "$(dirname "$0")/../examples/pusher.cam" | "$PROGRAM" > out
+grep -qF 'u^81' out
