@@ -18,6 +18,7 @@ pub fn Curve.new(coefficients: [Fraction]) -> Curve {
   require coefficients.size > 0
   claim result.numerator.coefficients.size == coefficients.size
 
+  // The least common multiple of the bottoms.
   var denominator = Integer.from_int(1)
   for coefficient in coefficients {
     denominator = denominator.mul(Fraction(denominator, coefficient.bottom).bottom)

@@ -7,21 +7,21 @@ pub spec fn is_from_0_to_1(point: Point) -> Bool {
   0 <= point.top <= point.bottom and point.bottom > 0
 }
 
-pub spec fn never_negative(whole: Polynomial) -> Bool {
+pub spec fn never_negative(given: Polynomial) -> Bool {
   every point: Point {
-    if is_from_0_to_1(point) { whole.at(point) >= 0 }
+    if is_from_0_to_1(point) { given.at(point) >= 0 }
   }
 }
 
-pub fn is_never_negative(whole: Polynomial) -> Bool {
-  claim if result { never_negative(whole) }
+pub fn is_never_negative(given: Polynomial) -> Bool {
+  claim if result { never_negative(given) }
 
-  if has_no_negative_weight(whole) { return true }
+  if has_no_negative_weight(given) { return true }
 
   // With no repeated root, a short enough part either has no negative weight or a negative end.
-  var pending: List<Polynomial> = [squares.without_squares(whole)]
+  var pending: List<Polynomial> = [squares.without_squares(given)]
   while not pending.is_empty() {
-    invariant if every part in pending { never_negative(part) } { never_negative(whole) }
+    invariant if every part in pending { never_negative(part) } { never_negative(given) }
 
     part = pending.pop() else panic("it isn't empty")
     if has_no_negative_weight(part) { continue }
@@ -36,53 +36,53 @@ pub fn is_never_negative(whole: Polynomial) -> Bool {
 
 // The weights w for which the polynomial is the sum of w[i] * u^i * (1 - u)^(degree - i). They have
 // the signs of its Bernstein coefficients.
-pub fn weights(whole: Polynomial) -> Polynomial {
+pub fn weights(given: Polynomial) -> Polynomial {
   claim every point: Point {
-    result.at(point) == whole.at(Point { top: point.top, bottom: point.top + point.bottom })
+    result.at(point) == given.at(Point { top: point.top, bottom: point.top + point.bottom })
   }
 
-  whole.substitute(line(0, 1), line(1, 1))
+  given.substitute(line(0, 1), line(1, 1))
 }
 
-fn has_no_negative_weight(whole: Polynomial) -> Bool {
-  claim if result { never_negative(whole) }
+fn has_no_negative_weight(given: Polynomial) -> Bool {
+  claim if result { never_negative(given) }
 
-  weighted = weights(whole)
+  weighted = weights(given)
   if weighted.coefficients.any(weight => weight.negative) { return false }
   prove every point: Point {
-    if is_from_0_to_1(point) { whole.at(point) >= 0 }
+    if is_from_0_to_1(point) { given.at(point) >= 0 }
   } by {
     shares = Point { top: point.top, bottom: point.bottom - point.top }
     sum_is_not_negative(weighted.coefficients, shares)
-    prove weighted.at(shares) == whole.at(point)
+    prove weighted.at(shares) == given.at(point)
   }
 
   true
 }
 
-fn has_negative_end(whole: Polynomial) -> Bool {
+fn has_negative_end(given: Polynomial) -> Bool {
   one = Integer.from_int(1)
-  whole.coefficients[0].negative or whole.evaluate(one, one).negative
+  given.coefficients[0].negative or given.evaluate(one, one).negative
 }
 
 // The halves from 0 to 1/2 and from 1/2 to 1, each stretched to run from 0 to 1.
-pub fn halves(whole: Polynomial) -> (Polynomial, Polynomial) {
-  claim if never_negative(result.0) and never_negative(result.1) { never_negative(whole) }
+pub fn halves(given: Polynomial) -> (Polynomial, Polynomial) {
+  claim if never_negative(result.0) and never_negative(result.1) { never_negative(given) }
 
-  left = whole.substitute(line(0, 1), line(2, 0))
-  right = whole.substitute(line(1, 1), line(2, 0))
+  left = given.substitute(line(0, 1), line(2, 0))
+  right = given.substitute(line(1, 1), line(2, 0))
   prove every point: Point {
     if never_negative(left) and never_negative(right) and is_from_0_to_1(point) {
-      whole.at(point) >= 0
+      given.at(point) >= 0
     }
   } by {
     doubled = Point { top: 2 * point.top, bottom: 2 * point.bottom }
-    doubling_scales(whole.coefficients, point)
+    doubling_scales(given.coefficients, point)
     if 2 * point.top <= point.bottom {
-      prove left.at(Point { top: 2 * point.top, bottom: point.bottom }) == whole.at(doubled)
+      prove left.at(Point { top: 2 * point.top, bottom: point.bottom }) == given.at(doubled)
     } else {
       prove right.at(Point { top: 2 * point.top - point.bottom, bottom: point.bottom })
-        == whole.at(doubled)
+        == given.at(doubled)
     }
   }
 

@@ -20,9 +20,9 @@ test "a product of known roots is judged as its signs between them say" (
   is_flipped: Bool,
 ) {
   sign = if is_flipped { -1 } else { 1 }
-  var whole = of([sign])
-  for root in roots { whole = whole.times(of([-root, 6])) }
+  var product = of([sign])
+  for root in roots { product = product.times(of([-root, 6])) }
 
   expected = every gap in 0..6 { (roots.count(root => root > gap) % 2 == 1) == is_flipped }
-  expect is_never_negative(whole) == expected
+  expect is_never_negative(product) == expected
 }

@@ -6,25 +6,25 @@ import ./polynomial { Point, Polynomial }
 
 // Divides by the largest square. What's left has the same sign, except where the square is zero,
 // and unless it's zero everywhere, it changes sign at each of its roots.
-pub fn without_squares(whole: Polynomial) -> Polynomial {
+pub fn without_squares(given: Polynomial) -> Polynomial {
   claim every point: Point {
-    if result.at(point) >= 0 { whole.at(point) >= 0 }
+    if result.at(point) >= 0 { given.at(point) >= 0 }
   }
 
-  root = root_of_largest_square(trimmed(whole))
+  root = root_of_largest_square(trimmed(given))
   square = root.times(root)
-  rest = quotient(whole, square)
+  rest = quotient(given, square)
 
   // The claim rests on this check, and not on the search for the square.
-  if square.times(rest) != whole { panic("the square is a factor") }
+  if square.times(rest) != given { panic("the square is a factor") }
   rest
 }
 
-// A factor that's in `whole` m times is in `repeated` m - 1 times, and so in the result
+// A factor that's in `given` m times is in `repeated` m - 1 times, and so in the result
 // m - 1 - (m - 1) / 2 times, which is m / 2.
-fn root_of_largest_square(whole: Polynomial) -> Polynomial {
-  if whole.degree() < 2 { return polynomial.of([1]) }
-  repeated = common_factor(whole, whole.derivative())
+fn root_of_largest_square(given: Polynomial) -> Polynomial {
+  if given.degree() < 2 { return polynomial.of([1]) }
+  repeated = common_factor(given, given.derivative())
   quotient(repeated, root_of_largest_square(repeated))
 }
 
@@ -70,16 +70,16 @@ fn subtract(edit coefficients: [Integer], other: Polynomial, times: Integer) {
 }
 
 // Divides out the coefficients' greatest common divisor. They can't all be zero.
-fn primitive(whole: Polynomial) -> Polynomial {
+fn primitive(given: Polynomial) -> Polynomial {
   var common = Nat.zero()
-  for coefficient in whole.coefficients { common = common.gcd(coefficient.magnitude) }
+  for coefficient in given.coefficients { common = common.gcd(coefficient.magnitude) }
   divisor = common.to_integer()
-  Polynomial { coefficients: whole.coefficients.map(each => exact_quotient(each, divisor)) }
+  Polynomial { coefficients: given.coefficients.map(each => exact_quotient(each, divisor)) }
 }
 
-fn trimmed(whole: Polynomial) -> Polynomial {
-  degree = whole.coefficients.find_last_where(coefficient => not coefficient.is_zero()) else 0
-  Polynomial { coefficients: copy whole.coefficients[..degree + 1] }
+fn trimmed(given: Polynomial) -> Polynomial {
+  degree = given.coefficients.find_last_where(coefficient => not coefficient.is_zero()) else 0
+  Polynomial { coefficients: copy given.coefficients[..degree + 1] }
 }
 
-fn leading(whole: Polynomial) -> Integer { whole.coefficients[whole.degree()] }
+fn leading(given: Polynomial) -> Integer { given.coefficients[given.degree()] }

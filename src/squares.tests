@@ -8,13 +8,13 @@ test "each factor is left once if it's there an odd number of times" (
   scale: Scale,
 ) {
   factors = [of([0, 1]), of([-1, 3]), of([1, 0, -2]), of([1, 1, 1])]
-  var whole = of([scale, 0]), expected = of([scale, 0])
+  var product = of([scale, 0]), expected = of([scale, 0])
   for index, factor in factors {
-    for _ in 0..times[index] { whole = whole.times(factor) }
+    for _ in 0..times[index] { product = product.times(factor) }
     if times[index] % 2 == 1 { expected = expected.times(factor) }
   }
 
-  expect without_squares(whole) == if scale == 0 { whole } else { expected }
+  expect without_squares(product) == if scale == 0 { product } else { expected }
 }
 
 expect without_squares(of([0])) == of([0])
