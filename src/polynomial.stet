@@ -34,6 +34,7 @@ pub fn Polynomial.evaluate(self, top: Integer, bottom: Integer) -> Integer {
 
   var total = Integer.from_int(0), power = Integer.from_int(1)
   for index, coefficient in @coefficients {
+    // The total is the scaled value of the terms so far.
     invariant total.value()
       == scaled_value(@coefficients[..index], Point { top: top.value(), bottom: bottom.value() })
     invariant power.value() == top.value().power(index)
@@ -120,7 +121,6 @@ pub fn Polynomial.times(self, other: Polynomial) -> Polynomial {
 
   var product = @scaled(other.coefficients[0]), row = copy self
   for index in 1..other.coefficients.size {
-    invariant product.degree() == @degree() + index - 1 and row.degree() == product.degree()
     invariant every point: Point { row.at(point) == @at(point) * point.top.power(index - 1) }
     invariant every point: Point {
       product.at(point) == @at(point) * scaled_value(other.coefficients[..index], point)
@@ -143,7 +143,6 @@ pub fn Polynomial.substitute(self, top: Polynomial, bottom: Polynomial) -> Polyn
 
   var total = constant(@coefficients[0]), power = one(0)
   for index in 1..@coefficients.size {
-    invariant total.degree() == index - 1 and power.degree() == index - 1
     invariant every point: Point { power.at(point) == top.at(point).power(index - 1) }
     invariant every point: Point {
       total.at(point) == scaled_value(@coefficients[..index], Point {
@@ -174,7 +173,6 @@ pub fn one(degree: Size) -> Polynomial {
   var padded = constant(Integer.from_int(1))
   for done in 0..degree {
     invariant padded.degree() == done
-    invariant every point: Point { padded.at(point) == big.power(point.bottom, done) }
 
     padded = padded.raised()
   }
@@ -214,8 +212,5 @@ proof fn value_of_shift(zero: Integer, a: [Integer], point: Point) {
   require zero.value() == 0
   claim scaled_value([zero] + a, point) == scaled_value(a, point) * point.top
 
-  if a.size > 0 {
-    value_of_shift(zero, a[..a.size - 1], point)
-    prove ([zero] + a)[..a.size] == [zero] + a[..a.size - 1]
-  }
+  if a.size > 0 { value_of_shift(zero, a[..a.size - 1], point) }
 }

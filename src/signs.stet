@@ -54,7 +54,6 @@ fn has_no_negative_weight(given: Polynomial) -> Bool {
   } by {
     shares = Point { top: point.top, bottom: point.bottom - point.top }
     sum_is_not_negative(weighted.coefficients, shares)
-    prove weighted.at(shares) == given.at(point)
   }
 
   true
