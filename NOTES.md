@@ -16,3 +16,20 @@
    that only touches the limit is.
 5. The pusher's speed and acceleration never exceed the printed bounds.
 6. If my conditions allow no motion, or more than one, I'm told which conflict or are missing.
+
+## Other rules
+- A condition that repeats or follows from the others is accepted. A second `travel`, `joints` or
+  `joint` at the same angle is refused, even if it agrees.
+- 360 is the same angle as 0. A piece that takes the whole turn is written `0 360`.
+- Position is continuous at every joint. A jump in speed that a C0 joint allows is passed.
+- A degree, a smoothness and `--places` are read as 16-bit numbers, so they stop at 65535.
+- Problems are reported in stages: unreadable lines, then the layout of pieces and joints, then
+  conflicting and missing conditions, and then overshoot.
+- Each conflict is a set that can't hold together, but could with any one condition left out, given
+  the pieces' degrees. Each side of a joint, and each derivative that it keeps continuous, counts as one.
+- The missing conditions that are named are one choice among many, and take any values. At most 15
+  positions are named inside one move, and the rest are counted.
+- A pause in a rise or a fall isn't a turning point.
+- "At most" is rounded up, and "reaches" is rounded so that the cam really goes that far.
+  The table rounds to the nearest, with ties to even. The angle after "near" has up to three places.
+- The table runs from 0 to just short of 360. Where a value jumps, its row has the value after the joint.
