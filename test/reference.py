@@ -11,10 +11,12 @@ import subprocess
 from collections import Counter, namedtuple
 from dataclasses import dataclass
 from fractions import Fraction
+from itertools import chain, combinations, product
 from math import perm
 
 QUANTITIES = ["position", "speed", "acceleration"]
 LAST_PLACE = Fraction(1, 10**6)
+NEAR = Fraction(1, 2000)  # An angle after "near" is rounded to three places.
 
 
 def value(p, u):
@@ -37,31 +39,40 @@ def trimmed(p):
     return trimmed(p[:-1]) if p and p[-1] == 0 else p
 
 
-def signs(p):
-    """The signs that p takes from 0 to 1, in order, with its zeros left out."""
+def without_end_roots(p):
+    """A polynomial that has p's sign between 0 and 1, and isn't zero at either."""
     p = trimmed(p)
-    if not p:
-        return []
     for end, factor in [(0, [0, 1]), (1, [1, -1])]:
-        while value(p, end) == 0:
+        while p and value(p, end) == 0:
             p = divide(p, factor)[0]
-    chain = [p, trimmed(rate(p))]
-    while chain[-1]:
-        chain.append([-c for c in divide(chain[-2], chain[-1])[1]])
+    return p
+
+
+def brackets(p):
+    """In order, a pair of numbers around each root between 0 and 1. p isn't zero at either."""
+    sturm = [trimmed(p), trimmed(rate(p))]
+    while sturm[-1]:
+        sturm.append([-c for c in divide(sturm[-2], sturm[-1])[1]])
 
     def changes(u):
-        seen = [v > 0 for q in chain if (v := value(q, u))]
+        seen = [v > 0 for q in sturm if (v := value(q, u))]
         return sum(a != b for a, b in zip(seen, seen[1:]))
 
-    def separators(low, high):
-        if changes(low) - changes(high) <= 1:
-            return [low, high]
+    def between(low, high):
+        if (count := changes(low) - changes(high)) <= 1:
+            return [(low, high)] * count
         middle = (low + high) / 2
         while value(p, middle) == 0:
             middle = (low + middle) / 2
-        return separators(low, middle) + separators(middle, high)
+        return between(low, middle) + between(middle, high)
 
-    return [1 if value(p, u) > 0 else -1 for u in separators(Fraction(0), Fraction(1))]
+    return between(Fraction(0), Fraction(1))
+
+
+def signs(p):
+    """The signs that p takes from 0 to 1, in order, with its zeros left out."""
+    p = without_end_roots(p)
+    return [1 if value(p, u) > 0 else -1 for u in chain([0], *brackets(p))] if p else []
 
 
 def stays_within(curves, low, high):
@@ -69,6 +80,26 @@ def stays_within(curves, low, high):
         -1 not in signs([p[0] - low] + p[1:]) and 1 not in signs([p[0] - high] + p[1:])
         for p in curves
     )
+
+
+def gets_to(p, level, direction, low=0, high=1):
+    """Whether p is at the level or beyond it, somewhere from u = low to u = high."""
+    part = [Fraction(0)]
+    for c in reversed(p):  # Puts low + (high - low) u in place of u.
+        part = [a * low + b * (high - low) for a, b in zip(part + [0], [0] + part)]
+        part[0] += c
+    part = [direction * c for c in [part[0] - level] + part[1:]]
+    return value(part, 0) >= 0 or value(part, 1) >= 0 or bool(brackets(part))
+
+
+def gets_to_near(piece, p, level, direction, angle):
+    """The same, at an angle on the piece that rounds to this one."""
+    assert 0 <= angle < 360 and angle == round(angle, 3), angle
+    for lap in [-360, 0, 360, 720]:
+        low, high = [(angle + lap + off - piece.start) / piece.length for off in [-NEAR, NEAR]]
+        if low <= 1 and high >= 0 and gets_to(p, level, direction, max(low, 0), min(high, 1)):
+            return True
+    return False
 
 
 def eliminate(rows, pivots={}):
@@ -109,6 +140,9 @@ class Piece:
 
     def angle_at(self, u):
         return (self.start + self.length * u) % 360
+
+    def name(self):
+        return f"{self.kind} from {exactly(self.start)} to {exactly(self.angle_at(1) or 360)}"
 
 
 Condition = namedtuple("Condition", "side angle order target")
@@ -171,21 +205,26 @@ class Design:
             return number(value or Fraction(rng.choice([0, 360])))
 
         usual = rng.choice([None, self.pieces[0].smoothness])
-        lines = ["travel LOW HIGH", "", "# move 0 90"]
-        for piece in self.pieces:
+        lines = [("travel LOW HIGH", []), ("", []), ("# move 0 90", [])]  # with what each states
+        usual_joints = []
+        for i, piece in enumerate(self.pieces):
             span = f"{angle(piece.start)} {angle(piece.angle_at(1))}"
             degree = "" if piece.stated_degree is None else f" degree {piece.stated_degree}"
-            lines.append(f"{piece.kind} {span if piece.length < 360 else '0 360'}{degree}")
+            text = f"{piece.kind} {span if piece.length < 360 else '0 360'}{degree}"
+            lines.append((text, [("piece", i)]))
             if piece.smoothness != usual:
-                lines.append(f"joint {angle(piece.start)} C{piece.smoothness}")
+                lines.append((f"joint {angle(piece.start)} C{piece.smoothness}", [("joint", i)]))
+            else:
+                usual_joints.append(("joint", i))
         if usual is not None:
-            lines.append(f"joints C{usual}")
+            lines.append((f"joints C{usual}", usual_joints))
         for side, place in dict.fromkeys((c.side, c.angle) for c in self.conditions):
             stated = [c for c in self.conditions if (c.side, c.angle) == (side, place)]
             targets = " ".join(f"{QUANTITIES[c.order]} {number(c.target)}" for c in stated)
-            lines.append(f"{side} {angle(place)} {targets}")
+            lines.append((f"{side} {angle(place)} {targets}", stated))
         rng.shuffle(lines)
-        self.text = "\n".join(lines)
+        self.text = "\n".join(text for text, _ in lines)
+        self.line_of = {each: line for line, (_, stated) in enumerate(lines, 1) for each in stated}
 
     def spots(self, side, angle):
         """Each piece that is at this angle, with its u there. The side after a joint comes first."""
@@ -233,11 +272,22 @@ class Design:
         spots = self.spots(condition.side, condition.angle)
         return [self.row(i, u, condition.order) + [condition.target] for i, u in spots]
 
-    def rows(self):
-        return [
+    def rows(self, left_out=()):
+        """`left_out` has pairs of an angle and a derivative."""
+        rows = [
             self.joint_row(i, order)
             for i, piece in enumerate(self.pieces) for order in range(piece.smoothness + 1)
-        ] + [row for condition in self.conditions for row in self.condition_rows(condition)]
+            if (piece.start, order) not in left_out
+        ]
+        for condition in self.conditions:
+            if (condition.angle, condition.order) not in left_out:
+                rows += self.condition_rows(condition)
+        return rows
+
+    def solve(self):
+        """Returns the reduced rows, and how many unknowns they leave free."""
+        pivots = eliminate(self.rows())
+        return pivots, sum(column not in pivots for column in range(self.size))
 
     def run(self, low, high):
         text = self.text.replace("LOW HIGH", f"{low} {high}")
@@ -289,15 +339,124 @@ def check_report(design, lifts, report):
         assert list(map(Fraction, line.split())) == [angle] + row, line
 
 
+def check_overshoots(design, lifts, travel, reasons):
+    expected = [
+        (i, direction, limit)
+        for i, lift in enumerate(lifts) for direction, limit in zip([-1, 1], travel)
+        if direction in signs([lift[0] - limit] + lift[1:])
+    ]
+    for reason, (i, direction, limit) in zip(reasons, expected, strict=True):
+        piece, lift = design.pieces[i], lifts[i]
+        named, *numbers = re.fullmatch(r"(.*), and reaches (\S+) near (\S+) degrees", reason).groups()
+        what = f"the {piece.name()} goes {'above' if direction > 0 else 'below'} {exactly(limit)}"
+        assert named == f"overshoot: line {design.line_of['piece', i]}: {what}", reason
+        reached, angle = map(Fraction, numbers)
+        assert direction * (reached - limit) > 0, reason
+        assert gets_to_near(piece, lift, reached, direction, angle), reason
+        slack = LAST_PLACE + LAST_PLACE / 1000  # for the rounding, and for the search
+        assert not gets_to(lift, reached + direction * slack, direction), reason
+
+
+def is_least_conflict(rows):
+    """Whether the rows can't all hold, but could without any one of them."""
+    size, count = len(rows[0]) - 1, len(rows)
+    marked = [row + [int(i == j) for j in range(count)] for i, row in enumerate(rows)]
+    # These are the sums of rows that have no unknowns left, with the weight of each row.
+    sums = [row for column, row in eliminate(marked).items() if column >= size]
+    return len(sums) == 1 and all(sums[0][size:])
+
+
+def check_conflict(design, reason):
+    """Returns the angles and derivatives that the conflict names."""
+    heading, *entries = reason.split("\n  ")
+    assert heading == "conflict: these can't all hold", reason
+    assert entries == sorted(entries, key=lambda entry: int(re.search(r"\d+", entry)[0])), reason
+
+    # For all that the design states: how it's named, and the row and pieces for each of its sides.
+    stated, piece_names = {}, []
+    for i, piece in enumerate(design.pieces):
+        for order in range(piece.smoothness + 1):
+            name = QUANTITIES[order] if order < 3 else f"derivative {order}"
+            entry = f"line {design.line_of['joint', i]}: {name} is continuous at {exactly(piece.start)}"
+            sides = [(design.joint_row(i, order), {(i - 1) % len(design.pieces), i})]
+            stated[entry] = (piece.start, order), sides
+        shape = "stays still" if piece.kind == "hold" else f"has degree {design.degrees[i]}"
+        piece_names.append(f"line {design.line_of['piece', i]}: the {piece.name()} {shape}")
+    for c in design.conditions:
+        what = f"{QUANTITIES[c.order]} is {exactly(c.target)} {c.side} {exactly(c.angle)}"
+        pieces = [{i} for i, _ in design.spots(c.side, c.angle)]
+        sides = list(zip(design.condition_rows(c), pieces))
+        stated[f"line {design.line_of[c]}: {what}"] = (c.angle, c.order), sides
+
+    # The message doesn't say which side of a joint an `at` line stands for, so try each.
+    named = Counter(entry for entry in entries if entry not in piece_names)
+    listed = sorted(entry for entry in entries if entry in piece_names)
+    for choice in product(*(combinations(stated[entry][1], n) for entry, n in named.items())):
+        rows, pieces = zip(*chain(*choice))
+        if listed == sorted(piece_names[i] for i in set(chain(*pieces))) and is_least_conflict(rows):
+            return {stated[entry][0] for entry in named}
+    raise AssertionError(reason)
+
+
+def check_conflicts(design, reasons):
+    """Each conflict is a real one, and there's none among the values that aren't named."""
+    named = set().union(*(check_conflict(design, reason) for reason in reasons))
+    assert design.size not in eliminate(design.rows(left_out=named)), reasons
+
+
+def follow_advice(design, free, reason):
+    """Adds the conditions that are named as missing, with any values."""
+    heading, *entries = reason.split("\n  ")
+    assert heading == f"missing: {free} condition{'s' * (free > 1)}, such as", reason
+    assert len(entries) == free, reason
+    needing_degrees = set()
+    for entry in entries:
+        side, angle, quantity = entry.split()[:3]
+        target = Fraction(design.rng.randint(-20, 20))
+        condition = Condition(side, Fraction(angle), QUANTITIES.index(quantity), target)
+        assert 0 <= condition.angle < 360, reason
+        design.conditions.append(condition)
+        advice = {}
+        for i, u in design.spots(side, condition.angle):
+            piece = design.pieces[i]
+            text = f"{side} {exactly(condition.angle)} {quantity} VALUE  # for the {piece.name()}"
+            is_implied = piece.kind == "move" and piece.stated_degree is None
+            if is_implied and (u, condition.order) not in design.joined(i):
+                line = design.line_of["piece", i]
+                text += f', with "degree {design.degrees[i]}" added to line {line}'
+            advice[text] = i
+        assert entry in advice, reason
+        if "added to line" in entry:
+            needing_degrees.add(advice[entry])
+
+    for i in needing_degrees:
+        design.pieces[i].stated_degree = design.degrees[i]
+    assert design.degrees_with(design.conditions) == design.degrees, reason
+    assert design.solve()[1] == 0, reason
+    design.write()
+
+
+def refusal(ended):
+    assert ended.returncode == 1, ended
+    heading, *reasons = re.split(r"\n(?! )", ended.stderr.removesuffix("\n"))
+    assert heading == "cam: the design is refused", ended
+    return reasons
+
+
 def check(design):
-    pivots = eliminate(design.rows())
-    conflicts, free = design.size in pivots, design.size - sum(c < design.size for c in pivots)
+    pivots, free = design.solve()
+    conflicts = design.size in pivots
     if conflicts or free:
-        message = design.run(0, 0).stderr
-        assert ("conflict:" in message) == conflicts, message
-        assert re.findall(r"missing: (\d+)", message) == ([str(free)] if free else []), message
-        assert message.count("VALUE") == free, message
-        return ["conflict" if conflicts else "missing"]
+        reasons = refusal(design.run(0, 0))
+        missing = reasons.pop() if free else None
+        assert bool(reasons) == conflicts, reasons
+        check_conflicts(design, reasons)
+        if free:
+            follow_advice(design, free, missing)
+        if conflicts:
+            return ["conflict"]
+        assert design.size not in design.solve()[0], missing
+        return ["missing"] + check(design)
 
     values = iter(pivots[column][-1] for column in range(design.size))
     lifts = [[next(values) for _ in range(degree + 1)] for degree in design.degrees]
@@ -312,7 +471,7 @@ def check(design):
             check_report(design, lifts, ended.stdout)
             outcomes.append("passed with room" if margin else "touched")
         else:
-            assert ended.returncode == 1 and "overshoot:" in ended.stderr, ended
+            check_overshoots(design, lifts, [low, high], refusal(ended))
             outcomes.append("overshoot")
     return outcomes
 
