@@ -4,6 +4,7 @@ import subprocess
 from collections import namedtuple
 from dataclasses import dataclass
 from fractions import Fraction
+from itertools import chain
 from math import perm
 
 from algebra import eliminate
@@ -78,6 +79,10 @@ class Design:
                 self.conditions.append(condition)
         self.write()
 
+        step = rng.choice([Fraction(15), Fraction(360), Fraction(500), 5 + self.draw_angle() / 4])
+        options = {"--step": step, "--places": rng.choice([0, 1, 2, 3, 9, 20])}
+        self.options = {name: choice for name, choice in options.items() if rng.random() < 0.7}
+
     def draw_angle(self):
         parts = self.rng.choice([1, 1, 2, 3, 7, 10])
         on_grid = Fraction(self.rng.randrange(0, 360, 15))
@@ -123,7 +128,7 @@ class Design:
         self.line_of = {each: line for line, (_, stated) in enumerate(lines, 1) for each in stated}
 
     def spots(self, side, angle):
-        """Each piece that is at this angle, with its u there. The side after a joint comes first."""
+        """Each piece at this angle, with its u there. The side after a joint comes first."""
         found = [
             (i, u)
             for lap in [0, 360] for i, piece in enumerate(self.pieces)
@@ -187,6 +192,7 @@ class Design:
 
     def run(self, low, high):
         text = self.text.replace("LOW HIGH", f"{low} {high}")
-        ended = subprocess.run([os.environ["PROGRAM"]], input=text, capture_output=True, text=True)
+        command = [os.environ["PROGRAM"], *map(str, chain(*self.options.items()))]
+        ended = subprocess.run(command, input=text, capture_output=True, text=True)
         assert ended.returncode == (0 if ended.stdout else 1), ended
         return ended

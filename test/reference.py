@@ -9,11 +9,15 @@ import re
 from collections import Counter
 from fractions import Fraction
 from itertools import chain, combinations, product
+from math import ceil
 
-from algebra import eliminate, gets_to, is_least_conflict, rate, signs, stays_within, value
-from designs import QUANTITIES, Condition, Design, exactly
+from algebra import (
+    brackets, eliminate, gets_to, is_least_conflict, rate, signs, stays_within, value,
+    without_end_roots,
+)
+from designs import QUANTITIES, Condition, Design, decimal, exactly
 
-LAST_PLACE = Fraction(1, 10**6)
+REACHES = r"reaches (\S+) near (\S+) degrees"
 NEAR = Fraction(1, 2000)  # An angle after "near" is rounded to three places.
 
 
@@ -27,47 +31,112 @@ def gets_to_near(piece, p, level, direction, angle):
     return False
 
 
-def check_report(design, lifts, report):
-    pieces, turns, peaks, table = report.split("\n\n")
-    for line, lift in zip(pieces.splitlines()[1:], lifts, strict=True):
-        printed = [0] * len(lift)
-        for term in line.split(" = ")[1].replace("- ", "+ -").split(" + "):
-            number, has_u, power = term.partition(" u")
-            printed[int(power[1:] or 1) if has_u else 0] = Fraction(number)
-        assert printed == lift, line
+def check_pieces(design, lifts, lines):
+    for line, piece, lift in zip(lines, design.pieces, lifts, strict=True):
+        powers = ["", " u"] + [f" u^{power}" for power in range(2, len(lift))]
+        terms = [f"{number}{power}" for number, power in zip(lift, powers) if number]
+        assert line == f"{piece.name()}: lift = {' + '.join(terms).replace('+ -', '- ') or 0}", line
 
+
+def check_inner_turn(piece, lift, bracket, places, line):
+    slope, last_place = without_end_roots(rate(lift)), Fraction(1, 10**places)
+    low, high = bracket
+    rising = value(slope, low) > 0
+    kind = "top" if rising else "bottom"
+    if exact := re.fullmatch(rf"{kind} at (\S+): lift (\S+)", line):
+        angle, height = map(Fraction, exact.groups())
+        u = (angle - piece.start) % 360 / piece.length
+        assert 0 <= angle < 360 and low < u < high, line
+        assert value(slope, u) == 0 and value(lift, u) == height, line
+        return
+
+    # A steep lift changes by more than its last place between the two angles, so close in on it.
+    while (high - low) * (piece.length + sum(map(abs, rate(lift)))) > last_place / 10**12:
+        middle = (low + high) / 2
+        low, high = (middle, high) if (value(slope, middle) > 0) == rising else (low, middle)
+    below = piece.angle_at(low) // last_place * last_place
+    named, height = line.split(": lift about ")
+    angles = f"{decimal(below, places)} and {decimal(below + last_place, places)}"
+    assert named == f"{kind} between {angles}", line
+    for angle in [below, below + last_place]:  # A turn at either should have been named exactly.
+        u = (angle - piece.start) % 360 / piece.length
+        assert not (bracket[0] < u < bracket[1] and value(slope, u) == 0), line
+    errors = [-last_place / 1000, last_place / 1000]
+    assert height in [decimal(value(lift, low) + error, places) for error in errors], line
+
+
+def check_turns(design, lifts, places, lines):
+    moving = [i for i, lift in enumerate(lifts) if signs(rate(lift))]
+    if not moving:
+        assert lines == ["none, since the pusher never moves"], lines
+        return
+
+    lines = iter(lines)
+    for i, later in zip(moving, moving[1:] + moving[:1]):
+        piece, lift = design.pieces[i], lifts[i]
+        slope = without_end_roots(rate(lift))
+        for low, high in brackets(slope):
+            if value(slope, low) * value(slope, high) < 0:
+                check_inner_turn(piece, lift, (low, high), places, next(lines))
+        if (direction := signs(slope)[-1]) != signs(rate(lifts[later]))[0]:
+            stops, goes = piece.angle_at(1), design.pieces[later].start
+            place = f"from {exactly(stops)} to {exactly(goes or 360)}"
+            if stops == goes:
+                place = f"at {exactly(stops)}"
+            kind, line = "top" if direction > 0 else "bottom", next(lines)
+            assert line == f"{kind} {place}: lift {exactly(value(lift, 1))}", line
+    assert list(lines) == []
+
+
+def check_peak(design, curves, places, label, line):
+    last_place = Fraction(1, 10**places)
+    named, *numbers = re.fullmatch(rf"(.*): at most (\S+), and {REACHES}", line).groups()
+    bound, reached, angle = map(Fraction, numbers)
+    assert [named, *numbers[:2]] == [label, decimal(bound, places), decimal(reached, places)], line
+    assert stays_within(curves, -bound, bound), line
+    assert not stays_within(curves, last_place - bound, bound - last_place), line
+    assert bound - 2 * last_place <= reached <= bound, line
+    assert any(
+        gets_to_near(piece, curve, direction * reached, direction, angle)
+        for piece, curve in zip(design.pieces, curves) for direction in [-1, 1]
+    ), line
+
+
+def check_peaks(design, speeds, accelerations, places, lines):
+    jumps = [
+        exactly(piece.start) for i, piece in enumerate(design.pieces)
+        if value(speeds[i - 1], 1) != value(speeds[i], 0)
+    ]
+    label = "acceleration per degree^2"
+    if jumps:
+        expected = f"{label}: unbounded, since the speed jumps at {', '.join(jumps)}"
+        assert lines.pop(1) == expected, expected
+        label = "between the jumps"
+    speed, acceleration = lines
+    check_peak(design, speeds, places, "speed per degree", speed)
+    check_peak(design, accelerations, places, label, acceleration)
+
+
+def check_table(design, columns, step, places, lines):
+    assert lines[0].split() == ["angle", "lift", "speed", "acceleration"], lines[0]
+    for line, count in zip(lines[1:], range(ceil(360 / step)), strict=True):
+        piece, u = design.locate(count * step)
+        row = [decimal(value(curves[piece], u), places) for curves in columns]
+        assert line.split() == [exactly(count * step)] + row, line
+
+
+def check_report(design, lifts, report):
+    step, places = design.options.get("--step", Fraction(10)), design.options.get("--places", 6)
+    pieces, turns, peaks, table = [
+        [line.strip() for line in section.splitlines()[1:]] for section in report.split("\n\n")
+    ]
     lengths = [piece.length for piece in design.pieces]
     speeds = list(map(rate, lifts, lengths))
     accelerations = list(map(rate, speeds, lengths))
-    directions = [sign for speed in speeds for sign in signs(speed)]
-    expected = [
-        "top" if a > 0 else "bottom"
-        for a, b in zip(directions, directions[1:] + directions[:1]) if a != b
-    ]
-    assert re.findall("top|bottom", turns) == expected, turns
-    for kind, low, high, lift in re.findall(r"(\w+) between (\S+) and (\S+): lift about (\S+)", turns):
-        piece, u = design.locate(Fraction(low))
-        later = u + (Fraction(high) - Fraction(low)) / lengths[piece]
-        sign = 1 if kind == "top" else -1
-        assert sign * value(speeds[piece], u) > 0 > sign * value(speeds[piece], later), turns
-        for _ in range(40):  # A steep lift changes by more than its last place across the bracket.
-            middle = (u + later) / 2
-            u, later = (middle, later) if sign * value(speeds[piece], middle) > 0 else (u, middle)
-        assert abs(value(lifts[piece], u) - Fraction(lift)) <= LAST_PLACE, turns
-
-    bounds = re.findall(r"at most (\S+), and reaches (\S+)", peaks)
-    for curves, pair in zip([speeds, accelerations], bounds, strict=True):
-        bound, reached = map(Fraction, pair)
-        assert stays_within(curves, -bound, bound), peaks
-        assert not stays_within(curves, LAST_PLACE - bound, bound - LAST_PLACE), peaks
-        assert bound - 2 * LAST_PLACE <= reached <= bound, peaks
-    jumps = any(value(speeds[i - 1], 1) != speed[0] for i, speed in enumerate(speeds))
-    assert ("unbounded" in peaks) == jumps, peaks
-
-    for line, angle in zip(table.splitlines()[2:], range(0, 360, 10), strict=True):
-        piece, u = design.locate(angle)
-        row = [round(value(curves[piece], u), 6) for curves in [lifts, speeds, accelerations]]
-        assert list(map(Fraction, line.split())) == [angle] + row, line
+    check_pieces(design, lifts, pieces)
+    check_turns(design, lifts, places, turns)
+    check_peaks(design, speeds, accelerations, places, peaks)
+    check_table(design, [lifts, speeds, accelerations], step, places, table)
 
 
 def check_overshoots(design, lifts, travel, reasons):
@@ -78,13 +147,13 @@ def check_overshoots(design, lifts, travel, reasons):
     ]
     for reason, (i, direction, limit) in zip(reasons, expected, strict=True):
         piece, lift = design.pieces[i], lifts[i]
-        named, *numbers = re.fullmatch(r"(.*), and reaches (\S+) near (\S+) degrees", reason).groups()
+        named, *numbers = re.fullmatch(f"(.*), and {REACHES}", reason).groups()
         what = f"the {piece.name()} goes {'above' if direction > 0 else 'below'} {exactly(limit)}"
         assert named == f"overshoot: line {design.line_of['piece', i]}: {what}", reason
         reached, angle = map(Fraction, numbers)
         assert direction * (reached - limit) > 0, reason
         assert gets_to_near(piece, lift, reached, direction, angle), reason
-        slack = LAST_PLACE + LAST_PLACE / 1000  # for the rounding, and for the search
+        slack = Fraction(1, 10**6) + Fraction(1, 10**9)  # for the rounding, and for the search
         assert not gets_to(lift, reached + direction * slack, direction), reason
 
 
@@ -99,9 +168,9 @@ def check_conflict(design, reason):
     for i, piece in enumerate(design.pieces):
         for order in range(piece.smoothness + 1):
             name = QUANTITIES[order] if order < 3 else f"derivative {order}"
-            entry = f"line {design.line_of['joint', i]}: {name} is continuous at {exactly(piece.start)}"
+            what = f"{name} is continuous at {exactly(piece.start)}"
             sides = [(design.joint_row(i, order), {(i - 1) % len(design.pieces), i})]
-            stated[entry] = (piece.start, order), sides
+            stated[f"line {design.line_of['joint', i]}: {what}"] = (piece.start, order), sides
         shape = "stays still" if piece.kind == "hold" else f"has degree {design.degrees[i]}"
         piece_names.append(f"line {design.line_of['piece', i]}: the {piece.name()} {shape}")
     for c in design.conditions:
@@ -115,7 +184,8 @@ def check_conflict(design, reason):
     listed = sorted(entry for entry in entries if entry in piece_names)
     for choice in product(*(combinations(stated[entry][1], n) for entry, n in named.items())):
         rows, pieces = zip(*chain(*choice))
-        if listed == sorted(piece_names[i] for i in set(chain(*pieces))) and is_least_conflict(rows):
+        involved = sorted(piece_names[i] for i in set(chain(*pieces)))
+        if listed == involved and is_least_conflict(rows):
             return {stated[entry][0] for entry in named}
     raise AssertionError(reason)
 
@@ -199,12 +269,12 @@ def check(design):
 
 
 tally = Counter()
-for seed in range(int(os.environ.get("DESIGNS", 120))):
+for seed in range(int(os.environ.get("DESIGNS", 200))):
     design = Design(random.Random(seed))
     try:
         tally.update(check(design))
     except Exception:
-        print(f"seed {seed}:\n{design.text}")
+        print(f"seed {seed}, with {design.options}:\n{design.text}")
         raise
 print(dict(tally))
 assert len(tally) == 5, "some outcome was never tried"
