@@ -1,9 +1,14 @@
 // Exact fractions of any size. Nothing in this program is a float.
 import big { Integer, Nat }
+import ./rational { Rational }
 
 // It's kept in lowest terms, so `==` compares values.
 pub type Fraction { pub readonly top: Integer, pub readonly bottom: Integer }
   claim @bottom.value() > 0
+
+pub spec fn Fraction.value(self) -> Rational {
+  Rational { top: @top.value(), bottom: @bottom.value() }
+}
 
 // Whether this is the number `top / bottom`.
 pub spec fn Fraction.is_ratio(self, top: Int, bottom: Int) -> Bool {
@@ -52,23 +57,33 @@ pub fn Fraction.neg(self) -> Fraction {
 pub fn Fraction.abs(self) -> Fraction { Fraction { top: @top.abs(), bottom: @bottom } }
 
 pub fn Fraction.add(self, other: Fraction) -> Fraction {
+  claim result.value().equals(@value().plus(other.value()))
+
   Fraction(@top.mul(other.bottom).add(other.top.mul(@bottom)), @bottom.mul(other.bottom))
 }
 
-pub fn Fraction.sub(self, other: Fraction) -> Fraction { @add(other.neg()) }
+pub fn Fraction.sub(self, other: Fraction) -> Fraction {
+  claim result.value().equals(@value().minus(other.value()))
+
+  @add(other.neg())
+}
 
 pub fn Fraction.mul(self, other: Fraction) -> Fraction {
+  claim result.value().equals(@value().times(other.value()))
+
   Fraction(@top.mul(other.top), @bottom.mul(other.bottom))
 }
 
 pub fn Fraction.div(self, divisor: Fraction) -> Fraction {
   require not divisor.is_zero()
+  claim if divisor.sign() > 0 { result.value().equals(@value().over(divisor.value())) }
 
   Fraction(@top.mul(divisor.bottom), @bottom.mul(divisor.top))
 }
 
 pub fn Fraction.is_below(self, other: Fraction) -> Bool {
   claim result == (@top.value() * other.bottom.value() < other.top.value() * @bottom.value())
+  claim result == @value().is_below(other.value())
 
   @top.mul(other.bottom).compare(other.top.mul(@bottom)) < 0
 }

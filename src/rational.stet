@@ -1,0 +1,45 @@
+// The arithmetic that claims are written in. It never runs, and shares no code with Fraction.
+
+// The number top / bottom. It needn't be in lowest terms, so compare it with `equals`.
+pub spec data Rational { top: Int, bottom: Int } where bottom > 0
+
+pub spec fn of(number: Int) -> Rational { Rational { top: number, bottom: 1 } }
+
+pub spec fn Rational.is_at_most(self, other: Rational) -> Bool {
+  opaque
+  @top * other.bottom <= other.top * @bottom
+}
+
+pub spec fn Rational.equals(self, other: Rational) -> Bool {
+  @is_at_most(other) and other.is_at_most(self)
+}
+
+pub spec fn Rational.is_below(self, other: Rational) -> Bool { not other.is_at_most(self) }
+
+pub spec fn Rational.negated(self) -> Rational { Rational { top: -@top, bottom: @bottom } }
+
+pub spec fn Rational.plus(self, other: Rational) -> Rational {
+  Rational { top: @top * other.bottom + other.top * @bottom, bottom: @bottom * other.bottom }
+}
+
+pub spec fn Rational.minus(self, other: Rational) -> Rational { @plus(other.negated()) }
+
+pub spec fn Rational.times(self, other: Rational) -> Rational {
+  Rational { top: @top * other.top, bottom: @bottom * other.bottom }
+}
+
+pub spec fn Rational.over(self, divisor: Rational) -> Rational {
+  require divisor.top > 0
+
+  Rational { top: @top * divisor.bottom, bottom: @bottom * divisor.top }
+}
+
+proof fn order_is_total(a: Rational, b: Rational) {
+  about a.is_at_most(b)
+  claim a.is_at_most(b) or b.is_at_most(a)
+}
+
+proof fn order_is_transitive(a: Rational, b: Rational, c: Rational) {
+  about a.is_at_most(b), b.is_at_most(c)
+  claim if a.is_at_most(b) and b.is_at_most(c) { a.is_at_most(c) }
+}
