@@ -32,7 +32,5 @@ pub fn is_continuous(design: Design, lifts: [Curve], piece: Size, order: Size) -
 }
 
 fn measure(design: Design, lifts: [Curve], spot: Spot, order: Size) -> Fraction {
-  var curve = lifts[spot.piece]
-  for _ in 0..order { curve = curve.rate(design.pieces[spot.piece].span.length) }
-  curve.at(spot.u)
+  lifts[spot.piece].differentiated(order, design.pieces[spot.piece].span.length).at(spot.u)
 }

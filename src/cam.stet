@@ -33,10 +33,5 @@ pub fn Cam.new(take design: Design) -> Cam {
 pub fn Cam.curve(self, piece: Size, quantity: Quantity) -> Curve {
   require piece < @lifts.size
 
-  (lift, length) = (@lifts[piece], @design.pieces[piece].span.length)
-  match quantity {
-    :position => lift
-    :speed => lift.rate(length)
-    :acceleration => lift.rate(length).rate(length)
-  }
+  @lifts[piece].differentiated(quantity.order, @design.pieces[piece].span.length)
 }

@@ -1,7 +1,8 @@
 // A piece's lift, speed or acceleration, as a function of u, which runs from 0 to 1 across it.
 import big { Integer }
 import ./fraction { Fraction, exact_quotient }
-import ./polynomial { Point, Polynomial }
+import ./polynomial { Point, Polynomial, scaled_derivative }
+import ./rational { Rational }
 import ./signs
 
 pub data Curve { numerator: Polynomial, denominator: Integer } where denominator.sign() > 0
@@ -11,7 +12,26 @@ pub spec fn Curve.divisor(self, point: Point) -> Int {
   @denominator.value() * big.power(point.bottom, @numerator.degree())
 }
 
-spec fn point_of(u: Fraction) -> Point { Point { top: u.top.value(), bottom: u.bottom.value() } }
+spec fn point_of(u: Rational) -> Point { Point { top: u.top, bottom: u.bottom } }
+
+pub spec fn Curve.value(self, u: Rational) -> Rational {
+  Rational { top: @numerator.at(point_of(u)), bottom: @divisor(point_of(u)) }
+}
+
+// The derivative of this order by the angle, on a piece that's `length` degrees long. That's the
+// derivative by u, over length^order.
+pub spec fn Curve.derivative(self, order: Int, length: Rational, u: Rational) -> Rational {
+  opaque
+
+  require length.top > 0
+
+  by_u = Rational {
+    top: scaled_derivative(@numerator.coefficients, order, point_of(u)),
+    bottom: @denominator.value() * big.power(u.bottom, @numerator.degree() - order),
+  }
+
+  by_u.over(Rational { top: big.power(length.top, order), bottom: big.power(length.bottom, order) })
+}
 
 // The constant comes first.
 pub fn Curve.new(coefficients: [Fraction]) -> Curve {
@@ -33,7 +53,13 @@ pub fn Curve.coefficients(self) -> List<Fraction> {
 }
 
 pub fn Curve.at(self, u: Fraction) -> Fraction {
-  claim result.is_ratio(@numerator.at(point_of(u)), @divisor(point_of(u)))
+  claim result.is_ratio(@numerator.at(point_of(u.value())), @divisor(point_of(u.value())))
+  claim every same: Rational {
+    if same.equals(u.value()) { result.value().equals(@value(same)) }
+  } by {
+    equal_places_agree(self, same, u.value())
+    prove result.value().equals(@value(u.value()))
+  }
 
   scale = u.bottom.pow(@numerator.degree())
   Fraction(@numerator.evaluate(u.top, u.bottom), @denominator.mul(scale))
@@ -50,10 +76,40 @@ pub fn Curve.rate(self, length: Fraction) -> Curve {
       == (i + 1) * @numerator.coefficients[i + 1].value() * length.bottom.value()
   }
 
+  claim every order: Size {
+    every u: Rational {
+      result.derivative(order, length.value(), u) == @derivative(order + 1, length.value(), u)
+    }
+  } by {
+    rates_chain(result, self, order, length.value(), u)
+  }
+
   Curve {
     numerator: @numerator.derivative().scaled(length.bottom),
     denominator: @denominator.mul(length.top),
   }
+}
+
+// The rate of change, taken this many times.
+pub fn Curve.differentiated(self, order: Size, length: Fraction) -> Curve {
+  require length.sign() > 0
+  claim every u: Rational { result.value(u) == @derivative(order, length.value(), u) }
+
+  var curve = copy self
+  for done in 0..order {
+    invariant every u: Rational {
+      curve.derivative(order - done, length.value(), u) == @derivative(order, length.value(), u)
+    }
+
+    curve = curve.rate(length)
+  }
+
+  prove every u: Rational { curve.value(u) == curve.derivative(0, length.value(), u) } by {
+    polynomial.value_is_derivative_0(curve.numerator.coefficients, point_of(u))
+    unfold curve.derivative(0, length.value(), u)
+  }
+
+  curve
 }
 
 // Whether the curve is at least `limit` at every u from 0 to 1.
@@ -94,4 +150,29 @@ fn Curve.excess_over(self, limit: Fraction) -> Polynomial {
 
   one = polynomial.one(@numerator.degree())
   @numerator.scaled(limit.bottom).plus(one, limit.top.mul(@denominator).neg())
+}
+
+proof fn equal_places_agree(curve: Curve, u: Rational, same: Rational) {
+  require u.equals(same)
+  claim curve.value(u).equals(curve.value(same))
+
+  polynomial.equal_points_agree(curve.numerator.coefficients, point_of(u), point_of(same))
+}
+
+proof fn rates_chain(rate: Curve, curve: Curve, order: Int, length: Rational, u: Rational) {
+  spec (a, b) = (curve.numerator.coefficients, rate.numerator.coefficients)
+
+  require order >= 0, length.top > 0
+  require rate.denominator.value() == curve.denominator.value() * length.top
+  require b.size == max(a.size - 1, 1), if a.size == 1 { b[0].value() == 0 }
+  require every i in 0..a.size - 1 { b[i].value() == (i + 1) * a[i + 1].value() * length.bottom }
+
+  claim rate.derivative(order, length, u) == curve.derivative(order + 1, length, u)
+
+  if a.size > 1 {
+    polynomial.derivatives_chain(b, a, length.bottom, order, point_of(u))
+  }
+
+  unfold rate.derivative(order, length, u)
+  unfold curve.derivative(order + 1, length, u)
 }

@@ -18,6 +18,20 @@ pub spec fn scaled_value(coefficients: [Integer], point: Point) -> Int {
 
 pub spec fn Polynomial.at(self, point: Point) -> Int { scaled_value(@coefficients, point) }
 
+// The same for the derivative of this order, by the power rule. It's scaled by
+// bottom^(degree - order).
+pub spec fn scaled_derivative(coefficients: [Integer], order: Int, point: Point) -> Int {
+  if coefficients.size <= max(order, 0) { return 0 }
+  degree = coefficients.size - 1
+  scaled_derivative(coefficients[..degree], order, point) * point.bottom
+    + coefficients[degree].value() * falling(degree, order) * point.top.power(degree - order)
+}
+
+// power * (power - 1) * …, with this many factors.
+spec fn falling(power: Int, count: Int) -> Int {
+  if count <= 0 { 1 } else { power * falling(power - 1, count - 1) }
+}
+
 pub fn of(coefficients: [Int]) -> Polynomial {
   require coefficients.size > 0
 
@@ -213,4 +227,47 @@ proof fn value_of_shift(zero: Integer, a: [Integer], point: Point) {
   claim scaled_value([zero] + a, point) == scaled_value(a, point) * point.top
 
   if a.size > 0 { value_of_shift(zero, a[..a.size - 1], point) }
+}
+
+pub proof fn value_is_derivative_0(a: [Integer], point: Point) {
+  claim scaled_derivative(a, 0, point) == scaled_value(a, point)
+
+  if a.size > 0 { value_is_derivative_0(a[..a.size - 1], point) }
+}
+
+pub proof fn derivatives_chain(b: [Integer], a: [Integer], factor: Int, order: Int, point: Point) {
+  require a.size == b.size + 1, order >= 0
+  require every i, each in b { each.value() == (i + 1) * a[i + 1].value() * factor }
+  claim scaled_derivative(b, order, point) == scaled_derivative(a, order + 1, point) * factor
+
+  if b.size > order {
+    last = b.size - 1
+    derivatives_chain(b[..last], a[..b.size], factor, order, point)
+    power = point.top.power(last - order)
+    prove falling(last + 1, order + 1) == (last + 1) * falling(last, order)
+    prove b[last].value() * falling(last, order) * power
+      == a[last + 1].value() * falling(last + 1, order + 1) * power * factor
+    prove scaled_derivative(a, order + 1, point)
+      == scaled_derivative(a[..b.size], order + 1, point) * point.bottom
+        + a[last + 1].value() * falling(last + 1, order + 1) * power
+  }
+}
+
+// Two ways of writing one number give the same value.
+pub proof fn equal_points_agree(a: [Integer], p: Point, q: Point) {
+  require a.size > 0, p.top * q.bottom == q.top * p.bottom
+  claim scaled_value(a, p) * big.power(q.bottom, a.size - 1)
+    == scaled_value(a, q) * big.power(p.bottom, a.size - 1)
+
+  degree = a.size - 1
+  if degree > 0 { equal_points_agree(a[..degree], p, q) }
+  equal_powers(p, q, degree)
+}
+
+proof fn equal_powers(p: Point, q: Point, exponent: Int) {
+  require p.top * q.bottom == q.top * p.bottom
+  claim p.top.power(exponent) * big.power(q.bottom, exponent)
+    == q.top.power(exponent) * big.power(p.bottom, exponent)
+
+  if exponent > 0 { equal_powers(p, q, exponent - 1) }
 }
