@@ -1,7 +1,7 @@
 // A piece's lift, speed or acceleration, as a function of u, which runs from 0 to 1 across it.
 import big { Integer }
 import ./fraction { Fraction, exact_quotient }
-import ./polynomial { Point, Polynomial, scaled_derivative }
+import ./polynomial { Point, Polynomial, scaled_derivative, scaled_value }
 import ./rational { Rational }
 import ./signs
 
@@ -48,7 +48,21 @@ pub fn Curve.new(coefficients: [Fraction]) -> Curve {
   Curve { numerator: Polynomial { coefficients: tops }, denominator }
 }
 
+// coefficients[0] + coefficients[1] u + coefficients[2] u^2 + …
+pub spec fn sum_of_terms(coefficients: [Fraction], u: Rational) -> Rational {
+  last = coefficients.last() else return rational.of(0)
+  degree = coefficients.size - 1
+  sum_of_terms(coefficients[..degree], u).plus(last.value().times(u.to_the(degree)))
+}
+
 pub fn Curve.coefficients(self) -> List<Fraction> {
+  claim result.size == @numerator.degree() + 1
+
+  // They're the curve itself, and not an approximation of it.
+  claim every u: Rational { sum_of_terms(result, u).equals(@value(u)) } by {
+    terms_add_up(result, @numerator.coefficients, @denominator.value(), u)
+  }
+
   @numerator.coefficients.map(top => Fraction(top, @denominator))
 }
 
@@ -175,4 +189,34 @@ proof fn rates_chain(rate: Curve, curve: Curve, order: Int, length: Rational, u:
 
   unfold rate.derivative(order, length, u)
   unfold curve.derivative(order + 1, length, u)
+}
+
+proof fn terms_add_up(fractions: [Fraction], tops: [Integer], bottom: Int, u: Rational) {
+  require fractions.size == tops.size, tops.size > 0, bottom > 0
+  require every i, each in fractions { each.is_ratio(tops[i].value(), bottom) }
+  claim sum_of_terms(fractions, u).equals(Rational {
+    top: scaled_value(tops, point_of(u)),
+    bottom: bottom * big.power(u.bottom, tops.size - 1),
+  })
+
+  degree = tops.size - 1
+  coefficient = Rational { top: tops[degree].value(), bottom }
+  earlier = Rational {
+    top: scaled_value(tops[..degree], point_of(u)),
+    bottom: bottom * big.power(u.bottom, degree - 1),
+  }
+
+  if degree > 0 { terms_add_up(fractions[..degree], tops[..degree], bottom, u) }
+  power = u.to_the(degree)
+  rational.products_agree(fractions[degree].value(), power, coefficient, power)
+  rational.sums_agree(
+    sum_of_terms(fractions[..degree], u),
+    fractions[degree].value().times(power),
+    earlier,
+    coefficient.times(power),
+  )
+  prove earlier.plus(coefficient.times(power)).equals(Rational {
+    top: scaled_value(tops, point_of(u)),
+    bottom: bottom * big.power(u.bottom, tops.size - 1),
+  })
 }

@@ -1,4 +1,5 @@
 // The arithmetic that claims are written in. It never runs, and shares no code with Fraction.
+import big
 
 // The number top / bottom. It needn't be in lowest terms, so compare it with `equals`.
 pub spec data Rational { top: Int, bottom: Int } where bottom > 0
@@ -34,6 +35,10 @@ pub spec fn Rational.over(self, divisor: Rational) -> Rational {
   Rational { top: @top * divisor.bottom, bottom: @bottom * divisor.top }
 }
 
+pub spec fn Rational.to_the(self, exponent: Int) -> Rational {
+  Rational { top: @top.power(exponent), bottom: big.power(@bottom, exponent) }
+}
+
 proof fn order_is_total(a: Rational, b: Rational) {
   about a.is_at_most(b)
   claim a.is_at_most(b) or b.is_at_most(a)
@@ -42,4 +47,14 @@ proof fn order_is_total(a: Rational, b: Rational) {
 proof fn order_is_transitive(a: Rational, b: Rational, c: Rational) {
   about a.is_at_most(b), b.is_at_most(c)
   claim if a.is_at_most(b) and b.is_at_most(c) { a.is_at_most(c) }
+}
+
+pub proof fn sums_agree(a: Rational, b: Rational, same_a: Rational, same_b: Rational) {
+  require a.equals(same_a), b.equals(same_b)
+  claim a.plus(b).equals(same_a.plus(same_b))
+}
+
+pub proof fn products_agree(a: Rational, b: Rational, same_a: Rational, same_b: Rational) {
+  require a.equals(same_a), b.equals(same_b)
+  claim a.times(b).equals(same_a.times(same_b))
 }
