@@ -1,5 +1,6 @@
 // Exact fractions of any size. Nothing in this program is a float.
 import big { Integer, Nat }
+import ./numerals
 import ./rational { Rational }
 
 // It's kept in lowest terms, so `==` compares values.
@@ -98,20 +99,62 @@ fn Fraction.units(self, places: Size, rounding: Round) -> Integer {
 }
 
 pub fn Fraction.rounded(self, places: Size, rounding: Round) -> Fraction {
-  Fraction(@units(places, rounding), power_of_ten(places))
+  claim if rounding is :floor { result.value().is_at_most(@value()) }
+  claim if rounding is :ceiling { @value().is_at_most(result.value()) }
+
+  units = @units(places, rounding)
+  rounded = Fraction(units, power_of_ten(places))
+  proof {
+    in_units = Rational { top: units.value(), bottom: big.power(10, places) }
+    rational.rounding_has_a_side(in_units, @value(), places, rounding)
+    prove rounded.value().equals(in_units)
+  }
+
+  rounded
 }
 
 // Writes exactly this many decimal places.
 pub fn Fraction.decimal(self, places: Size, rounding: Round = :half_even) -> Text {
+  claim numerals.value(result) is some(shown) and shown.is_rounding_of(@value(), places, rounding)
+
   units = @units(places, rounding)
   sign = if units.negative { "-" } else { "" }
   digits = units.magnitude.decimal().pad_start(places + 1, '0')
   point = digits.size - places
+  proof {
+    size = units.magnitude.value()
+    numerals.padding_reads_back(size, places + 1)
+    if places == 0 {
+      numerals.whole_reads_back(digits, size)
+      numerals.sign_reads_back(units.negative, digits, rational.of(size))
+    } else {
+      numerals.point_reads_back(digits, point, size)
+      numerals.sign_reads_back(
+        units.negative,
+        digits.bytes[..point] + ['.'] + digits.bytes[point..],
+        Rational { top: size, bottom: big.power(10, places) },
+      )
+    }
+  }
+
   if places == 0 { "{sign}{digits}" } else { "{sign}{digits[..point]}.{digits[point..]}" }
 }
 
 // Writes a whole number, or one such as -5/8.
 pub fn Fraction.as_ratio(self) -> Text {
+  claim numerals.value(result) == @value() by {
+    (top, bottom) = (@top.magnitude.value(), @bottom.value())
+    numerals.padding_reads_back(top, 0)
+    numerals.padding_reads_back(bottom, 0)
+    numerals.whole_reads_back(decimal(top), top)
+    numerals.sign_reads_back(@top.negative, decimal(top), rational.of(top))
+    numerals.ratio_reads_back(decimal(top), decimal(bottom), Rational { top, bottom })
+    numerals.sign_reads_back(@top.negative, decimal(top) + ['/'] + decimal(bottom), Rational {
+      top,
+      bottom,
+    })
+  }
+
   if @bottom.to_int() == 1 { "{@top}" } else { "{@top}/{@bottom}" }
 }
 
@@ -133,11 +176,20 @@ pub Fraction is FromText {
 
 // Reads a number such as 12, -0.375 or 100/3.
 pub fn parse(text: Str) -> Fraction? {
+  claim is_reading(result, numerals.value(text)) by { unfold numerals.value(text) }
+
   if text.strip_prefix("-") is some(rest) { return parse_unsigned(rest).map(size => size.neg()) }
   parse_unsigned(text.trim_prefix("+"))
 }
 
+spec fn is_reading(number: Fraction?, written: Rational?) -> Bool {
+  some(meant) = written else return number is none
+  number is some(found) and found.value().equals(meant)
+}
+
 fn parse_unsigned(text: Str) -> Fraction? {
+  claim is_reading(result, numerals.unsigned(text))
+
   if text.cut('/') is (top, some(bottom)) {
     divisor = try parse_digits(bottom)
     if divisor.is_zero() { return none }
@@ -150,5 +202,7 @@ fn parse_unsigned(text: Str) -> Fraction? {
 }
 
 fn parse_digits(digits: Str) -> Integer? {
+  claim result?.value() == numerals.whole_number(digits)
+
   Nat.parse_decimal(digits, max_digits: digits.size).map(number => number.to_integer())
 }

@@ -39,6 +39,12 @@ pub spec fn Rational.to_the(self, exponent: Int) -> Rational {
   Rational { top: @top.power(exponent), bottom: big.power(@bottom, exponent) }
 }
 
+// Whether this has exactly so many decimal places, and is the exact number rounded to them.
+pub spec fn Rational.is_rounding_of(self, exact: Rational, places: Int, rounding: Round) -> Bool {
+  @bottom == big.power(10, places)
+    and big.is_rounded_quotient(@top, exact.top * @bottom, exact.bottom, rounding)
+}
+
 proof fn order_is_total(a: Rational, b: Rational) {
   about a.is_at_most(b)
   claim a.is_at_most(b) or b.is_at_most(a)
@@ -57,4 +63,10 @@ pub proof fn sums_agree(a: Rational, b: Rational, same_a: Rational, same_b: Rati
 pub proof fn products_agree(a: Rational, b: Rational, same_a: Rational, same_b: Rational) {
   require a.equals(same_a), b.equals(same_b)
   claim a.times(b).equals(same_a.times(same_b))
+}
+
+pub proof fn rounding_has_a_side(rounded: Rational, exact: Rational, places: Int, rounding: Round) {
+  require rounded.is_rounding_of(exact, places, rounding)
+  claim if rounding is :floor { rounded.is_at_most(exact) }
+  claim if rounding is :ceiling { exact.is_at_most(rounded) }
 }
