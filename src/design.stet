@@ -1,6 +1,10 @@
 // What the designer asks for: pieces that cover the turn once, and the conditions on them.
 import ./fraction { Fraction, whole }
-import ./statement { Quantity, Shape, Side, Span, Target, Travel, full_turn, wrapped }
+import ./layout { covers_turn, has_no_overlap, meets_next }
+import ./rational
+import ./statement {
+  Quantity, Shape, Side, Span, Target, Travel, add_turn, full_turn, is_in_turn, wrapped,
+}
 
 // Why a design can't be passed. Each reason is for the designer to read.
 pub type Refusal { pub reasons: List<Text> }
@@ -13,8 +17,14 @@ pub data Piece { line: Int, span: Span, shape: Shape, joint: Joint }
 
 pub data Condition { line: Int, side: Side, angle: Fraction, target: Target }
 
-// The pieces are in order of their starts, and the last one ends where the first one starts.
-pub data Design { travel: Travel, pieces: List<Piece>, conditions: List<Condition> }
+pub type Design {
+  pub readonly travel: Travel,
+  pub readonly pieces: List<Piece>,
+  pub readonly conditions: List<Condition>,
+}
+  // The pieces are in order, and cover the turn with no gap and no overlap.
+  claim covers_turn(@pieces.map(piece => piece.span))
+  claim every condition in @conditions { is_in_turn(condition.angle.value()) }
 
 data Outline { line: Int, span: Span, shape: Shape }
 
@@ -27,6 +37,7 @@ type Draft {
   conditions: List<Condition> = [],
   problems: List<Text> = [],
 }
+  claim every condition in @conditions { is_in_turn(condition.angle.value()) }
 
 pub fn read(text: Str) -> Design {
   var draft = Draft {}
@@ -68,7 +79,12 @@ fn repeated(what: Str, earlier_line: Int) -> statement.Unreadable {
 
 fn Draft.finish(self) -> Design {
   var problems = coverage_problems(@outlines), pieces = List<Piece>()
-  for outline in @outlines {
+  for index, outline in @outlines {
+    invariant if problems.is_empty() {
+      covers_turn(@outlines.map(each => each.span))
+        and pieces.map(each => each.span) == @outlines[..index].map(each => each.span)
+    }
+
     start = outline.span.start
     if (@joints.get(start) else @other_joints) is some(joint) {
       pieces.push(Piece { line: outline.line, span: outline.span, shape: outline.shape, joint })
@@ -93,27 +109,61 @@ fn Draft.finish(self) -> Design {
 
 // Names the gaps and overlaps among pieces that are in order of their starts.
 fn coverage_problems(outlines: [Outline]) -> List<Text> {
+  spec spans = outlines.map(outline => outline.span)
+  claim if result.is_empty() { covers_turn(spans) }
+
   if outlines.is_empty() { return ["missing: a move or a hold from 0 to 360"] }
 
   var problems = List<Text>()
-  for index, outline in outlines {
-    next = outlines[(index + 1) % outlines.size]
-    lap = if index + 1 == outlines.size { full_turn } else { 0 }
-    next_start = next.span.start.add(whole(lap))
-    end = outline.span.start.add(outline.span.length)
-    if next_start.is_below(end) {
-      problems.push("conflict: the pieces on lines {outline.line} and {next.line} overlap")
-    } else if end.is_below(next_start) and not is_covered(outlines, wrapped(end)) {
-      problems.push("missing: a move or a hold from {wrapped(end)} to {as_end(next.span.start)}")
+  for index in 0..outlines.size {
+    invariant if problems.is_empty() {
+      every done in 0..index { meets_next(spans, done) }
+    }
+
+    if problem_after(outlines, index) is some(problem) { problems.push(problem) }
+  }
+
+  proof if problems.is_empty() { layout.meeting_spans_cover_turn(spans) }
+  problems
+}
+
+fn problem_after(outlines: [Outline], index: Size) -> Text? {
+  spec spans = outlines.map(outline => outline.span)
+  proved require index < outlines.size
+  claim if result is none { meets_next(spans, index) }
+
+  is_last = index + 1 == outlines.size
+  (outline, next) = (outlines[index], outlines[if is_last { 0 } else { index + 1 }])
+  next_start = if is_last { add_turn(next.span.start) } else { next.span.start }
+  end = outline.span.end()
+  prove next_start.value().equals(layout.next_start(spans, index))
+  if next_start.is_below(end) {
+    return "conflict: the pieces on lines {outline.line} and {next.line} overlap"
+  }
+
+  if not end.is_below(next_start) { return none }
+
+  gap = wrapped(end)
+  proof if has_no_overlap(spans) {
+    layout.gap_is_within_two_turns(spans, index)
+    prove is_in_turn(gap.value())
+    layout.gap_is_uncovered(spans, index, gap.value())
+    prove every other, each in outlines { each.span.u_after(gap.value()) is none } by {
+      prove spans[other] == each.span
     }
   }
 
-  problems
+  if is_covered(outlines, gap) { return none }
+  "missing: a move or a hold from {gap} to {as_end(next.span.start)}"
 }
 
 // An earlier piece may overlap a short one, and go on past its end.
 fn is_covered(outlines: [Outline], angle: Fraction) -> Bool {
-  outlines.any(outline => wrapped(angle.sub(outline.span.start)).is_below(outline.span.length))
+  claim if result and is_in_turn(angle.value()) {
+    any outline in outlines { outline.span.u_after(angle.value()) is not none }
+  }
+
+  outlines.any(outline => outline.span.has(angle))
 }
 
 // People write the end of the turn as 360, and not as 0.
@@ -121,7 +171,7 @@ fn as_end(angle: Fraction) -> Fraction {
   if angle.is_zero() { whole(full_turn) } else { angle }
 }
 
-pub fn Piece.end(self) -> Fraction { as_end(wrapped(@span.start.add(@span.length))) }
+pub fn Piece.end(self) -> Fraction { as_end(wrapped(@span.end())) }
 
 pub fn Piece.name(self) -> Text {
   kind = if @shape is :hold { "hold" } else { "move" }

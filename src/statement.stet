@@ -1,5 +1,6 @@
 // Reads one line of a design file.
 import ./fraction { Fraction, whole }
+import ./rational { Rational }
 
 pub const full_turn = 360
 
@@ -17,7 +18,64 @@ pub type Side = at | before | after
 pub data Travel { low: Fraction, high: Fraction }
 
 // A stretch of the turn, in degrees. It may run on through 360.
-pub data Span { start: Fraction, length: Fraction }
+pub type Span { pub readonly start: Fraction, pub readonly length: Fraction }
+  claim is_in_turn(@start.value()) and @length.sign() > 0
+
+// From 0 to just short of 360.
+pub spec fn is_in_turn(angle: Rational) -> Bool {
+  rational.of(0).is_at_most(angle) and angle.is_below(rational.of(360))
+}
+
+pub spec fn a_turn_after(angle: Rational) -> Rational {
+  opaque
+  angle.plus(rational.of(360))
+}
+
+// The angle where the span stops, which may be past 360.
+pub spec fn Span.stop(self) -> Rational {
+  opaque
+
+  claim @start.value().is_below(result)
+
+  @start.value().plus(@length.value())
+}
+
+pub fn Span.end(self) -> Fraction {
+  claim result.value().equals(@stop()) by { unfold @stop() }
+
+  @start.add(@length)
+}
+
+// How far along the span an angle is, from 0 to 1, if the span goes on from there.
+pub spec fn Span.u_after(self, angle: Rational) -> Rational? {
+  reached = if angle.is_below(@start.value()) { a_turn_after(angle) } else { angle }
+  if reached.is_below(@stop()) { @u_of(reached) } else { none }
+}
+
+pub spec fn Span.u_of(self, angle: Rational) -> Rational {
+  opaque
+  angle.minus(@start.value()).over(@length.value())
+}
+
+// The degrees from the span's start forward to an angle.
+pub fn Span.distance_to(self, angle: Fraction) -> Fraction {
+  spec given = angle.value()
+  spec reached = if given.is_below(@start.value()) { a_turn_after(given) } else { given }
+  claim if is_in_turn(given) { result.value().equals(reached.minus(@start.value())) }
+
+  difference = angle.sub(@start)
+  proof if is_in_turn(given) { differences_wrap(given, @start.value(), difference.value()) }
+  wrapped(difference)
+}
+
+pub fn Span.has(self, angle: Fraction) -> Bool {
+  claim if is_in_turn(angle.value()) { result == (@u_after(angle.value()) is not none) } by {
+    stop_is_a_length_away(self, angle.value())
+    stop_is_a_length_away(self, a_turn_after(angle.value()))
+  }
+
+  @distance_to(angle).is_below(@length)
+}
 
 // The angle this far along the span, which may be past 360.
 pub fn Span.angle_at(self, u: Fraction) -> Fraction { @start.add(@length.mul(u)) }
@@ -37,12 +95,38 @@ pub type Unreadable { pub reason: Text }
 
 // Brings an angle that's less than a turn outside the range 0 to 360 into it. 360 itself becomes 0.
 pub fn wrapped(angle: Fraction) -> Fraction {
-  if angle.sign() < 0 { return angle.add(whole(full_turn)) }
-  if angle.is_below(whole(full_turn)) { angle } else { angle.sub(whole(full_turn)) }
+  spec given = angle.value()
+  spec found = result.value()
+  claim if is_in_turn(given) { result == angle }
+  claim if angle.sign() < 0 { found.equals(a_turn_after(given)) }
+  claim if rational.of(360).is_at_most(given) { a_turn_after(found).equals(given) }
+  claim if rational.of(0).is_at_most(given) and given.is_below(rational.of(720)) {
+    is_in_turn(found)
+  }
+
+  prove (angle.sign() < 0) == given.is_below(rational.of(0))
+  if angle.sign() < 0 { return add_turn(angle) }
+  if angle.is_below(whole(full_turn)) { angle } else { subtract_turn(angle) }
+}
+
+pub fn add_turn(angle: Fraction) -> Fraction {
+  claim result.value().equals(a_turn_after(angle.value())) by { unfold a_turn_after(angle.value()) }
+
+  angle.add(whole(full_turn))
+}
+
+fn subtract_turn(angle: Fraction) -> Fraction {
+  claim a_turn_after(result.value()).equals(angle.value()) by {
+    turns_cancel(result.value(), angle.value())
+  }
+
+  angle.sub(whole(full_turn))
 }
 
 // Returns none for a line that's blank or only a comment.
 pub fn read(line: Str) -> Statement? {
+  claim if succeeds and result is some(:conditions(_, angle, _)) { is_in_turn(angle.value()) }
+
   words = line.cut('#').0.words().list()
   keyword = try words.first()
   if Side.from_name(keyword) is some(side) { return read_conditions(side, words[1..]) }
@@ -76,6 +160,10 @@ fn read_number(word: Str) -> Fraction {
 }
 
 fn read_angle(word: Str) -> Fraction {
+  claim if succeeds {
+    rational.of(0).is_at_most(result.value()) and result.value().is_at_most(rational.of(360))
+  }
+
   angle = read_number(word)
   if angle.sign() < 0 or whole(full_turn).is_below(angle) {
     fail misread(word, "an angle from 0 to 360")
@@ -105,9 +193,15 @@ fn read_travel(low: Str, high: Str) -> Travel {
 }
 
 fn read_span(from: Str, to: Str) -> Span {
-  start = read_angle(from)
-  difference = read_angle(to).sub(start)
+  (start, end) = (read_angle(from), read_angle(to))
+  difference = end.sub(start)
+  prove rational.of(0).is_at_most(a_turn_after(difference.value())) by {
+    prove rational.of(-360).is_at_most(end.value().minus(start.value()))
+    prove rational.of(-360).is_at_most(difference.value())
+  }
+
   length = if difference.sign() < 0 { wrapped(difference) } else { difference }
+  prove rational.of(0).is_at_most(length.value())
   if length.is_zero() { fail Unreadable { reason: "the piece has no length" } }
   Span { start: wrapped(start), length }
 }
@@ -126,4 +220,45 @@ fn read_conditions(side: Side, words: [Str]) -> Statement {
   }
 
   :conditions(side, angle, targets)
+}
+
+proof fn turns_keep_order(a: Rational, b: Rational) {
+  about a_turn_after(a), a_turn_after(b)
+  claim a_turn_after(a).is_at_most(a_turn_after(b)) == a.is_at_most(b)
+}
+
+proof fn turns_leave_the_first(angle: Rational) {
+  about a_turn_after(angle)
+  claim rational.of(360).is_at_most(a_turn_after(angle)) == rational.of(0).is_at_most(angle)
+  claim rational.of(720).is_at_most(a_turn_after(angle)) == rational.of(360).is_at_most(angle)
+}
+
+proof fn differences_wrap(angle: Rational, start: Rational, difference: Rational) {
+  require is_in_turn(angle), is_in_turn(start), difference.equals(angle.minus(start))
+  claim (difference.top < 0) == angle.is_below(start)
+  claim difference.top < 0 or is_in_turn(difference)
+  claim a_turn_after(difference).equals(a_turn_after(angle).minus(start))
+
+  rational.sums_agree(difference, rational.of(360), angle.minus(start), rational.of(360))
+  prove angle.minus(start).plus(rational.of(360)).equals(a_turn_after(angle).minus(start))
+  prove angle.minus(start).is_at_most(angle)
+  prove rational.of(0).is_at_most(angle.minus(start)) == start.is_at_most(angle)
+  prove rational.of(0).is_at_most(difference) == (difference.top >= 0)
+  unfold a_turn_after(difference)
+}
+
+proof fn stop_is_a_length_away(span: Span, angle: Rational) {
+  claim angle.minus(span.start.value()).is_below(span.length.value()) == angle.is_below(span.stop())
+}
+
+proof fn turns_cancel(earlier: Rational, angle: Rational) {
+  spec turn = rational.of(360)
+
+  require earlier.equals(angle.minus(turn))
+
+  claim a_turn_after(earlier).equals(angle)
+
+  rational.sums_agree(earlier, turn, angle.minus(turn), turn)
+  prove angle.minus(turn).plus(turn).equals(angle)
+  unfold a_turn_after(earlier)
 }

@@ -1,0 +1,85 @@
+// What it means for spans to cover the turn once. Only claims use this.
+import ./rational { Rational }
+import ./statement { Span, a_turn_after, is_in_turn }
+
+// Each span stops just where the next one starts, and the last a turn after the first one's start.
+pub spec fn covers_turn(spans: [Span]) -> Bool {
+  spans.size > 0 and every index, span in spans { span.stop().equals(next_start(spans, index)) }
+}
+
+pub spec fn has_no_overlap(spans: [Span]) -> Bool {
+  every index, span in spans { span.stop().is_at_most(next_start(spans, index)) }
+}
+
+// A span stops short of the next one only if an overlap somewhere else may fill the gap.
+pub spec fn meets_next(spans: [Span], index: Int) -> Bool {
+  require 0 <= index < spans.size
+
+  (stop, next) = (spans[index].stop(), next_start(spans, index))
+  stop.is_at_most(next) and (next.is_at_most(stop) or not has_no_overlap(spans))
+}
+
+pub spec fn next_start(spans: [Span], index: Int) -> Rational {
+  require 0 <= index < spans.size
+
+  if index + 1 < spans.size {
+    spans[index + 1].start.value()
+  } else {
+    a_turn_after(spans[0].start.value())
+  }
+}
+
+pub proof fn spans_are_in_order(spans: [Span], earlier: Int, later: Int) {
+  decreases later
+  require has_no_overlap(spans), 0 <= earlier < spans.size, 0 <= later < spans.size
+  claim if earlier < later {
+    next_start(spans, earlier).is_at_most(spans[later].start.value())
+  }
+
+  if earlier + 1 < later { spans_are_in_order(spans, earlier, later - 1) }
+}
+
+pub proof fn spans_are_within_a_turn(spans: [Span], index: Int) {
+  require has_no_overlap(spans), 0 <= index < spans.size
+  claim spans[0].start.value().is_at_most(spans[index].start.value())
+  claim next_start(spans, index).is_at_most(a_turn_after(spans[0].start.value()))
+
+  spans_are_in_order(spans, 0, index)
+  spans_are_in_order(spans, index, spans.size - 1)
+  prove spans[spans.size - 1].stop().is_at_most(next_start(spans, spans.size - 1))
+}
+
+pub proof fn gap_is_within_two_turns(spans: [Span], index: Int) {
+  require has_no_overlap(spans), 0 <= index < spans.size
+  claim rational.of(0).is_at_most(spans[index].stop())
+  claim spans[index].stop().is_below(rational.of(720))
+
+  spans_are_within_a_turn(spans, index)
+  prove is_in_turn(spans[0].start.value()) and is_in_turn(spans[index].start.value())
+}
+
+// Where spans don't overlap, an angle that's between one and the next is on none of them.
+pub proof fn gap_is_uncovered(spans: [Span], index: Int, angle: Rational) {
+  require has_no_overlap(spans), 0 <= index < spans.size
+
+  spec stop = spans[index].stop()
+
+  require is_in_turn(angle), stop.equals(angle) or stop.equals(a_turn_after(angle))
+  require stop.is_below(next_start(spans, index))
+
+  claim every other, span in spans { span.u_after(angle) is none } by {
+    spans_are_in_order(spans, index, other)
+    spans_are_in_order(spans, other, index)
+    spans_are_within_a_turn(spans, index)
+    spans_are_within_a_turn(spans, other)
+  }
+}
+
+pub proof fn meeting_spans_cover_turn(spans: [Span]) {
+  require spans.size > 0, every index in 0..spans.size { meets_next(spans, index) }
+  claim covers_turn(spans)
+
+  prove every index, span in spans { span.stop().is_at_most(next_start(spans, index)) } by {
+    prove meets_next(spans, index)
+  }
+}
