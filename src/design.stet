@@ -1,7 +1,7 @@
 // What the designer asks for: pieces that cover the turn once, and the conditions on them.
 import ./fraction { Fraction, whole }
 import ./layout { covers_turn, has_no_overlap, meets_next }
-import ./rational
+import ./rational { Rational }
 import ./statement {
   Quantity, Shape, Side, Span, Target, Travel, add_turn, full_turn, is_in_turn, wrapped,
 }
@@ -23,8 +23,10 @@ pub type Design {
   pub readonly conditions: List<Condition>,
 }
   // The pieces are in order, and cover the turn with no gap and no overlap.
-  claim covers_turn(@pieces.map(piece => piece.span))
+  claim covers_turn(spans_of(@pieces))
   claim every condition in @conditions { is_in_turn(condition.angle.value()) }
+
+pub spec fn spans_of(pieces: [Piece]) -> [Span] { pieces.map(piece => piece.span) }
 
 data Outline { line: Int, span: Span, shape: Shape }
 
@@ -82,7 +84,7 @@ fn Draft.finish(self) -> Design {
   for index, outline in @outlines {
     invariant if problems.is_empty() {
       covers_turn(@outlines.map(each => each.span))
-        and pieces.map(each => each.span) == @outlines[..index].map(each => each.span)
+        and spans_of(pieces) == @outlines[..index].map(each => each.span)
     }
 
     start = outline.span.start
@@ -181,22 +183,85 @@ pub fn Piece.name(self) -> Text {
 // A place on a piece, where u runs from 0 at its start to 1 at its end.
 pub data Spot { piece: Size, u: Fraction }
 
+// Whether the spot is this far along this piece.
+pub spec fn Spot.is_at(self, piece: Int, u: Rational?) -> Bool {
+  @piece == piece and u is some(along) and @u.value().equals(along)
+}
+
+// Where on a piece a condition has to hold, for one side of its angle. It's none if it needn't.
+pub spec fn Condition.u_on(self, span: Span, is_after: Bool) -> Rational? {
+  if is_after {
+    if @side is :before { none } else { span.u_after(@angle.value()) }
+  } else {
+    if @side is :after { none } else { span.u_before(@angle.value()) }
+  }
+}
+
 // The end of the piece before this one, which is the other side of this one's joint.
 pub fn Design.before_joint(self, piece: Size) -> Spot {
+  claim if piece < @pieces.size {
+    result.is_at(layout.previous(spans_of(@pieces), piece), rational.of(1))
+  }
+
   Spot { piece: (piece + @pieces.size - 1) % @pieces.size, u: whole(1) }
 }
 
 // At a joint, this is the start of the later piece.
 pub fn Design.locate(self, angle: Fraction) -> Spot {
+  claim result.piece < @pieces.size
+  claim if is_in_turn(angle.value()) {
+    result.is_at(result.piece, @pieces[result.piece].span.u_after(angle.value()))
+  }
+
   started = @pieces.partition_point(piece => not angle.is_below(piece.span.start))
   piece = if started == 0 { @pieces.size - 1 } else { started - 1 }
-  span = @pieces[piece].span
-  Spot { piece, u: wrapped(angle.sub(span.start)).div(span.length) }
+  proof if is_in_turn(angle.value()) {
+    layout.last_started_has_angle(spans_of(@pieces), started, angle.value())
+  }
+
+  Spot { piece, u: @pieces[piece].span.u_at(angle) }
 }
 
 // The one or two places where a condition has to hold.
 pub fn Design.spots(self, condition: Condition) -> List<Spot> {
+  proved require is_in_turn(condition.angle.value())
+  claim result.size > 0
+
+  // No place where it has to hold is left out.
+  claim every index, piece in @pieces {
+    every is_after: Bool {
+      if condition.u_on(piece.span, is_after) is some(u) {
+        any spot in result { spot.is_at(index, u) }
+      }
+    }
+  }
+
+  // And it's asked for nowhere else.
+  claim every spot in result {
+    spot.piece < @pieces.size
+      and (spot.is_at(spot.piece, condition.u_on(@pieces[spot.piece].span, true))
+        or spot.is_at(spot.piece, condition.u_on(@pieces[spot.piece].span, false)))
+  }
+
   spot = @locate(condition.angle)
+  proof {
+    (spans, angle) = (spans_of(@pieces), condition.angle.value())
+    prove spot.u.is_zero() == spot.u.value().equals(rational.of(0))
+    earlier = if spot.u.is_zero() { layout.previous(spans, spot.piece) } else { spot.piece }
+    layout.side_before(spans, spot.piece, angle)
+    prove every other, piece in @pieces {
+      other == spot.piece or piece.span.u_after(angle) is none
+    } by {
+      layout.one_span_goes_on(spans, spot.piece, other, angle)
+    }
+
+    prove every other, piece in @pieces {
+      other == earlier or piece.span.u_before(angle) is none
+    } by {
+      layout.one_span_leads_up(spans, earlier, other, angle)
+    }
+  }
+
   if not spot.u.is_zero() { return [spot] }
   match condition.side {
     :at => [spot, @before_joint(spot.piece)]

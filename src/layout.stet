@@ -29,6 +29,11 @@ pub spec fn next_start(spans: [Span], index: Int) -> Rational {
   }
 }
 
+// The span that stops where this one starts.
+pub spec fn previous(spans: [Span], index: Int) -> Int {
+  if index == 0 { spans.size - 1 } else { index - 1 }
+}
+
 pub proof fn spans_are_in_order(spans: [Span], earlier: Int, later: Int) {
   decreases later
   require has_no_overlap(spans), 0 <= earlier < spans.size, 0 <= later < spans.size
@@ -82,4 +87,62 @@ pub proof fn meeting_spans_cover_turn(spans: [Span]) {
   prove every index, span in spans { span.stop().is_at_most(next_start(spans, index)) } by {
     prove meets_next(spans, index)
   }
+}
+
+// An angle is on the last span that has started by then, or else on the one that runs through 360.
+pub proof fn last_started_has_angle(spans: [Span], started: Int, angle: Rational) {
+  require covers_turn(spans), is_in_turn(angle), 0 <= started <= spans.size
+  require started == 0 or spans[started - 1].start.value().is_at_most(angle)
+  require started == spans.size or angle.is_below(spans[started].start.value())
+  claim spans[previous(spans, started)].u_after(angle) is not none
+
+  index = previous(spans, started)
+  prove spans[index].stop().equals(next_start(spans, index))
+  prove is_in_turn(spans[0].start.value())
+  spans_are_within_a_turn(spans, index)
+}
+
+pub proof fn one_span_goes_on(spans: [Span], index: Int, other: Int, angle: Rational) {
+  require covers_turn(spans), is_in_turn(angle), 0 <= index < spans.size, 0 <= other < spans.size
+  require spans[index].u_after(angle) is not none
+  claim other == index or spans[other].u_after(angle) is none
+
+  spans_are_in_order(spans, index, other)
+  spans_are_in_order(spans, other, index)
+  spans_are_within_a_turn(spans, index)
+  spans_are_within_a_turn(spans, other)
+}
+
+pub proof fn one_span_leads_up(spans: [Span], index: Int, other: Int, angle: Rational) {
+  require covers_turn(spans), is_in_turn(angle), 0 <= index < spans.size, 0 <= other < spans.size
+  require spans[index].u_before(angle) is not none
+  claim other == index or spans[other].u_before(angle) is none
+
+  spans_are_in_order(spans, index, other)
+  spans_are_in_order(spans, other, index)
+  spans_are_within_a_turn(spans, index)
+  spans_are_within_a_turn(spans, other)
+}
+
+// Inside a span, both sides of an angle are the same place. At its start, the side before is the
+// end of the previous span.
+pub proof fn side_before(spans: [Span], index: Int, angle: Rational) {
+  require covers_turn(spans), is_in_turn(angle), 0 <= index < spans.size
+  require spans[index].u_after(angle) is not none
+
+  spec after = spans[index].u_after(angle) else rational.of(0)
+  claim if not after.equals(rational.of(0)) { spans[index].u_before(angle) == after }
+  claim if after.equals(rational.of(0)) {
+    spans[previous(spans, index)].u_before(angle) is some(u) and u.equals(rational.of(1))
+  }
+
+  (span, earlier) = (spans[index], spans[previous(spans, index)])
+  prove earlier.stop().equals(next_start(spans, previous(spans, index)))
+  prove span.stop().equals(next_start(spans, index))
+  spans_are_within_a_turn(spans, index)
+  spans_are_within_a_turn(spans, previous(spans, index))
+  statement.u_runs_from_0_to_1(span, angle)
+  statement.u_runs_from_0_to_1(span, a_turn_after(angle))
+  statement.u_runs_from_0_to_1(earlier, angle)
+  statement.u_runs_from_0_to_1(earlier, a_turn_after(angle))
 }

@@ -65,6 +65,11 @@ pub proof fn products_agree(a: Rational, b: Rational, same_a: Rational, same_b: 
   claim a.times(b).equals(same_a.times(same_b))
 }
 
+pub proof fn quotients_agree(a: Rational, same: Rational, divisor: Rational) {
+  require a.equals(same), divisor.top > 0
+  claim a.over(divisor).equals(same.over(divisor))
+}
+
 pub proof fn rounding_has_a_side(rounded: Rational, exact: Rational, places: Int, rounding: Round) {
   require rounded.is_rounding_of(exact, places, rounding)
   claim if rounding is :floor { rounded.is_at_most(exact) }

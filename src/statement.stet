@@ -52,6 +52,12 @@ pub spec fn Span.u_after(self, angle: Rational) -> Rational? {
   if reached.is_below(@stop()) { @u_of(reached) } else { none }
 }
 
+// The same, if the span leads up to the angle.
+pub spec fn Span.u_before(self, angle: Rational) -> Rational? {
+  reached = if angle.is_at_most(@start.value()) { a_turn_after(angle) } else { angle }
+  if reached.is_at_most(@stop()) { @u_of(reached) } else { none }
+}
+
 pub spec fn Span.u_of(self, angle: Rational) -> Rational {
   opaque
   angle.minus(@start.value()).over(@length.value())
@@ -75,6 +81,21 @@ pub fn Span.has(self, angle: Fraction) -> Bool {
   }
 
   @distance_to(angle).is_below(@length)
+}
+
+// How far along the span an angle is.
+pub fn Span.u_at(self, angle: Fraction) -> Fraction {
+  spec given = angle.value()
+  claim if is_in_turn(given) and @u_after(given) is some(u) { result.value().equals(u) }
+
+  distance = @distance_to(angle)
+  proof if is_in_turn(given) {
+    reached = if given.is_below(@start.value()) { a_turn_after(given) } else { given }
+    rational.quotients_agree(distance.value(), reached.minus(@start.value()), @length.value())
+    unfold @u_of(reached)
+  }
+
+  distance.div(@length)
 }
 
 // The angle this far along the span, which may be past 360.
@@ -261,4 +282,12 @@ proof fn turns_cancel(earlier: Rational, angle: Rational) {
   rational.sums_agree(earlier, turn, angle.minus(turn), turn)
   prove angle.minus(turn).plus(turn).equals(angle)
   unfold a_turn_after(earlier)
+}
+
+pub proof fn u_runs_from_0_to_1(span: Span, angle: Rational) {
+  spec u = span.u_of(angle)
+  claim rational.of(0).is_at_most(u) == span.start.value().is_at_most(angle)
+  claim u.is_at_most(rational.of(0)) == angle.is_at_most(span.start.value())
+  claim rational.of(1).is_at_most(u) == span.stop().is_at_most(angle)
+  claim u.is_at_most(rational.of(1)) == angle.is_at_most(span.stop())
 }
