@@ -9,7 +9,7 @@ import ./statement { Quantity }
 pub type Cam { pub readonly design: Design, pub readonly lifts: List<Curve> }
   claim @lifts.size == @design.pieces.size
   // Every stated condition holds, and every joint is as smooth as it was asked to be.
-  claim audit.meets_conditions(@design, @lifts) and audit.has_smooth_joints(@design, @lifts)
+  claim audit.conditions_hold(@design, @lifts) and audit.joints_are_smooth(@design, @lifts)
   // A hold's lift is a constant.
   claim every index, piece in @design.pieces {
     if piece.shape is :hold { @lifts[index].numerator.degree() == 0 }
@@ -20,6 +20,8 @@ pub type Cam { pub readonly design: Design, pub readonly lifts: List<Curve> }
   }
 
 pub fn Cam.new(take design: Design) -> Cam {
+  claim if succeeds { result.design == design }
+
   lifts = solver.solve(design)
   if not (audit.meets_conditions(design, lifts) and audit.has_smooth_joints(design, lifts)) {
     panic("the solver's answer doesn't meet the design")

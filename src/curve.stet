@@ -220,3 +220,10 @@ proof fn terms_add_up(fractions: [Fraction], tops: [Integer], bottom: Int, u: Ra
     bottom: bottom * big.power(u.bottom, tops.size - 1),
   })
 }
+
+pub proof fn high_derivatives_vanish(curve: Curve, order: Int, length: Rational, u: Rational) {
+  require order > curve.numerator.degree(), length.top > 0
+  claim curve.derivative(order, length, u).equals(rational.of(0))
+
+  unfold curve.derivative(order, length, u)
+}

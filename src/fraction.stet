@@ -89,6 +89,13 @@ pub fn Fraction.is_below(self, other: Fraction) -> Bool {
   @top.mul(other.bottom).compare(other.top.mul(@bottom)) < 0
 }
 
+// The same as `==`, but proofs can use it either way, since they don't know of lowest terms.
+pub fn Fraction.equals(self, other: Fraction) -> Bool {
+  claim result == @value().equals(other.value())
+
+  not @is_below(other) and not other.is_below(self)
+}
+
 fn power_of_ten(exponent: Size) -> Integer { Integer.from_int(10).pow(exponent) }
 
 // One unit in the last of this many decimal places.
