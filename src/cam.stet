@@ -3,6 +3,7 @@ import ./audit
 import ./curve { Curve }
 import ./design { Design, Refusal }
 import ./overshoot
+import ./rational { Rational }
 import ./solver
 import ./statement { Quantity }
 
@@ -32,8 +33,48 @@ pub fn Cam.new(take design: Design) -> Cam {
   Cam { design, lifts }
 }
 
+// The pusher's position, speed or acceleration, where u runs from 0 to 1 across the piece.
+pub spec fn Cam.motion(self, piece: Int, quantity: Quantity, u: Rational) -> Rational {
+  require 0 <= piece < @lifts.size
+
+  audit.motion(@design, @lifts, piece, quantity.order, u)
+}
+
+// Whether the quantity is from `low` to `high`, all the way across every piece.
+pub spec fn Cam.stays_within(self, quantity: Quantity, low: Rational, high: Rational) -> Bool {
+  every piece in 0..@lifts.size {
+    every u: Rational {
+      if u.is_from_0_to_1() { @motion(piece, quantity, u).is_between(low, high) }
+    }
+  }
+}
+
+// Rules 3 and 4 again, as what the pusher does.
+pub proof fn holds_are_still(cam: Cam, piece: Int, u: Rational) {
+  require 0 <= piece < cam.lifts.size, cam.design.pieces[piece].shape is :hold
+  claim cam.motion(piece, :position, u) == cam.motion(piece, :position, rational.of(0))
+  claim cam.motion(piece, :speed, u).top == 0 and cam.motion(piece, :acceleration, u).top == 0
+}
+
+pub proof fn travel_is_kept(cam: Cam) {
+  spec travel = cam.design.travel
+  claim cam.stays_within(:position, travel.low.value(), travel.high.value())
+
+  prove every piece in 0..cam.lifts.size {
+    every u: Rational {
+      if u.is_from_0_to_1() {
+        cam.motion(piece, :position, u).is_between(travel.low.value(), travel.high.value())
+      }
+    }
+  } by {
+    curve.value_is_derivative_0(cam.lifts[piece], cam.design.pieces[piece].span.length.value(), u)
+    curve.limits_hold_at(cam.lifts[piece], travel.low, travel.high, u)
+  }
+}
+
 pub fn Cam.curve(self, piece: Size, quantity: Quantity) -> Curve {
   require piece < @lifts.size
+  claim every u: Rational { result.value(u) == @motion(piece, quantity, u) }
 
   @lifts[piece].differentiated(quantity.order, @design.pieces[piece].span.length)
 }

@@ -119,8 +119,7 @@ pub fn Curve.differentiated(self, order: Size, length: Fraction) -> Curve {
   }
 
   prove every u: Rational { curve.value(u) == curve.derivative(0, length.value(), u) } by {
-    polynomial.value_is_derivative_0(curve.numerator.coefficients, point_of(u))
-    unfold curve.derivative(0, length.value(), u)
+    value_is_derivative_0(curve, length.value(), u)
   }
 
   curve
@@ -226,4 +225,19 @@ pub proof fn high_derivatives_vanish(curve: Curve, order: Int, length: Rational,
   claim curve.derivative(order, length, u).equals(rational.of(0))
 
   unfold curve.derivative(order, length, u)
+}
+
+pub proof fn value_is_derivative_0(curve: Curve, length: Rational, u: Rational) {
+  require length.top > 0
+  claim curve.derivative(0, length, u) == curve.value(u)
+
+  polynomial.value_is_derivative_0(curve.numerator.coefficients, point_of(u))
+  unfold curve.derivative(0, length, u)
+}
+
+pub proof fn limits_hold_at(curve: Curve, low: Fraction, high: Fraction, u: Rational) {
+  require curve.never_below(low), curve.never_above(high)
+  claim if u.is_from_0_to_1() { curve.value(u).is_between(low.value(), high.value()) }
+
+  prove u.is_from_0_to_1() == signs.is_from_0_to_1(point_of(u))
 }

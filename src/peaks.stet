@@ -1,8 +1,9 @@
 // Guaranteed bounds on the size of the pusher's speed and acceleration.
 import ./audit
 import ./cam { Cam }
-import ./curve { Curve }
+import ./curve { Curve, limits_hold_at }
 import ./fraction { Fraction, last_place, whole }
+import ./rational { Rational }
 import ./statement { Quantity }
 import ./turning
 
@@ -11,7 +12,7 @@ pub data Peak { bound: Fraction, reached: Fraction, angle: Fraction }
 
 // The bound is the lowest number with this many decimal places that holds on every piece.
 pub fn peak(cam: Cam, quantity: Quantity, places: Size) -> Peak {
-  claim every index in 0..cam.lifts.size { never_exceeds(cam.curve(index, quantity), result.bound) }
+  claim is_bound(result.bound.value(), cam, quantity)
 
   curves = List.filled_by(cam.lifts.size, index => cam.curve(index, quantity))
   var reached = whole(0), angle = whole(0)
@@ -31,24 +32,48 @@ pub fn peak(cam: Cam, quantity: Quantity, places: Size) -> Peak {
   Peak { bound, reached, angle }
 }
 
-pub spec fn never_exceeds(curve: Curve, bound: Fraction) -> Bool {
-  curve.never_above(bound) and curve.never_below(bound.neg())
+// Whether the quantity never exceeds the bound, in either direction.
+pub spec fn is_bound(bound: Rational, cam: Cam, quantity: Quantity) -> Bool {
+  cam.stays_within(quantity, bound.negated(), bound)
 }
 
 fn exceeds(curve: Curve, bound: Fraction) -> Bool {
-  claim result or never_exceeds(curve, bound)
+  claim result or every u: Rational {
+    if u.is_from_0_to_1() {
+      curve.value(u).is_between(bound.value().negated(), bound.value())
+    }
+  }
 
-  curve.goes_above(bound) or curve.goes_below(bound.neg())
+  low = bound.neg()
+  if curve.goes_above(bound) or curve.goes_below(low) { return true }
+  prove every u: Rational {
+    if u.is_from_0_to_1() { curve.value(u).is_between(low.value(), bound.value()) }
+  } by {
+    limits_hold_at(curve, low, bound, u)
+  }
+
+  false
 }
 
 // The joints where the speed changes at once, so that no bound on acceleration holds there.
 pub fn speed_jumps(cam: Cam) -> List<Fraction> {
+  claim result == jumping(cam, cam.lifts.size).map(index => cam.design.pieces[index].span.start)
+
   var angles = List<Fraction>()
   for index, piece in cam.design.pieces {
+    invariant angles == jumping(cam, index).map(each => cam.design.pieces[each].span.start)
+
     if not audit.is_continuous(cam.design, cam.lifts, index, Quantity.speed.order) {
       angles.push(piece.span.start)
     }
   }
 
   angles
+}
+
+// Of the first so many pieces, those that start with a jump in speed.
+pub spec fn jumping(cam: Cam, count: Int) -> [Int] {
+  require count <= cam.lifts.size
+
+  range_list(0, count).filter(piece => not audit.sides_agree(cam.design, cam.lifts, piece, 1))
 }

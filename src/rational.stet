@@ -17,6 +17,12 @@ pub spec fn Rational.equals(self, other: Rational) -> Bool {
 
 pub spec fn Rational.is_below(self, other: Rational) -> Bool { not other.is_at_most(self) }
 
+pub spec fn Rational.is_between(self, low: Rational, high: Rational) -> Bool {
+  low.is_at_most(self) and @is_at_most(high)
+}
+
+pub spec fn Rational.is_from_0_to_1(self) -> Bool { @is_between(of(0), of(1)) }
+
 pub spec fn Rational.negated(self) -> Rational { Rational { top: -@top, bottom: @bottom } }
 
 pub spec fn Rational.plus(self, other: Rational) -> Rational {
@@ -53,6 +59,10 @@ proof fn order_is_total(a: Rational, b: Rational) {
 proof fn order_is_transitive(a: Rational, b: Rational, c: Rational) {
   about a.is_at_most(b), b.is_at_most(c)
   claim if a.is_at_most(b) and b.is_at_most(c) { a.is_at_most(c) }
+}
+
+pub proof fn negating_reverses_order(a: Rational, b: Rational) {
+  claim b.negated().is_at_most(a.negated()) == a.is_at_most(b)
 }
 
 pub proof fn sums_agree(a: Rational, b: Rational, same_a: Rational, same_b: Rational) {
