@@ -77,3 +77,10 @@ pub spec fn jumping(cam: Cam, count: Int) -> [Int] {
 
   range_list(0, count).filter(piece => not audit.sides_agree(cam.design, cam.lifts, piece, 1))
 }
+
+pub proof fn higher_is_bound(higher: Rational, bound: Rational, cam: Cam, quantity: Quantity) {
+  require is_bound(bound, cam, quantity), bound.is_at_most(higher)
+  claim is_bound(higher, cam, quantity)
+
+  rational.negating_reverses_order(bound, higher)
+}

@@ -2,7 +2,9 @@
 import ./cam { Cam }
 import ./curve { Curve }
 import ./fraction { Fraction, whole }
-import ./peaks { Peak }
+import ./numerals
+import ./peaks
+import ./rational
 import ./statement { Quantity, full_turn, wrapped }
 import ./turning
 
@@ -53,26 +55,56 @@ pub fn turning_points(cam: Cam, places: Size) -> Text {
 }
 
 pub fn peak_bounds(cam: Cam, places: Size) -> Text {
-  speed = describe(peaks.peak(cam, :speed, places), places)
-  acceleration = describe(peaks.peak(cam, :acceleration, places), places)
-  var text = "Peaks, in either direction\n  speed per degree: {speed}\n"
-  jumps = peaks.speed_jumps(cam).map(angle => "{angle}")
-  if jumps.is_empty() {
-    text.add("  acceleration per degree^2: {acceleration}\n")
-  } else {
-    text.add(
-      "  acceleration per degree^2: unbounded, since the speed jumps at {jumps.join(", ")}\n"
-    )
-    text.add("    between the jumps: {acceleration}\n")
-  }
-
-  text
+  "Peaks, in either direction\n{speed_line(cam, places)}{acceleration_lines(cam, places)}"
 }
 
-fn describe(peak: Peak, places: Size) -> Text {
-  angle = wrapped(peak.angle.rounded(3, :half_even))
+fn speed_line(cam: Cam, places: Size) -> Text {
+  claim states_bound(result, "  speed per degree: at most ", cam, :speed)
+
+  peak_line("  speed per degree: at most ", cam, :speed, places)
+}
+
+fn acceleration_lines(cam: Cam, places: Size) -> Text {
+  claim if peaks.jumping(cam, cam.lifts.size).size == 0 {
+    states_bound(result, "  acceleration per degree^2: at most ", cam, :acceleration)
+  } else {
+    result.starts_with("  acceleration per degree^2: unbounded")
+  }
+
+  jumps = peaks.speed_jumps(cam).map(angle => "{angle}")
+  if jumps.is_empty() {
+    return peak_line("  acceleration per degree^2: at most ", cam, :acceleration, places)
+  }
+
+  "  acceleration per degree^2: unbounded, since the speed jumps at {jumps.join(", ")}\n"
+    + peak_line("    between the jumps: at most ", cam, :acceleration, places)
+}
+
+fn peak_line(label: Str, cam: Cam, quantity: Quantity, places: Size) -> Text {
+  claim states_bound(result, label, cam, quantity)
+
+  peak = peaks.peak(cam, quantity, places)
+  bound = peak.bound.decimal(places, :ceiling)
   reached = peak.reached.decimal(places, :floor)
-  "at most {peak.bound.decimal(places, :ceiling)}, and reaches {reached} near {angle} degrees"
+  angle = wrapped(peak.angle.rounded(3, :half_even))
+  line = "{label}{bound}, and reaches {reached} near {angle} degrees\n"
+  proof if numerals.value(bound) is some(shown) {
+    rational.rounding_has_a_side(shown, peak.bound.value(), places, :ceiling)
+    peaks.higher_is_bound(shown, peak.bound.value(), cam, quantity)
+    end = label.size + bound.size
+    prove line.bytes[end] == ',' and line.bytes[label.size..end] == bound.bytes
+  }
+
+  line
+}
+
+// The line has the label, and then up to a comma, a number that the quantity never exceeds.
+spec fn states_bound(line: [u8], label: [u8], cam: Cam, quantity: Quantity) -> Bool {
+  line.starts_with(label) and any end in label.size..line.size {
+    line[end] == ','
+      and numerals.value(line[label.size..end]) is some(bound)
+      and peaks.is_bound(bound, cam, quantity)
+  }
 }
 
 // A fine step makes a long table, so each line is passed on as it's made. Where a value jumps at a
