@@ -23,6 +23,9 @@ pub type Cam { pub readonly design: Design, pub readonly lifts: List<Curve> }
 pub fn Cam.new(take design: Design) -> Cam {
   claim if succeeds { result.design == design }
 
+  // A design that can be solved is refused only if it really leaves its travel.
+  claim if fails and solver.solve(design) returns lifts { overshoot.leaves_travel(design, lifts) }
+
   lifts = solver.solve(design)
   if not (audit.meets_conditions(design, lifts) and audit.has_smooth_joints(design, lifts)) {
     panic("the solver's answer doesn't meet the design")

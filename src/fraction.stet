@@ -89,6 +89,11 @@ pub fn Fraction.is_below(self, other: Fraction) -> Bool {
   @top.mul(other.bottom).compare(other.top.mul(@bottom)) < 0
 }
 
+// Returns -1, 0 or 1.
+pub fn Fraction.compare(self, other: Fraction) -> Int {
+  if @is_below(other) { -1 } else if other.is_below(self) { 1 } else { 0 }
+}
+
 // The same as `==`, but proofs can use it either way, since they don't know of lowest terms.
 pub fn Fraction.equals(self, other: Fraction) -> Bool {
   claim result == @value().equals(other.value())

@@ -36,3 +36,10 @@ test "a dip at an irrational angle is found" {
     "overshoot: line 3: the move from 0 to 360 goes below -6.9282, and reaches -6.928203 near 283.923 degrees",
   ]
 }
+
+test "on a piece that runs through 360, the angle starts again from 0" {
+  moves = "move 345 75\nhold 75 345\njoint 345 C0\njoint 75 C1\nat 75 position 0\n"
+  expect overshoots("{moves}at 30 position 27/8\ntravel 0 3.5") == [
+    "overshoot: line 1: the move from 345 to 75 goes above 3.5, and reaches 3.999999 near 15 degrees",
+  ]
+}

@@ -1,6 +1,7 @@
 // Isolates the places where a polynomial changes sign, by halving and Descartes' rule of signs.
 import ./fraction { Fraction, ratio, whole }
 import ./polynomial { Polynomial }
+import ./rational { Rational }
 import ./signs
 import ./squares
 
@@ -11,6 +12,9 @@ pub type Crossing {
   pub readonly high: Fraction,
   pub readonly sign_before: Int,
 }
+  claim is_inside(@low) and is_inside(@high)
+
+spec fn is_inside(u: Fraction) -> Bool { u.value().is_from_0_to_1() }
 
 // Every change of sign strictly between 0 and 1, in order.
 pub fn crossings(original: Polynomial) -> List<Crossing> {
@@ -20,6 +24,8 @@ pub fn crossings(original: Polynomial) -> List<Crossing> {
   var found = List<Crossing>()
   var pending: List<(Polynomial, Fraction, Fraction)> = [(copy simple, whole(0), whole(1))]
   while pending.pop() is some((part, low, high)) {
+    invariant every each in pending { is_inside(each.1) and is_inside(each.2) }
+
     count = variations(part)
     if count == 1 {
       found.push(Crossing { simple, low, high, sign_before: first_sign(part) })
@@ -58,9 +64,25 @@ fn variations(part: Polynomial) -> Int {
   count
 }
 
-fn halfway(low: Fraction, high: Fraction) -> Fraction { low.add(high).mul(ratio(1, 2)) }
+fn halfway(low: Fraction, high: Fraction) -> Fraction {
+  claim if is_inside(low) and is_inside(high) { is_inside(result) }
 
-pub fn Crossing.middle(self) -> Fraction { halfway(@low, @high) }
+  (sum, half) = (low.add(high), ratio(1, 2))
+  proof if is_inside(low) and is_inside(high) {
+    exact_sum = low.value().plus(high.value())
+    exact_half = Rational { top: 1, bottom: 2 }
+    rational.products_agree(sum.value(), half.value(), exact_sum, exact_half)
+    mean_is_inside(low.value(), high.value())
+  }
+
+  sum.mul(half)
+}
+
+pub fn Crossing.middle(self) -> Fraction {
+  claim is_inside(result)
+
+  halfway(@low, @high)
+}
 
 pub fn Crossing.is_exact(self) -> Bool { @low == @high }
 
@@ -78,4 +100,9 @@ pub fn Crossing.narrow_to(edit self, width: Fraction) {
 
   // allow(slow-guard): two comparisons cost less than the evaluation that follows them
   while width.is_below(@high.sub(@low)) { @split_at(@middle()) }
+}
+
+proof fn mean_is_inside(a: Rational, b: Rational) {
+  require a.is_from_0_to_1(), b.is_from_0_to_1()
+  claim a.plus(b).times(Rational { top: 1, bottom: 2 }).is_from_0_to_1()
 }

@@ -46,11 +46,19 @@ fn first_direction(curve: Curve) -> Int { roots.first_sign(curve.numerator.deriv
 
 pub data Sample { u: Fraction, value: Fraction }
 
+pub spec fn Sample.is_on(self, curve: Curve) -> Bool {
+  @u.value().is_from_0_to_1() and @value.value().equals(curve.value(@u.value()))
+}
+
 // The curve's exact value at some u, where it's within `tolerance` of its highest, or of its lowest
 // if `direction` is -1.
 pub fn extreme(curve: Curve, direction: Int, tolerance: Fraction) -> Sample {
+  claim result.is_on(curve)
+
   var best = Sample { u: whole(0), value: curve.at(whole(0)) }
   for u in turns(curve, tolerance).map(crossing => crossing.middle()) + [whole(1)] {
+    invariant best.is_on(curve)
+
     value = curve.at(u)
     if value.sub(best.value).sign() == direction { best = Sample { u, value } }
   }
