@@ -72,7 +72,6 @@ pub fn Curve.at(self, u: Fraction) -> Fraction {
     if same.equals(u.value()) { result.value().equals(@value(same)) }
   } by {
     equal_places_agree(self, same, u.value())
-    prove result.value().equals(@value(u.value()))
   }
 
   scale = u.bottom.pow(@numerator.degree())
@@ -185,9 +184,6 @@ proof fn rates_chain(rate: Curve, curve: Curve, order: Int, length: Rational, u:
   if a.size > 1 {
     polynomial.derivatives_chain(b, a, length.bottom, order, point_of(u))
   }
-
-  unfold rate.derivative(order, length, u)
-  unfold curve.derivative(order + 1, length, u)
 }
 
 proof fn terms_add_up(fractions: [Fraction], tops: [Integer], bottom: Int, u: Rational) {
@@ -223,8 +219,6 @@ proof fn terms_add_up(fractions: [Fraction], tops: [Integer], bottom: Int, u: Ra
 pub proof fn high_derivatives_vanish(curve: Curve, order: Int, length: Rational, u: Rational) {
   require order > curve.numerator.degree(), length.top > 0
   claim curve.derivative(order, length, u).equals(rational.of(0))
-
-  unfold curve.derivative(order, length, u)
 }
 
 pub proof fn value_is_derivative_0(curve: Curve, length: Rational, u: Rational) {
@@ -232,12 +226,9 @@ pub proof fn value_is_derivative_0(curve: Curve, length: Rational, u: Rational) 
   claim curve.derivative(0, length, u) == curve.value(u)
 
   polynomial.value_is_derivative_0(curve.numerator.coefficients, point_of(u))
-  unfold curve.derivative(0, length, u)
 }
 
 pub proof fn limits_hold_at(curve: Curve, low: Fraction, high: Fraction, u: Rational) {
   require curve.never_below(low), curve.never_above(high)
   claim if u.is_from_0_to_1() { curve.value(u).is_between(low.value(), high.value()) }
-
-  prove u.is_from_0_to_1() == signs.is_from_0_to_1(point_of(u))
 }

@@ -125,6 +125,7 @@ fn coverage_problems(outlines: [Outline]) -> List<Text> {
     if problem_after(outlines, index) is some(problem) { problems.push(problem) }
   }
 
+  // With no overlap anywhere, no gap was let off as covered.
   proof if problems.is_empty() { layout.meeting_spans_cover_turn(spans) }
   problems
 }
@@ -150,9 +151,7 @@ fn problem_after(outlines: [Outline], index: Size) -> Text? {
     layout.gap_is_within_two_turns(spans, index)
     prove is_in_turn(gap.value())
     layout.gap_is_uncovered(spans, index, gap.value())
-    prove every other, each in outlines { each.span.u_after(gap.value()) is none } by {
-      prove spans[other] == each.span
-    }
+    prove every other, each in outlines { each.span.u_after(gap.value()) is none }
   }
 
   if is_covered(outlines, gap) { return none }

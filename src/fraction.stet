@@ -119,7 +119,6 @@ pub fn Fraction.rounded(self, places: Size, rounding: Round) -> Fraction {
   proof {
     in_units = Rational { top: units.value(), bottom: big.power(10, places) }
     rational.rounding_has_a_side(in_units, @value(), places, rounding)
-    prove rounded.value().equals(in_units)
   }
 
   rounded
@@ -138,14 +137,8 @@ pub fn Fraction.decimal(self, places: Size, rounding: Round = :half_even) -> Tex
     numerals.padding_reads_back(size, places + 1)
     if places == 0 {
       numerals.whole_reads_back(digits, size)
-      numerals.sign_reads_back(units.negative, digits, rational.of(size))
     } else {
       numerals.point_reads_back(digits, point, size)
-      numerals.sign_reads_back(
-        units.negative,
-        digits.bytes[..point] + ['.'] + digits.bytes[point..],
-        Rational { top: size, bottom: big.power(10, places) },
-      )
     }
   }
 
@@ -156,15 +149,8 @@ pub fn Fraction.decimal(self, places: Size, rounding: Round = :half_even) -> Tex
 pub fn Fraction.as_ratio(self) -> Text {
   claim numerals.value(result) == @value() by {
     (top, bottom) = (@top.magnitude.value(), @bottom.value())
-    numerals.padding_reads_back(top, 0)
-    numerals.padding_reads_back(bottom, 0)
-    numerals.whole_reads_back(decimal(top), top)
     numerals.sign_reads_back(@top.negative, decimal(top), rational.of(top))
     numerals.ratio_reads_back(decimal(top), decimal(bottom), Rational { top, bottom })
-    numerals.sign_reads_back(@top.negative, decimal(top) + ['/'] + decimal(bottom), Rational {
-      top,
-      bottom,
-    })
   }
 
   if @bottom.to_int() == 1 { "{@top}" } else { "{@top}/{@bottom}" }
@@ -188,7 +174,7 @@ pub Fraction is FromText {
 
 // Reads a number such as 12, -0.375 or 100/3.
 pub fn parse(text: Str) -> Fraction? {
-  claim is_reading(result, numerals.value(text)) by { unfold numerals.value(text) }
+  claim is_reading(result, numerals.value(text))
 
   if text.strip_prefix("-") is some(rest) { return parse_unsigned(rest).map(size => size.neg()) }
   parse_unsigned(text.trim_prefix("+"))

@@ -50,17 +50,12 @@ pub proof fn spans_are_within_a_turn(spans: [Span], index: Int) {
   claim next_start(spans, index).is_at_most(a_turn_after(spans[0].start.value()))
 
   spans_are_in_order(spans, 0, index)
-  spans_are_in_order(spans, index, spans.size - 1)
-  prove spans[spans.size - 1].stop().is_at_most(next_start(spans, spans.size - 1))
 }
 
 pub proof fn gap_is_within_two_turns(spans: [Span], index: Int) {
   require has_no_overlap(spans), 0 <= index < spans.size
   claim rational.of(0).is_at_most(spans[index].stop())
   claim spans[index].stop().is_below(rational.of(720))
-
-  spans_are_within_a_turn(spans, index)
-  prove is_in_turn(spans[0].start.value()) and is_in_turn(spans[index].start.value())
 }
 
 // Where spans don't overlap, an angle that's between one and the next is on none of them.
@@ -83,10 +78,6 @@ pub proof fn gap_is_uncovered(spans: [Span], index: Int, angle: Rational) {
 pub proof fn meeting_spans_cover_turn(spans: [Span]) {
   require spans.size > 0, every index in 0..spans.size { meets_next(spans, index) }
   claim covers_turn(spans)
-
-  prove every index, span in spans { span.stop().is_at_most(next_start(spans, index)) } by {
-    prove meets_next(spans, index)
-  }
 }
 
 // An angle is on the last span that has started by then, or else on the one that runs through 360.

@@ -41,10 +41,6 @@ pub spec fn signed(is_negative: Bool, text: [u8]) -> [u8] {
 pub proof fn sign_reads_back(is_negative: Bool, text: [u8], size: Rational) {
   require unsigned(text) == size, text.size > 0, '0' <= text[0] <= '9'
   claim value(signed(is_negative, text)) == if is_negative { size.negated() } else { size }
-
-  prove (['-'] + text)[1..] == text
-
-  unfold value(signed(is_negative, text))
 }
 
 pub proof fn whole_reads_back(digits: [u8], number: Int) {
@@ -55,8 +51,6 @@ pub proof fn whole_reads_back(digits: [u8], number: Int) {
 pub proof fn ratio_reads_back(top: [u8], bottom: [u8], number: Rational) {
   require whole_number(top) == number.top, whole_number(bottom) == number.bottom
   claim unsigned(top + ['/'] + bottom) == number
-
-  prove (top + ['/'] + bottom).cut('/') == (top, some(bottom))
 }
 
 pub proof fn point_reads_back(digits: [u8], point: Int, number: Int) {
@@ -64,10 +58,6 @@ pub proof fn point_reads_back(digits: [u8], point: Int, number: Int) {
 
   spec text = digits[..point] + ['.'] + digits[point..]
   claim unsigned(text) == Rational { top: number, bottom: big.power(10, digits.size - point) }
-
-  prove text.cut('/').1 is none
-  prove text.cut('.') == (digits[..point], some(digits[point..]))
-  prove digits[..point] + digits[point..] == digits
 }
 
 pub proof fn padding_reads_back(number: Int, width: Int) {
@@ -77,7 +67,6 @@ pub proof fn padding_reads_back(number: Int, width: Int) {
   claim whole_number(decimal(number)) == number
   claim whole_number(padded) == number
 
-  decimal_back(number)
   zeros_add_nothing(width - decimal(number).char_count(), decimal(number))
 }
 

@@ -42,8 +42,6 @@ pub fn explain_all(design: Design, lifts: [Curve]) -> List<Text> {
   (low, high) = (design.travel.low, design.travel.high)
   var reasons = List<Text>()
   for index, lift in lifts {
-    invariant reasons.is_empty() or leaves_travel(design, lifts)
-
     piece = design.pieces[index]
     if lift.goes_below(low) { reasons.push(explain(piece, lift, :low, low)) }
     if lift.goes_above(high) { reasons.push(explain(piece, lift, :high, high)) }

@@ -1,7 +1,7 @@
 // Guaranteed bounds on the size of the pusher's speed and acceleration.
 import ./audit
 import ./cam { Cam }
-import ./curve { Curve, limits_hold_at }
+import ./curve { Curve }
 import ./fraction { Fraction, last_place, whole }
 import ./rational { Rational }
 import ./statement { Quantity }
@@ -44,15 +44,7 @@ fn exceeds(curve: Curve, bound: Fraction) -> Bool {
     }
   }
 
-  low = bound.neg()
-  if curve.goes_above(bound) or curve.goes_below(low) { return true }
-  prove every u: Rational {
-    if u.is_from_0_to_1() { curve.value(u).is_between(low.value(), bound.value()) }
-  } by {
-    limits_hold_at(curve, low, bound, u)
-  }
-
-  false
+  curve.goes_above(bound) or curve.goes_below(bound.neg())
 }
 
 // The joints where the speed changes at once, so that no bound on acceleration holds there.

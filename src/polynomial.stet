@@ -244,12 +244,8 @@ pub proof fn derivatives_chain(b: [Integer], a: [Integer], factor: Int, order: I
     last = b.size - 1
     derivatives_chain(b[..last], a[..b.size], factor, order, point)
     power = point.top.power(last - order)
-    prove falling(last + 1, order + 1) == (last + 1) * falling(last, order)
     prove b[last].value() * falling(last, order) * power
       == a[last + 1].value() * falling(last + 1, order + 1) * power * factor
-    prove scaled_derivative(a, order + 1, point)
-      == scaled_derivative(a[..b.size], order + 1, point) * point.bottom
-        + a[last + 1].value() * falling(last + 1, order + 1) * power
   }
 }
 

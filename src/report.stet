@@ -89,7 +89,6 @@ fn peak_line(label: Str, cam: Cam, quantity: Quantity, places: Size) -> Text {
   angle = wrapped(peak.angle.rounded(3, :half_even))
   line = "{label}{bound}, and reaches {reached} near {angle} degrees\n"
   proof if numerals.value(bound) is some(shown) {
-    rational.rounding_has_a_side(shown, peak.bound.value(), places, :ceiling)
     peaks.higher_is_bound(shown, peak.bound.value(), cam, quantity)
     end = label.size + bound.size
     prove line.bytes[end] == ',' and line.bytes[label.size..end] == bound.bytes

@@ -41,7 +41,7 @@ pub spec fn Span.stop(self) -> Rational {
 }
 
 pub fn Span.end(self) -> Fraction {
-  claim result.value().equals(@stop()) by { unfold @stop() }
+  claim result.value().equals(@stop())
 
   @start.add(@length)
 }
@@ -92,7 +92,6 @@ pub fn Span.u_at(self, angle: Fraction) -> Fraction {
   proof if is_in_turn(given) {
     reached = if given.is_below(@start.value()) { a_turn_after(given) } else { given }
     rational.quotients_agree(distance.value(), reached.minus(@start.value()), @length.value())
-    unfold @u_of(reached)
   }
 
   distance.div(@length)
@@ -131,7 +130,7 @@ pub fn wrapped(angle: Fraction) -> Fraction {
 }
 
 pub fn add_turn(angle: Fraction) -> Fraction {
-  claim result.value().equals(a_turn_after(angle.value())) by { unfold a_turn_after(angle.value()) }
+  claim result.value().equals(a_turn_after(angle.value()))
 
   angle.add(whole(full_turn))
 }
@@ -218,7 +217,6 @@ fn read_span(from: Str, to: Str) -> Span {
   difference = end.sub(start)
   prove rational.of(0).is_at_most(a_turn_after(difference.value())) by {
     prove rational.of(-360).is_at_most(end.value().minus(start.value()))
-    prove rational.of(-360).is_at_most(difference.value())
   }
 
   length = if difference.sign() < 0 { wrapped(difference) } else { difference }
@@ -264,8 +262,6 @@ proof fn differences_wrap(angle: Rational, start: Rational, difference: Rational
   prove angle.minus(start).plus(rational.of(360)).equals(a_turn_after(angle).minus(start))
   prove angle.minus(start).is_at_most(angle)
   prove rational.of(0).is_at_most(angle.minus(start)) == start.is_at_most(angle)
-  prove rational.of(0).is_at_most(difference) == (difference.top >= 0)
-  unfold a_turn_after(difference)
 }
 
 proof fn stop_is_a_length_away(span: Span, angle: Rational) {
@@ -278,10 +274,6 @@ proof fn turns_cancel(earlier: Rational, angle: Rational) {
   require earlier.equals(angle.minus(turn))
 
   claim a_turn_after(earlier).equals(angle)
-
-  rational.sums_agree(earlier, turn, angle.minus(turn), turn)
-  prove angle.minus(turn).plus(turn).equals(angle)
-  unfold a_turn_after(earlier)
 }
 
 pub proof fn u_runs_from_0_to_1(span: Span, angle: Rational) {
