@@ -68,7 +68,9 @@ fn acceleration_lines(cam: Cam, places: Size) -> Text {
   claim if peaks.jumping(cam, cam.lifts.size).size == 0 {
     states_bound(result, "  acceleration per degree^2: at most ", cam, :acceleration)
   } else {
-    result.starts_with("  acceleration per degree^2: unbounded")
+    result.starts_with("  acceleration per degree^2: unbounded") and any second in 0..=result.size {
+      states_bound(result.bytes[second..], "    between the jumps: at most ", cam, :acceleration)
+    }
   }
 
   jumps = peaks.speed_jumps(cam).map(angle => "{angle}")
@@ -76,8 +78,10 @@ fn acceleration_lines(cam: Cam, places: Size) -> Text {
     return peak_line("  acceleration per degree^2: at most ", cam, :acceleration, places)
   }
 
-  "  acceleration per degree^2: unbounded, since the speed jumps at {jumps.join(", ")}\n"
-    + peak_line("    between the jumps: at most ", cam, :acceleration, places)
+  warning = "  acceleration per degree^2: unbounded, since the speed jumps at {jumps.join(", ")}\n"
+  between = peak_line("    between the jumps: at most ", cam, :acceleration, places)
+  prove (warning.bytes + between.bytes)[warning.size..] == between.bytes
+  warning + between
 }
 
 fn peak_line(label: Str, cam: Cam, quantity: Quantity, places: Size) -> Text {
