@@ -78,21 +78,42 @@ With `at 150 speed 1` added, and the line `at 120 position 40` taken out:
 
 ## How sure it is
 
-**Proved,** of the solved curves. The proofs cover every angle that's a fraction, and a polynomial
-can't pass a limit only between those.
-- No piece of a cam that passes goes outside the travel.
-- On every piece, speed and acceleration stay within the bounds that are worked out. Where the speed
-  jumps at a joint, acceleration is reported as unbounded. Finding those jumps is only tested.
-- A hold's lift is a constant.
+The proofs start from the design as it was read, and are about runs that finish. They cover every
+angle that's a fraction, and a polynomial can't pass a limit only between those. Speed and
+acceleration mean the lift's derivatives by the angle, as the power rule gives them.
 
-**Checked on every run,** exactly, by evaluating the solved curves: every stated condition holds, and
-every joint is as smooth as it was asked to be, including the one at the wrap. The values and
-derivatives that this check uses are proved. Finding the piece that an angle is on is only tested.
+**Checked on every run,** exactly: every stated condition holds at its angle, on the sides that it
+names, and every joint is as smooth as it was asked to be, including the one at the wrap. It's proved
+that no cam passes unless that's so, and that the check looks at the right piece and the right place
+on it. The solver itself is only tested. If its answer were wrong, the program would crash and print
+no cam.
 
-**Only tested:** reading the design and printing the results, including the lift table; that a cam
-within its travel is never refused; that each bound is the lowest with that many places; the turning
-points; and the naming of missing and conflicting conditions. test/reference.py compares the built
-program's output on random designs with a solver that works another way.
+**Proved:**
+- The pieces of an accepted design cover the turn, with no gap and no overlap.
+- A hold's lift is a constant, with no speed or acceleration.
+- No piece of a cam that passes goes outside the travel. One step, which divides out repeated roots,
+  is checked on every call.
+- A design that the solver solves is refused only if it really goes outside the travel, so one that
+  just touches a limit isn't. What the refusal says is only tested.
+- On every piece, speed and acceleration never exceed the number after "at most", as it's written in
+  that line. Acceleration is called unbounded just when the speed jumps at a joint, and those joints
+  are found exactly. Putting the lines in the report, and writing the joints' angles, are only tested.
+- The coefficients that go into a piece's formula add up to the very curve that was checked, and a
+  ratio is written exactly. Joining them with their signs and powers is only tested.
+- A number such as `-0.375` or `100/3` is read exactly, and one that's written to so many places is
+  correctly rounded.
+
+**Only tested:**
+- Reading the words and lines of a design, and choosing the degrees that it doesn't state.
+- That a design with just one motion is solved, that any other is refused, and the naming of its
+  missing and conflicting conditions.
+- The turning points, each "reaches … near …", and that each bound is the lowest with that many places.
+- The rows of the lift table, though finding a row's piece, its values and their rounding are proved.
+- That every run finishes.
+
+test/reference.py runs the built program on 200 random designs, with random options, and checks all
+that it prints against a solver that works another way. That includes the pieces, values, angles and
+conditions that a refusal names. It also fills in the missing conditions, and checks the result.
 
 A quintic spline through 360 points takes under a second, or about 8 seconds if they're unevenly
 spaced. A degree of 200 takes seconds, and one in the thousands takes minutes or more.
