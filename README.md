@@ -85,8 +85,8 @@ acceleration mean the lift's derivatives by the angle, as the power rule gives t
 **Checked on every run,** exactly: every stated condition holds at its angle, on the sides that it
 names, and every joint is as smooth as it was asked to be, including the one at the wrap. It's proved
 that no cam passes unless that's so, and that the check looks at the right piece and the right place
-on it. The solver itself is only tested. If its answer were wrong, the program would crash and print
-no cam.
+on it. The solver itself is only tested. If its answer broke a condition or a joint, the program
+would crash and print no cam.
 
 **Proved:**
 - The pieces of an accepted design cover the turn, with no gap and no overlap.
