@@ -125,3 +125,12 @@ test "a mistyped degree is answered at once" {
   text = refusal("{pusher.replace("move 0 120", "move 0 120 degree 155")}joints C2")
   expect text.starts_with("missing: 150 conditions") and text.ends_with("\n  and 135 more")
 }
+
+test "a missing position is named even where the design has one at every sixteenth of the move" {
+  var text = "joints C2\nmove 0 160 degree 21\nhold 160 360\nat 0 position 0\n"
+  for sixteenth in 1..16 { text.add("at {10 * sixteenth} position 1\n") }
+  expect refusal(text) == """
+    missing: 1 condition, such as
+      at 5 position VALUE  # for the move from 0 to 160
+    """
+}
