@@ -134,3 +134,27 @@ test "a missing position is named even where the design has one at every sixteen
       at 5 position VALUE  # for the move from 0 to 160
     """
 }
+
+// Positions on a move that's 320 degrees long, in tens of degrees.
+type Ten = Int where 1 <= it < 32
+type Lacking = Int where 1 <= it <= 20
+
+test "whichever positions a move has, what it lacks is named, 15 at a time, until it's solved" (
+  given: Set<Ten>,
+  lacking: Lacking,
+) {
+  // The hold fixes six of the move's coefficients, and each position one more.
+  degree = 5 + given.size + lacking
+  var text = "joints C2\nmove 0 320 degree {degree}\nhold 320 360\nat 0 position 0\n"
+  for ten in given { text.add("at {10 * ten} position 1\n") }
+
+  for left in [lacking, lacking - 15].filter(count => count > 0) {
+    reason = refusal(text)
+    advice = reason.lines().filter(line => line.contains("VALUE"))
+    expect reason.starts_with("missing: {left} condition")
+    expect advice.size == min(left, 15)
+    for index, line in advice { text.add("{line.replace("VALUE", "{index}")}\n") }
+  }
+
+  expect refusal(text) == "solved"
+}
