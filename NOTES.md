@@ -28,7 +28,8 @@
 - Each conflict is a set that can't hold together, but could with any one condition left out, given
   the pieces' degrees. Each side of a joint, and each derivative that it keeps continuous, counts as one.
 - The missing conditions that are named are one choice among many, and take any values. At most 15
-  positions are named inside one move, and the rest are counted.
+  positions are named inside one move, and the rest are counted. Once those are added, the next are
+  named.
 - A pause in a rise or a fall isn't a turning point.
 - "At most" is rounded up, and "reaches" is rounded so that the cam really goes that far.
   The table rounds to the nearest, with ties to even. The angle after "near" has up to three places.

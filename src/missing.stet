@@ -7,9 +7,9 @@ import ./statement { Quantity, Side, wrapped }
 
 data Candidate { spot: Spot, side: Side, quantity: Quantity }
 
-// Where positions are asked for inside a piece, in sixteenths of it. A piece that lacks more than
-// these most likely has a mistyped degree, so the rest are only counted.
-const sixteenths = [8, 4, 12, 2, 6, 10, 14, 1, 3, 5, 7, 9, 11, 13, 15]
+// A move that lacks more positions than this most likely has a mistyped degree, so the rest are
+// only counted.
+const most_positions = 15
 
 // Each condition that's named is independent of the design's and of the others, so any values for
 // them are consistent.
@@ -17,12 +17,14 @@ pub fn explain(design: Design, blocks: [Block], take system: System) -> Text {
   needed = system.free_count()
   var lines: List<Text> = ["missing: {needed.with_noun("condition", "conditions")}, such as"]
   for index, block in blocks {
-    for candidate in candidates(design, index) {
-      if not system.has_free(block.first, block.end()) { break }
+    var positions = 0
+    for candidate in at_ends(design, index) + inside(index, block.degree + 1) {
+      if positions == most_positions or not system.has_free(block.first, block.end()) { break }
       if system.add_if_independent(
         block.equation(candidate.spot.u, candidate.quantity.order, whole(0))
       ) {
         lines.push("  {suggestion(design, block, candidate)}")
+        if design.joint_at(candidate.spot) is none { positions += 1 }
       }
     }
   }
@@ -32,9 +34,8 @@ pub fn explain(design: Design, blocks: [Block], take system: System) -> Text {
   lines.join("\n")
 }
 
-// The values that the piece's joints share come first, then the others at its ends, and last the
-// positions inside it.
-fn candidates(design: Design, piece: Size) -> List<Candidate> {
+// The values that the piece's joints share come first.
+fn at_ends(design: Design, piece: Size) -> List<Candidate> {
   var candidates = List<Candidate>()
   for quantity in Quantity.all {
     for (u, one_side) in [(0, Side.after), (1, Side.before)] {
@@ -45,9 +46,21 @@ fn candidates(design: Design, piece: Size) -> List<Candidate> {
   }
 
   candidates.sort_by(candidate => candidate.side != :at)
-  for count in sixteenths {
-    spot = Spot { piece, u: fraction.ratio(count, 16) }
-    candidates.push(Candidate { spot, side: :at, quantity: :position })
+  candidates
+}
+
+// At least this many positions: the piece's middle, then its quarters, its eighths and so on. With
+// one for each coefficient they'd fix the piece alone, so they're enough whatever the design
+// states.
+fn inside(piece: Size, count: Size) -> List<Candidate> {
+  var candidates = List<Candidate>(), parts = 2
+  while candidates.size < count {
+    for odd in 1..parts by 2 {
+      spot = Spot { piece, u: fraction.ratio(odd, parts) }
+      candidates.push(Candidate { spot, side: :at, quantity: :position })
+    }
+
+    parts *= 2
   }
 
   candidates
