@@ -72,3 +72,10 @@ test "a cam that overshoots gets no table to be cut from" with scenarios {
     )
   })
 }
+
+test "a comment that ends with a lone CR doesn't hide the condition after it" with scenarios {
+  with_tool(() => {
+    expect run_command("", input: concat([pusher, "# Clear the guide.\rat 60 position 39"]))
+      == run_command("", input: concat([pusher, "# Clear the guide.\nat 60 position 39"]))
+  })
+}
