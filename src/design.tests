@@ -12,6 +12,28 @@ test "pieces are put in order, and a joint's own line wins" {
 
 expect problems("travel 0 1\njoints C2\nhold 0 360") == []
 
+table Ending | text: Str {
+  lf         | "\n"
+  cr_lf      | "\r\n"
+  cr         | "\r"
+}
+
+type Remark = Text where not it.has('\n') and not it.has('\r')
+
+test "each condition is read, with its line's number, whatever the comments and line endings" (
+  lines: List<(Remark?, Ending)>,
+) {
+  var text = ""
+  for index, (remark, ending) in lines {
+    comment = if remark is some(words) { "#{words}" } else { "" }
+    text.add("at 0 position {index + 1}{comment}{ending.text}")
+  }
+
+  conditions = read("{text}travel 0 1\njoints C2\nhold 0 360").conditions
+  expect conditions.map(condition => (condition.line, condition.target.value))
+    == List.filled_by(lines.size, index => (index + 1, whole(index + 1)))
+}
+
 test "every unreadable or repeated line is named" {
   expect problems("travel 0 1\nhold\ntravel 0 2\njoint 0 C1\njoint 360 C2\njoints C1\njoints C1")
     == [
