@@ -20,6 +20,7 @@
 ## Other rules
 - A condition that repeats or follows from the others is accepted. A second `travel`, `joints` or
   `joint` at the same angle is refused, even if it agrees.
+- A line, and so a comment, ends at LF, CR LF or CR, and at no other character.
 - 360 is the same angle as 0. A piece that takes the whole turn is written `0 360`.
 - Position is continuous at every joint. A jump in speed that a C0 joint allows is passed.
 - A degree, a smoothness and `--places` are read as 16-bit numbers, so they stop at 65535.

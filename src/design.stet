@@ -42,8 +42,10 @@ type Draft {
   claim every condition in @conditions { is_in_turn(condition.angle.value()) }
 
 pub fn read(text: Str) -> Design {
+  // `lines` doesn't stop at a lone CR, but editors do, so a comment has to end there.
+  plain = text.trim_prefix("\u{feff}").replace("\r\n", "\n").replace("\r", "\n")
   var draft = Draft {}
-  for index, line in text.trim_prefix("\u{feff}").lines() {
+  for index, line in plain.lines() {
     draft.add_line(index + 1, line) catch e { draft.problems.push("line {index + 1}: {e.reason}") }
   }
 
