@@ -11,6 +11,10 @@ pub table Quantity | order: Size {
   acceleration     | 2
 }
 
+// The code and its claims both read that table, so they'd agree on a slip in it.
+claim Quantity.position.order == 0 and Quantity.speed.order == 1
+claim Quantity.acceleration.order == 2
+
 // Which side of a joint a condition is about. `at` is both.
 pub type Side = at | before | after
 
