@@ -100,6 +100,9 @@ would crash and print no cam.
   are found exactly. Putting the lines in the report, and writing the joints' angles, are only tested.
 - The coefficients that go into a piece's formula add up to the very curve that was checked, and a
   ratio is written exactly. Joining them with their signs and powers is only tested.
+- For any angle of the turn, the three values that are worked out for its row in the lift table are
+  the lift, speed and acceleration just after that angle, rounded to the nearest. Stepping through the
+  angles and laying out the rows are only tested.
 - A number such as `-0.375` or `100/3` is read exactly, and one that's written to so many places is
   correctly rounded.
 
@@ -108,7 +111,6 @@ would crash and print no cam.
 - That a design with just one motion is solved, that any other is refused, and the naming of its
   missing and conflicting conditions.
 - The turning points, each "reaches … near …", and that each bound is the lowest with that many places.
-- The rows of the lift table, though finding a row's piece, its values and their rounding are proved.
 - That every run finishes.
 
 test/reference.py runs the built program on 200 random designs, with random options, and checks all

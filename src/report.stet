@@ -1,11 +1,13 @@
 // What's printed for a cam that has passed.
 import ./cam { Cam }
 import ./curve { Curve }
+import ./design { Spot, spans_of }
 import ./fraction { Fraction, whole }
+import ./layout
 import ./numerals
 import ./peaks
-import ./rational
-import ./statement { Quantity, full_turn, wrapped }
+import ./rational { Rational }
+import ./statement { Quantity, full_turn, is_in_turn, wrapped }
 import ./turning
 
 pub fn pieces(cam: Cam) -> Text {
@@ -115,19 +117,51 @@ spec fn states_bound(line: [u8], label: [u8], cam: Cam, quantity: Quantity) -> B
 pub fn lift_table<E>(cam: Cam, step: Fraction, places: Size, add: fn([u8]) fails E) {
   require step.sign() > 0
 
-  curves = List.filled_by(
-    cam.lifts.size,
-    index => Quantity.all.map(quantity => cam.curve(index, quantity)),
-  )
   add("Lift table\n")
   add(table_row(["angle", "lift", "speed", "acceleration"], places))
 
   var angle = whole(0)
   while angle.is_below(whole(full_turn)) {
-    spot = cam.design.locate(angle)
-    values = curves[spot.piece].map(curve => curve.at(spot.u).decimal(places))
-    add(table_row(["{angle}"] + values, places))
+    add(table_row(["{angle}"] + row_values(cam, angle, places), places))
     angle = angle.add(step)
+  }
+}
+
+fn row_values(cam: Cam, angle: Fraction, places: Size) -> List<Text> {
+  claim result.size == 3
+  claim every index, piece in cam.design.pieces {
+    if is_in_turn(angle.value()) and piece.span.u_after(angle.value()) is some(u) {
+      shows(result[0], cam.motion(index, :position, u), places)
+        and shows(result[1], cam.motion(index, :speed, u), places)
+        and shows(result[2], cam.motion(index, :acceleration, u), places)
+    }
+  }
+
+  spot = cam.design.locate(angle)
+  proof if is_in_turn(angle.value()) {
+    prove every other, piece in cam.design.pieces {
+      other == spot.piece or piece.span.u_after(angle.value()) is none
+    } by {
+      layout.one_span_goes_on(spans_of(cam.design.pieces), spot.piece, other, angle.value())
+    }
+  }
+
+  Quantity.all.map(quantity => cell(cam, spot, quantity, places))
+}
+
+fn cell(cam: Cam, spot: Spot, quantity: Quantity, places: Size) -> Text {
+  proved require spot.piece < cam.lifts.size
+  claim every u: Rational {
+    if spot.is_at(spot.piece, u) { shows(result, cam.motion(spot.piece, quantity, u), places) }
+  }
+
+  cam.curve(spot.piece, quantity).at(spot.u).decimal(places)
+}
+
+// The text is the number, rounded to the nearest with this many places.
+spec fn shows(text: [u8], number: Rational, places: Int) -> Bool {
+  numerals.value(text) is some(shown) and any same: Rational {
+    same.equals(number) and shown.is_rounding_of(same, places, :half_even)
   }
 }
 
