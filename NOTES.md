@@ -6,6 +6,11 @@
   is passed, and the place is listed among the turning points.
 - **Who chooses a piece's degree?** The designer may. Otherwise a move gets one coefficient for each
   value that its joints and conditions speak of. The solver never picks one of several motions.
+- **Should a speed in the middle of a move be enough by itself?** Between C2 joints, the coefficient
+  that it adds can't change the speed there. So examples/pusher.cam with `at 60 speed 5/8`, which it
+  already meets, is refused as missing a condition, and any other speed there conflicts too. Stating
+  `degree 5`, or a position there as well, gets it solved. The alternative is to pick the lowest
+  degree that fits.
 - **Speed in what unit?** The spec gives no shaft speed, so speeds are per degree of cam angle.
 
 ## Rules that must always hold
@@ -18,8 +23,9 @@
 6. If my conditions allow no motion, or more than one, I'm told which conflict or are missing.
 
 ## Other rules
-- A condition that repeats or follows from the others is accepted. A second `travel`, `joints` or
-  `joint` at the same angle is refused, even if it agrees.
+- A condition that repeats another is accepted. So is one that follows from the others, but it still
+  counts toward a degree that isn't stated, and so can leave a condition missing.
+- A second `travel`, `joints` or `joint` at the same angle is refused, even if it agrees.
 - A line, and so a comment, ends at LF, CR LF or CR, and at no other character.
 - 360 is the same angle as 0. A piece that takes the whole turn is written `0 360`.
 - Position is continuous at every joint. A jump in speed that a C0 joint allows is passed.

@@ -53,6 +53,12 @@ fn refusal(text: Str) -> Text {
   "solved"
 }
 
+test "a speed that a move has anyway still raises its degree, unless that's stated" {
+  text = "{pusher}joints C2\nat 60 speed 5/8"
+  expect refusal(text).starts_with("missing: 1 condition")
+  expect solved(text.replace("move 0 120", "move 0 120 degree 5"))[0] == "0 0 0 400 -600 240"
+}
+
 test "a hold can't be given a speed, or two positions" {
   expect refusal("{pusher}joints C2\nat 150 speed 1") == """
     conflict: these can't all hold
