@@ -12,6 +12,8 @@
   `degree 5`, or a position there as well, gets it solved. The alternative is to pick the lowest
   degree that fits.
 - **Speed in what unit?** The spec gives no shaft speed, so speeds are per degree of cam angle.
+- **Should a huge degree be refused?** The spec gives no limit, so a slip such as `degree 55555` runs
+  on, and takes gigabytes. A limit on degrees and on `--places` would answer it at once.
 
 ## Rules that must always hold
 1. Every position, speed and acceleration that I state holds exactly.
@@ -31,9 +33,11 @@
 - Position is continuous at every joint. A jump in speed that a C0 joint allows is passed.
 - A degree, a smoothness and `--places` are read as 16-bit numbers, so they stop at 65535.
 - Problems are reported in stages: unreadable lines, then the layout of pieces and joints, then
-  conflicting and missing conditions, and then overshoot.
+  conflicting and missing conditions, and then overshoot. A piece that overlaps the next can hide a
+  gap or another overlap, until it's mended.
 - Each conflict is a set that can't hold together, but could with any one condition left out, given
   the pieces' degrees. Each side of a joint, and each derivative that it keeps continuous, counts as one.
+  In a spline, one mistake can give a conflict at every later joint.
 - The missing conditions that are named are one choice among many, and take any values. At most 15
   positions are named inside one move, and the rest are counted. Once those are added, the next are
   named.

@@ -11,7 +11,8 @@ arithmetic is in exact fractions.
 
 `--step` is the degrees between the table's rows (10), and `--places` is the decimal places of what's
 rounded (6). It exits with 0 if the cam passes, 1 if the design is refused, 2 for a wrong option or a
-file that can't be read, and 3 if output was lost. A refused design prints only its reasons.
+file that can't be read, and 3 if output was lost, or 141 if that's because a pipe was closed. A
+refused design prints only its reasons.
 
 ## A design
 
@@ -89,13 +90,15 @@ that no cam passes unless that's so, and that the check looks at the right piece
 on it. The solver itself is only tested. If its answer broke a condition or a joint, the program
 would crash and print no cam.
 
+So is each refusal for overshoot: it's given only once a place outside the travel has been found. So a
+cam that just touches a limit is never refused. That it passes is only tested, since a mistake there
+would leave the search running. What the refusal says is only tested too.
+
 **Proved:**
 - The pieces of an accepted design cover the turn, with no gap and no overlap.
 - A hold's lift is a constant, with no speed or acceleration.
 - No piece of a cam that passes goes outside the travel. One step, which divides out repeated roots,
   is checked on every call.
-- A design that the solver solves is refused only if it really goes outside the travel, so one that
-  just touches a limit isn't. What the refusal says is only tested.
 - On every piece, speed and acceleration never exceed the number after "at most", as it's written in
   that line. Acceleration is called unbounded just when the speed jumps at a joint, and those joints
   are found exactly. Putting the lines in the report, and writing the joints' angles, are only tested.
@@ -108,10 +111,12 @@ would crash and print no cam.
   correctly rounded.
 
 **Only tested:**
-- Reading the words and lines of a design, and choosing the degrees that it doesn't state.
+- Reading the words and lines of a design, which includes giving each piece its angles and each joint
+  its smoothness, and keeping every condition. So is choosing the degrees that it doesn't state.
 - That a design with just one motion is solved, that any other is refused, and the naming of its
   missing and conflicting conditions.
 - The turning points, each "reaches … near …", and that each bound is the lowest with that many places.
+- Writing an exact number as a decimal, as in a piece's angles or a turning point's lift.
 - That every run finishes.
 
 test/reference.py runs the built program on 200 random designs, with random options, and checks all
@@ -119,4 +124,6 @@ that it prints against a solver that works another way. That includes the pieces
 conditions that a refusal names. It also fills in the missing conditions, and checks the result.
 
 A quintic spline through 360 points takes under a second, or about 8 seconds if they're unevenly
-spaced. A degree of 200 takes seconds, and one in the thousands takes minutes or more.
+spaced. High degrees are slow: C100 joints take seconds, and one move through 90 points about 20
+seconds. A degree in the thousands takes minutes or more, and in the tens of thousands, gigabytes too.
+`--places 3000` takes about 10 seconds.
