@@ -9,8 +9,7 @@
 - **Should a speed in the middle of a move be enough by itself?** Between C2 joints, the coefficient
   that it adds can't change the speed there. So examples/pusher.cam with `at 60 speed 5/8`, which it
   already meets, is refused as missing a condition, and any other speed there conflicts too. Stating
-  `degree 5`, or a position there as well, gets it solved. The alternative is to pick the lowest
-  degree that fits.
+  the position there as well gets it solved. The alternative is to pick the lowest degree that fits.
 - **Speed in what unit?** The spec gives no shaft speed, so speeds are per degree of cam angle.
 - **Should a huge degree be refused?** The spec gives no limit, so a slip such as `degree 55555` runs
   on, and takes gigabytes. A limit on degrees and on `--places` would answer it at once.

@@ -45,7 +45,7 @@ them per second.
 A move with no stated degree gets one coefficient for each value that its two joints keep continuous,
 and one for each other value that's stated on it. So between C2 joints it's a quintic. For a cubic
 spline through positions alone, write `degree 3` on each move and `joints C2`. With a speed
-at the very middle of a move, state the position there too, or else the move's degree.
+at the very middle of a move, state the position there too.
 
 ## What it prints
 
