@@ -1,18 +1,7 @@
 # Notes
 
 ## Open questions about the spec
-- **What is the permitted travel?** The spec doesn't say where it comes from. Here the design states
-  it, once for the whole turn. A move that passes a neighboring position but stays inside the travel
-  is passed, and the place is listed among the turning points.
-- **Who chooses a piece's degree?** The designer may. Otherwise a move gets one coefficient for each
-  value that its joints and conditions speak of. The solver never picks one of several motions.
-- **Should a speed in the middle of a move be enough by itself?** Between C2 joints, the coefficient
-  that it adds can't change the speed there. So examples/pusher.cam with `at 60 speed 5/8`, which it
-  already meets, is refused as missing a condition, and any other speed there conflicts too. Stating
-  the position there as well gets it solved. The alternative is to pick the lowest degree that fits.
-- **Speed in what unit?** The spec gives no shaft speed, so speeds are per degree of cam angle.
-- **Should a huge degree be refused?** The spec gives no limit, so a slip such as `degree 55555` runs
-  on, and takes gigabytes. A limit on degrees and on `--places` would answer it at once.
+None.
 
 ## Rules that must always hold
 1. Every position, speed and acceleration that I state holds exactly.
@@ -24,6 +13,8 @@
 6. If my conditions allow no motion, or more than one, I'm told which conflict or are missing.
 
 ## Other rules
+- The travel is one range for the whole turn. A move that passes a neighboring position but stays
+  inside the travel is passed, and the place is listed among the turning points.
 - A condition that repeats another is accepted. So is one that follows from the others, but it still
   counts toward a degree that isn't stated, and so can leave a condition missing.
 - A second `travel`, `joints` or `joint` at the same angle is refused, even if it agrees.
