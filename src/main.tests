@@ -79,3 +79,26 @@ test "a comment that ends with a lone CR doesn't hide the condition after it" wi
       == run_command("", input: concat([pusher, "# Clear the guide.\nat 60 position 39"]))
   })
 }
+
+test "a speed in the middle of the rise lacks a position, and doesn't conflict" with scenarios {
+  with_tool(() => {
+    text = "{pusher.utf8_lossy()}at 60 speed {each("0.55", "5/8")}\n"
+    expect run_command("", input: text) == refused("""
+      missing: 1 condition, such as
+        at 60 position VALUE  # for the move from 0 to 120, with "degree 7" added to line 4
+      """)
+
+    advised = "{text.replace("move 0 120", "move 0 120 degree 7")}at 60 position 20"
+    expect run_command("", input: advised).exit_code == 0
+  })
+}
+
+test "so does a position with an acceleration there" with scenarios {
+  with_tool(() => {
+    expect run_command("", input: concat([pusher, "at 60 position 21 acceleration 0"]))
+      == refused("""
+        missing: 1 condition, such as
+          at 30 position VALUE  # for the move from 0 to 120, with "degree 8" added to line 4
+        """)
+  })
+}
