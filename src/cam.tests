@@ -109,3 +109,57 @@ test "with the missing conditions added, a design solves, and all that it states
     if stretch.kind is :hold { expect model_value(cam, joint + 7, false, 1).is_zero() }
   }
 }
+
+// A quantity at one of the quarters of a move from 0 to 120, where symmetry is likely to matter.
+type Quarter = Int where 0 <= it <= 4
+type Values = Set<(Quarter, Quantity)> where it.size <= 4
+
+// The move and a hold, with 1 for the value that's chosen, and 0 for the others.
+fn lone_move(start: Small, end: Small, values: [(Quarter, Quantity)], chosen: Int) -> List<Text> {
+  var lines: List<Text> = [
+    "move 0 120",
+    "hold 120 360",
+    "travel 0 1",
+    "joint 0 C{start}",
+    "joint 120 C{end}",
+    "at 0 position 0",
+  ]
+  for index, (quarter, quantity) in values {
+    side = if quarter == 4 { Side.before } else { Side.after }
+    lines.push("{side} {30 * quarter} {quantity} {if index == chosen { 1 } else { 0 }}")
+  }
+
+  lines
+}
+
+fn has_conflict(lines: [Text]) -> Bool {
+  _ = solver.solve(design.read(lines.join("\n"))) catch refusal {
+    return refusal.reasons[0].starts_with("conflict:")
+  }
+
+  false
+}
+
+test "a degree that's left to the program is the lowest that takes any values on the move" (
+  start: Small,
+  end: Small,
+  drawn: Values,
+) {
+  // The hold would conflict with a value that a joint carries over to it.
+  values = drawn.keys().filter(((quarter, quantity)) => {
+    not (quarter == 0 and quantity.order <= start) and not (quarter == 4 and quantity.order <= end)
+  })
+
+  // Any choice of values is a sum of multiples of these.
+  choices = List.filled_by(values.size, chosen => lone_move(start, end, values, chosen))
+  expect not choices.any(choice => has_conflict(choice))
+
+  var lines = copy choices.first() else return
+  _ = solver.solve(design.read(lines.join("\n"))) catch refusal {
+    follow_advice(edit lines, refusal.reasons[0])
+  }
+
+  degree = solver.solve(design.read(lines.join("\n")))[0].numerator.degree()
+  lower: List<Text> = ["move 0 120 degree {degree - 1}"]
+  expect choices.any(choice => has_conflict(lower + choice[1..]))
+}

@@ -4,6 +4,7 @@ import subprocess
 from collections import namedtuple
 from dataclasses import dataclass
 from fractions import Fraction
+from functools import cache
 from itertools import chain
 from math import perm
 
@@ -25,6 +26,23 @@ def decimal(number, places):
     units = round(number * 10**places)
     whole, part = divmod(abs(units), 10**places)
     return "-" * (units < 0) + str(whole) + (f".{part:0{places}}" if places else "")
+
+
+def powers_at(u, order, degree):
+    """This derivative at u, of each power of u up to the degree."""
+    return [
+        perm(power, order) * Fraction(u) ** (power - order) if power >= order else 0
+        for power in range(degree + 1)
+    ]
+
+
+@cache
+def lowest_degree(values):
+    """The lowest at which a polynomial can meet every choice of these values, each (u, order)."""
+    degree = len(values) - 1
+    while len(eliminate([powers_at(u, order, degree) for u, order in values])) < len(values):
+        degree += 1
+    return degree
 
 
 @dataclass(eq=False)
@@ -63,11 +81,14 @@ class Design:
 
         # The first few conditions may raise the degrees that aren't stated. The rest may not.
         self.conditions = [self.draw_condition() for _ in range(rng.choice([0, 0, 1, 2]))]
+        if is_symmetric := rng.random() < 0.2:
+            self.add_symmetric_move()
         self.degrees = self.degrees_with(self.conditions)
         self.size = sum(self.degrees) + len(self.degrees)
         pivots = eliminate(self.rows())
         wanted = self.size + rng.choice([0] * 12 + [-1, -3, 1, 1])
-        for _ in range(200):
+        is_left_open = is_symmetric and rng.random() < 0.7  # More conditions spoil the symmetry.
+        for _ in range(0 if is_left_open else 200):
             condition = self.draw_condition()
             if len(pivots) >= wanted:
                 break
@@ -94,6 +115,18 @@ class Design:
         order = rng.choice([0, 0, 0, 1, 1, 2])
         target = Fraction(rng.randint(-20, 20), rng.choice([1, 1, 3]) * 50**order)
         return Condition(rng.choice(["at", "at", "before", "after"]), angle, order, target)
+
+    def add_symmetric_move(self):
+        """Its values mirror each other, so it often needs more coefficients than it has values."""
+        rng = self.rng
+        i = rng.randrange(len(self.pieces))
+        piece = self.pieces[i]
+        piece.kind, piece.stated_degree = "move", None
+        piece.smoothness = self.pieces[(i + 1) % len(self.pieces)].smoothness
+        for u in rng.choices([Fraction(1, 2), Fraction(1, 2), Fraction(1, 3)], k=rng.randint(1, 2)):
+            drawn = self.draw_condition()._replace(order=rng.choice([0, 1, 1, 2]))
+            self.conditions += [drawn._replace(angle=piece.angle_at(at)) for at in {u, 1 - u}]
+        self.conditions = list(dict.fromkeys(self.conditions))
 
     def write(self):
         """Writes the lines in any order, with each number in any of its forms."""
@@ -153,7 +186,7 @@ class Design:
                 values[i].add((u, condition.order))
         return [
             0 if piece.kind == "hold"
-            else len(named) - 1 if piece.stated_degree is None
+            else lowest_degree(frozenset(named)) if piece.stated_degree is None
             else piece.stated_degree
             for piece, named in zip(self.pieces, values)
         ]
