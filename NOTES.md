@@ -11,12 +11,15 @@ None.
    that only touches the limit is.
 5. The pusher's speed and acceleration never exceed the printed bounds.
 6. If my conditions allow no motion, or more than one, I'm told which conflict or are missing.
+7. A move whose degree I left to the program is never too low in degree to meet, by itself, the
+   values counted on it.
 
 ## Other rules
 - The travel is one range for the whole turn. A move that passes a neighboring position but stays
   inside the travel is passed, and the place is listed among the turning points.
 - A condition that repeats another is accepted. So is one that follows from the others, but it still
   counts toward a degree that isn't stated, and so can leave a condition missing.
+- A move that takes the whole turn counts the values at its two ends separately toward its degree.
 - A second `travel`, `joints` or `joint` at the same angle is refused, even if it agrees.
 - A line, and so a comment, ends at LF, CR LF or CR, and at no other character.
 - 360 is the same angle as 0. A piece that takes the whole turn is written `0 360`.

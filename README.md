@@ -42,10 +42,12 @@ Lines come in any order. Numbers look like `12`, `-0.375` or `100/3`. Angles are
 are per degree, and accelerations per degree squared. At N rpm, multiply by 6N or by (6N)² to get
 them per second.
 
-A move with no stated degree gets one coefficient for each value that its two joints keep continuous,
-and one for each other value that's stated on it. So between C2 joints it's a quintic. For a cubic
-spline through positions alone, write `degree 3` on each move and `joints C2`. With a speed
-at the very middle of a move, state the position there too.
+A move with no stated degree counts the values that its two joints keep continuous, and the others
+that are stated on it. Its degree is the lowest at which it could, taken alone, meet every choice of
+those values. That's nearly always one coefficient for each, so between C2 joints it's a quintic.
+Where it's higher, as with `at 60 speed 0.55` in the middle of the pusher's rise, the motion is open,
+and the missing conditions are named. A stated degree is never raised. For a cubic spline through
+positions alone, write `degree 3` on each move and `joints C2`.
 
 ## What it prints
 

@@ -281,29 +281,3 @@ pub fn Design.joint_at(self, spot: Spot) -> Joint? {
 pub fn Design.is_joined(self, spot: Spot, quantity: Quantity) -> Bool {
   @joint_at(spot) is some(joint) and quantity.order <= joint.smoothness
 }
-
-// Each piece's degree. A move that states none has a coefficient for each value that its joints
-// keep continuous, and one for each other value that a condition names.
-pub fn Design.degrees(self) -> List<Size> {
-  claim result.size == @pieces.size
-  claim every index, piece in @pieces {
-    if piece.shape is :hold { result[index] == 0 }
-  }
-
-  var named = List.filled(@pieces.size, Set<(Fraction, Quantity)>())
-  for condition in @conditions {
-    quantity = condition.target.quantity
-    for spot in @spots(condition) {
-      if not @is_joined(spot, quantity) { named[spot.piece].add((spot.u, quantity)) }
-    }
-  }
-
-  List.filled_by(@pieces.size, index => match @pieces[index].shape {
-    :hold => 0
-    :move(some(degree)) => degree
-    :move(none) => {
-      next = @pieces[(index + 1) % @pieces.size]
-      Int(@pieces[index].joint.smoothness) + next.joint.smoothness + 1 + named[index].size
-    }
-  })
-}

@@ -90,12 +90,3 @@ test "a condition on a joint is on the sides that it names" {
   expect design.conditions.map(condition => design.spots(condition))
     == [[start, end], [end], [start], [Spot { piece: 1, u: fraction.ratio(2, 3) }]]
 }
-
-test "a move's degree follows from its joints and conditions" {
-  expect read(wrapping).degrees() == [3, 0]
-  expect read("{wrapping}joint 300 C2").degrees() == [4, 0]
-  expect read("{wrapping}at 30 position 0 speed 0\nat 0 position 0").degrees() == [3, 0]
-  expect read("{wrapping}at 30 acceleration 0\nbefore 300 acceleration 0").degrees() == [5, 0]
-  expect read("{wrapping}at 90 position 1 speed 0\nat 90 speed 0").degrees() == [5, 0]
-  expect read("travel 0 1\njoints C1\nmove 0 360 degree 9").degrees() == [9]
-}

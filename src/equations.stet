@@ -1,4 +1,5 @@
 // Turns a design into linear equations. The unknowns are all the pieces' coefficients.
+import ./degrees
 import ./design { Design, Spot }
 import ./fraction { Fraction, whole }
 import ./linear { Equation, Term }
@@ -20,7 +21,7 @@ pub fn blocks(design: Design) -> List<Block> {
   }
 
   var blocks = List<Block>()
-  for index, degree in design.degrees() {
+  for index, degree in degrees.choose(design) {
     first = blocks.last()?.end() else 0
     blocks.push(Block { first, degree, length: design.pieces[index].span.length })
   }

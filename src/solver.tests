@@ -120,11 +120,9 @@ test "two moves that meet need the values that they share" {
 
 test "a conflict doesn't hide what's missing, even when the counts match" {
   // The seventh coefficient adds a symmetric bump, which has no speed in the middle.
-  text = refusal("{pusher}joints C2\nat 60 speed 1")
-  expect text.starts_with("conflict:")
-  expect text.ends_with(
-    `at 60 position VALUE  # for the move from 0 to 120, with "degree 6" added to line 2`
-  )
+  text = refusal("{pusher.replace("move 0 120", "move 0 120 degree 6")}joints C2\nat 60 speed 1")
+  expect text.starts_with("conflict:") and text.contains("the move from 0 to 120 has degree 6")
+  expect text.ends_with("at 60 position VALUE  # for the move from 0 to 120")
 }
 
 test "a mistyped degree is answered at once" {
