@@ -102,3 +102,31 @@ test "so does a position with an acceleration there" with scenarios {
         """)
   })
 }
+
+test "a mistyped degree makes its line unreadable" with scenarios {
+  with_tool(() => {
+    degree = each(101, 55555, 555555)
+    text = pusher.utf8_lossy().replace("move 0 120", "move 0 120 degree {degree}")
+    expect run_command("", input: text)
+      == refused("line 4: expected a degree from 0 to 100, but found \"{degree}\"")
+  })
+}
+
+test "each move that a mistyped smoothness would take above degree 100 is named" with scenarios {
+  with_tool(() => {
+    expect run_command("", input: pusher.utf8_lossy().replace("C2", each("C50", "C65535")))
+      == refused("""
+        line 4: the move from 0 to 120 needs a degree above 100
+        line 6: the move from 180 to 300 needs a degree above 100
+        """)
+  })
+}
+
+test "a mistyped number of places is a wrong option" with scenarios {
+  with_tool(() => {
+    expect run_command("pusher.cam --places {each(101, 65535, 65536, -1)}") == CommandResult {
+      exit_code: 2,
+      stderr: "cam: --places must be from 0 to 100 (see --help)\n",
+    }
+  })
+}
