@@ -20,6 +20,9 @@ pub fn blocks(design: Design) -> List<Block> {
     if piece.shape is :hold { result[index].degree == 0 }
   }
 
+  // The solver's time and memory grow with the degrees, however they were arrived at.
+  claim every block in result { block.degree <= 100 }
+
   var blocks = List<Block>()
   for index, degree in degrees.choose(design) {
     first = blocks.last()?.end() else 0

@@ -10,6 +10,8 @@ import ./rational { Rational }
 import ./statement { Quantity, full_turn, is_in_turn, wrapped }
 import ./turning
 
+pub type Places = Int where 0 <= it <= 100
+
 pub fn pieces(cam: Cam) -> Text {
   var text = "Pieces (u runs from 0 to 1 across each)\n"
   for index, piece in cam.design.pieces {
@@ -37,7 +39,7 @@ fn formula(lift: Curve) -> Text {
   if text.is_empty() { "0" } else { text }
 }
 
-pub fn turning_points(cam: Cam, places: Size) -> Text {
+pub fn turning_points(cam: Cam, places: Places) -> Text {
   points = turning.points(cam.design, cam.lifts, places)
   var text = "Turning points\n"
   if points.is_empty() { text.add("  none, since the pusher never moves\n") }
@@ -56,7 +58,7 @@ pub fn turning_points(cam: Cam, places: Size) -> Text {
   text
 }
 
-pub fn peak_bounds(cam: Cam, places: Size) -> Text {
+pub fn peak_bounds(cam: Cam, places: Places) -> Text {
   "Peaks, in either direction\n{speed_line(cam, places)}{acceleration_lines(cam, places)}"
 }
 
@@ -114,7 +116,7 @@ spec fn states_bound(line: [u8], label: [u8], cam: Cam, quantity: Quantity) -> B
 
 // A fine step makes a long table, so each line is passed on as it's made. Where a value jumps at a
 // joint, the row has the value after it.
-pub fn lift_table<E>(cam: Cam, step: Fraction, places: Size, add: fn([u8]) fails E) {
+pub fn lift_table<E>(cam: Cam, step: Fraction, places: Places, add: fn([u8]) fails E) {
   require step.sign() > 0
 
   add("Lift table\n")
