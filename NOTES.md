@@ -24,10 +24,10 @@ None.
 - A line, and so a comment, ends at LF, CR LF or CR, and at no other character.
 - 360 is the same angle as 0. A piece that takes the whole turn is written `0 360`.
 - Position is continuous at every joint. A jump in speed that a C0 joint allows is passed.
-- A degree, a smoothness and `--places` are read as 16-bit numbers, so they stop at 65535.
-- Problems are reported in stages: unreadable lines, then the layout of pieces and joints, then
-  conflicting and missing conditions, and then overshoot. A piece that overlaps the next can hide a
-  gap or another overlap, until it's mended.
+- Problems are reported in stages: unreadable lines, then the layout of pieces and joints, then each
+  move that needs a degree above 100, in order of their starts, then conflicting and missing
+  conditions, and then overshoot. A piece that overlaps the next can hide a gap or another overlap,
+  until it's mended.
 - Each conflict is a set that can't hold together, but could with any one condition left out, given
   the pieces' degrees. Each side of a joint, and each derivative that it keeps continuous, counts as one.
   In a spline, one mistake can give a conflict at every later joint.

@@ -10,9 +10,9 @@ arithmetic is in exact fractions.
     out/cam --step 0.5 --places 4 < examples/pusher.cam
 
 `--step` is the degrees between the table's rows (10), and `--places` is the decimal places of what's
-rounded (6). It exits with 0 if the cam passes, 1 if the design is refused, 2 for a wrong option or a
-file that can't be read, and 3 if output was lost, or 141 if that's because a pipe was closed. A
-refused design prints only its reasons.
+rounded (6), from 0 to 100. It exits with 0 if the cam passes, 1 if the design is refused, 2 for a
+wrong option or a file that can't be read, and 3 if output was lost, or 141 if that's because a pipe
+was closed. A refused design prints only its reasons.
 
 ## A design
 
@@ -48,6 +48,10 @@ those values. That's nearly always one coefficient for each, so between C2 joint
 Where it's higher, as with `at 60 speed 0.55` in the middle of the pusher's rise, the motion is open,
 and the missing conditions are named. A stated degree is never raised. For a cubic spline through
 positions alone, write `degree 3` on each move and `joints C2`.
+
+A degree can be at most 100, whether it's stated or follows from the conditions. A smoothness can be
+up to C65535, but a move between two C50 joints already needs a degree above 100, and is refused
+unless it states a lower one.
 
 ## What it prints
 
@@ -99,6 +103,8 @@ would leave the search running. What the refusal says is only tested too.
 **Proved:**
 - The pieces of an accepted design cover the turn, with no gap and no overlap.
 - A hold's lift is a constant, with no speed or acceleration.
+- The solver is never given a piece with a degree above 100. That a design within the limit isn't
+  refused for it is only tested.
 - No piece of a cam that passes goes outside the travel. One step, which divides out repeated roots,
   is checked on every call.
 - On every piece, speed and acceleration never exceed the number after "at most", as it's written in

@@ -1,6 +1,6 @@
 const wrapping = "joints C1\nmove 30 300\nhold 300 30\n"
 
-fn chosen(text: Str) -> List<Size> { choose(design.read("travel 0 1\n{text}")) }
+fn chosen(text: Str) -> List<Degree> { choose(design.read("travel 0 1\n{text}")) }
 
 test "a move's degree follows from its joints and conditions" {
   expect chosen(wrapping) == [3, 0]
@@ -25,4 +25,37 @@ test "it's higher only where one coefficient for each value can't meet them all"
 
 test "a stated degree is never raised" {
   expect chosen("joints C1\nmove 0 360 degree 4\nat 180 speed 1") == [4]
+}
+
+fn problems(text: Str) -> List<Text> {
+  _ = chosen(text) catch e { return e.reasons }
+  []
+}
+
+test "a degree may be 100, and no more, whatever it comes from" {
+  too_high: List<Text> = ["line 2: the move from 0 to 120 needs a degree above 100"]
+  rise = "move 0 120\nhold 120 360\njoint 0 C49\n"
+  expect chosen("{rise}joint 120 C50") == [100, 0]
+  expect problems("{rise}joint 120 C51") == too_high
+  expect chosen("{rise}joint 120 C49\nat 59 speed 1") == [100, 0]
+  expect problems("{rise}joint 120 C49\nat 60 speed 1") == too_high
+
+  var points = "{rise}joint 120 C0\n"
+  for angle in 1..=50 { points.add("at {angle} position 1\n") }
+  expect chosen(points) == [100, 0]
+  expect problems("{points}at 51 position 1") == too_high
+
+  // These 100 values need one coefficient more than that.
+  expect chosen("move 0 120\nhold 120 360\njoints C48\nat 60 position 1 acceleration 0") == [100, 0]
+}
+
+test "any smoothness is allowed where it sets no degree" {
+  expect chosen("joints C65535\nmove 0 120 degree 100\nhold 120 360") == [100, 0]
+}
+
+test "moves that need too high a degree are named in the pieces' order" {
+  expect problems("joints C50\nmove 300 30\nmove 30 90 degree 3\nmove 90 300") == [
+    "line 5: the move from 90 to 300 needs a degree above 100",
+    "line 3: the move from 300 to 30 needs a degree above 100",
+  ]
 }

@@ -15,13 +15,17 @@ pub data Block { first: Size, degree: Size, length: Fraction }
 pub fn Block.end(self) -> Size { @first + @degree + 1 }
 
 pub fn blocks(design: Design) -> List<Block> {
-  claim result.size == design.pieces.size
-  claim every index, piece in design.pieces {
-    if piece.shape is :hold { result[index].degree == 0 }
+  claim if succeeds { result.size == design.pieces.size }
+  claim if succeeds {
+    every index, piece in design.pieces {
+      if piece.shape is :hold { result[index].degree == 0 }
+    }
   }
 
   // The solver's time and memory grow with the degrees, however they were arrived at.
-  claim every block in result { block.degree <= 100 }
+  claim if succeeds {
+    every block in result { block.degree <= 100 }
+  }
 
   var blocks = List<Block>()
   for index, degree in degrees.choose(design) {

@@ -13,17 +13,26 @@ type Step = Fraction where it.sign() > 0, "has to be above 0"
 
 // Solves a cam's motion from its design, and checks that it stays within its travel.
 data Options {
-  file: cli.File?,         // the design, which is otherwise read from standard input
-  step: Step = whole(10),  // degrees between the rows of the lift table
-  places: u16 = 6,         // round to N decimal places
+  file: cli.File?,            // the design, which is otherwise read from standard input
+  step: Step = whole(10),     // degrees between the rows of the lift table
+  places: report.Places = 6,  // round to N decimal places
 }
 
 Options is cli.Cli { file as "FILE", step as "--step DEGREES" }
 
+// The library's own words for this range depend on how far outside it the number is.
+fn reworded(take error: cli.Error) -> cli.Error {
+  if error.reason is :invalid and "{error.name}" == "--places" {
+    return cli.invalid("cam", "--places must be from 0 to 100")
+  }
+
+  error
+}
+
 fn read_input(file: cli.File?) -> List<u8> { io.reader_or_stdin(file?.path()).read_all() }
 
 fn main() -> u8 {
-  options = cli.read<Options>("cam") catch e { return cli.report(e) }
+  options = cli.read<Options>("cam") catch e { return cli.report(reworded(e)) }
   input = read_input(options.file) catch e { return io.report(2, "cam: {e}") }
 
   // Only comments can hold more than ASCII, so their encoding doesn't matter.

@@ -61,6 +61,8 @@ test "the table's step and places can be chosen" with scenarios {
       run_command("pusher.cam --step 100/3 --places 1").stdout.cut_text("Lift table\n").1 else ""
     expect rows.lines().size == 12
     expect rows.lines()[2].words().list() == ["100/3", "5.4", "0.4", "0.0"]
+    expect run_command("pusher.cam --step 360 --places 100").stdout
+      .ends_with(" 0.{"0".repeat(100)}\n")
     expect run_command("pusher.cam --step {each("0", "-1", "x")}").exit_code == 2
   })
 }
@@ -124,9 +126,19 @@ test "each move that a mistyped smoothness would take above degree 100 is named"
 
 test "a mistyped number of places is a wrong option" with scenarios {
   with_tool(() => {
-    expect run_command("pusher.cam --places {each(101, 65535, 65536, -1)}") == CommandResult {
+    places = each("101", "65535", "65536", "99999999999999999999", "-1")
+    expect run_command("pusher.cam --places {places}") == CommandResult {
       exit_code: 2,
       stderr: "cam: --places must be from 0 to 100 (see --help)\n",
     }
+  })
+}
+
+test "too high a degree is reported after the layout, and before conflicts" with scenarios {
+  with_tool(() => {
+    text = "{pusher.utf8_lossy()}joint 120 C99\nat 150 speed 1\n"
+    expect run_command("", input: text)
+      == refused("line 4: the move from 0 to 120 needs a degree above 100")
+    expect run_command("", input: "{text}joint 5 C1") == refused("line 14: no piece starts at 5")
   })
 }

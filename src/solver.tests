@@ -125,9 +125,9 @@ test "a conflict doesn't hide what's missing, even when the counts match" {
   expect text.ends_with("at 60 position VALUE  # for the move from 0 to 120")
 }
 
-test "a mistyped degree is answered at once" {
-  text = refusal("{pusher.replace("move 0 120", "move 0 120 degree 155")}joints C2")
-  expect text.starts_with("missing: 150 conditions") and text.ends_with("\n  and 135 more")
+test "the highest degree is answered at once" {
+  text = refusal("{pusher.replace("move 0 120", "move 0 120 degree 100")}joints C2")
+  expect text.starts_with("missing: 95 conditions") and text.ends_with("\n  and 80 more")
 }
 
 test "a missing position is named even where the design has one at every sixteenth of the move" {

@@ -3,6 +3,9 @@ import ./fraction { Fraction, whole }
 import ./rational { Rational }
 
 pub const full_turn = 360
+pub const max_degree = 100
+
+pub type Degree = Int where 0 <= it <= max_degree
 
 // `order` is how many times the lift is differentiated to give the quantity.
 pub table Quantity | order: Size {
@@ -104,7 +107,7 @@ pub fn Span.u_at(self, angle: Fraction) -> Fraction {
 // The angle this far along the span, which may be past 360.
 pub fn Span.angle_at(self, u: Fraction) -> Fraction { @start.add(@length.mul(u)) }
 
-pub type Shape = hold | move(degree: u16?)
+pub type Shape = hold | move(degree: Degree?)
 
 pub data Target { quantity: Quantity, value: Fraction }
 
@@ -198,8 +201,9 @@ fn read_angle(word: Str) -> Fraction {
 
 fn read_count(digits: Str) -> u16? { u16.of(try digits.parse_digits(10)) }
 
-fn read_degree(word: Str) -> u16 {
-  read_count(word) else fail misread(word, "a degree from 0 to 65535")
+fn read_degree(word: Str) -> Degree {
+  if read_count(word) is some(count) and Degree.of(count) is some(degree) { return degree }
+  fail misread(word, "a degree from 0 to {max_degree}")
 }
 
 fn read_smoothness(word: Str) -> u16 {

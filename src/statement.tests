@@ -34,7 +34,7 @@ test "a mistake is explained" {
   expect complaint(each("hold 90 90", "hold 360 0")) == "the piece has no length"
   expect complaint("travel 40 0") == "the travel's low end has to come first"
   expect complaint("travel 0 4O") == `expected a number such as 12, -0.375 or 100/3, but found "4O"`
-  expect complaint("move 0 9 degree -1") == `expected a degree from 0 to 65535, but found "-1"`
+  expect complaint("move 0 9 degree -1") == `expected a degree from 0 to 100, but found "-1"`
   expect complaint("joints 2") == `expected a smoothness such as C0, C1 or C2, but found "2"`
   expect complaint("at 9 lift 2") == `expected position, speed or acceleration, but found "lift"`
   expect complaint(each("at", "at 9", "at 9 speed", "at 9 speed 1 position"))

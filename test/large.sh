@@ -27,5 +27,14 @@ expect_refusal() {
 { grep -v '^at 7 ' spline; echo "travel -1 1050"; } | expect_refusal '^missing: 1 condition'
 
 # Moves of degree 81.
-sed 's/C2/C40/' "$(dirname "$0")/../examples/pusher.cam" | "$PROGRAM" > out
+pusher=$(dirname "$0")/../examples/pusher.cam
+sed 's/C2/C40/' "$pusher" | "$PROGRAM" > out
 grep -qF 'u^81' out
+
+# The highest degree and the most places.
+{ sed 's/C2/C49/' "$pusher"; echo "joint 120 C50"; } | "$PROGRAM" --places 100 > out
+grep -qF 'u^100' out
+
+# The highest smoothness on every move of the spline.
+{ sed 's/C4/C65535/; s/ degree 5//' spline; echo "travel -1 1050"; } | expect_refusal '^line 2: '
+[ "$(grep -c 'needs a degree above 100$' err)" = 360 ]
