@@ -162,3 +162,14 @@ test "whichever positions a move has, what it lacks is named, 15 at a time, unti
 
   expect refusal(text) == "solved"
 }
+
+test "one mistake in a spline doesn't bury the designer in conflicts" {
+  var text = "joints C3\n"
+  for angle in 0..360 by 10 {
+    text.add("move {angle} {angle + 10} degree 3\nat {angle} position {angle * angle % 17}\n")
+  }
+
+  reasons = refusal(text)
+  expect reasons.count("conflict:") == 5
+  expect reasons.ends_with("\nand 30 more conflicts")
+}
