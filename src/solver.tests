@@ -173,3 +173,33 @@ test "one mistake in a spline doesn't bury the designer in conflicts" {
   expect reasons.count("conflict:") == 5
   expect reasons.ends_with("\nand 30 more conflicts")
 }
+
+// An angle on the pusher's upper hold.
+type Held = Int where 120 < it < 180
+
+test "the first five conflicts are named whole, the rest are counted, and what's missing follows" (
+  mistakes: Set<Held>,
+  is_open: Bool,
+) {
+  // Each speed on the hold is a conflict by itself.
+  var text = "{pusher}joints C2\n", expected = List<Text>()
+  if is_open { text = text.replace("at 120 position 40", "") }
+  for index, angle in mistakes.keys() {
+    text.add("at {angle} speed 1\n")
+    expected.push("""
+      conflict: these can't all hold
+        line 3: the hold from 120 to 180 stays still
+        line {9 + index}: speed is 1 at {angle}
+      """)
+  }
+
+  expected.truncate(5)
+  if mistakes.size == 6 { expected.push("and 1 more conflict") }
+  if mistakes.size > 6 { expected.push("and {mistakes.size - 5} more conflicts") }
+  if is_open {
+    expected.push("missing: 1 condition, such as")
+    expected.push("  at 180 position VALUE  # for the move from 180 to 300")
+  }
+
+  expect refusal(text) == if expected.is_empty() { "solved" } else { expected.join("\n") }
+}

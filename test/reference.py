@@ -191,9 +191,13 @@ def check_conflict(design, reason):
 
 
 def check_conflicts(design, reasons):
-    """Each conflict is a real one, and there's none among the values that aren't named."""
-    named = set().union(*(check_conflict(design, reason) for reason in reasons))
-    assert design.size not in eliminate(design.rows(left_out=named)), reasons
+    """Each conflict is a real one. Unless more are counted, the values not named have none."""
+    named = set().union(*(check_conflict(design, reason) for reason in reasons[:5]))
+    if reasons[5:]:
+        [counted] = reasons[5:]
+        assert re.fullmatch(r"and (1 more conflict|([2-9]|[1-9]\d+) more conflicts)", counted), reasons
+    else:
+        assert design.size not in eliminate(design.rows(left_out=named)), reasons
 
 
 def follow_advice(design, free, reason):
