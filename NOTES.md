@@ -10,7 +10,8 @@ None.
 4. A profile that leaves my permitted travel, anywhere and by however little, is never passed. One
    that only touches the limit is.
 5. The pusher's speed and acceleration never exceed the printed bounds.
-6. If my conditions allow no motion, or more than one, I'm told which conflict or are missing.
+6. If my conditions allow no motion, I'm refused, and at least one true conflict is named in full. If
+   they allow more than one, I'm told which are missing. An earlier stage may refuse the design first.
 7. A move whose degree I left to the program is never too low in degree to meet, by itself, the
    values counted on it.
 
@@ -30,7 +31,7 @@ None.
   until it's mended.
 - Each conflict is a set that can't hold together, but could with any one condition left out, given
   the pieces' degrees. Each side of a joint, and each derivative that it keeps continuous, counts as one.
-  In a spline, one mistake can give a conflict at every later joint.
+  In a spline, one mistake can give a conflict at every later joint, and each is counted.
 - The missing conditions that are named are one choice among many, and take any values. At most 15
   positions are named inside one move, and the rest are counted. Once those are added, the next are
   named.

@@ -84,6 +84,10 @@ With `at 150 speed 1` added, and the line `at 120 position 40` taken out:
     missing: 1 condition, such as
       at 180 position VALUE  # for the move from 180 to 300
 
+Only the first five conflicts among conditions are printed. The rest are counted on the next line, as
+in `and 2 more conflicts`, and any missing conditions follow. Overlapping pieces and overshoots are
+all listed.
+
 ## How sure it is
 
 The proofs start from the design as it was read, and are about runs that finish. They cover every

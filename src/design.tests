@@ -90,3 +90,7 @@ test "a condition on a joint is on the sides that it names" {
   expect design.conditions.map(condition => design.spots(condition))
     == [[start, end], [end], [start], [Spot { piece: 1, u: fraction.ratio(2, 3) }]]
 }
+
+test "every overlap is named, however many there are" {
+  expect problems("travel 0 1\njoints C2\n{"hold 0 360\n".repeat(8)}").size == 7
+}

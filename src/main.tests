@@ -142,3 +142,11 @@ test "too high a degree is reported after the layout, and before conflicts" with
     expect run_command("", input: "{text}joint 5 C1") == refused("line 14: no piece starts at 5")
   })
 }
+
+test "every overshoot is named, however many there are" with scenarios {
+  var text = "travel 0 1\njoints C0\nat 0 position 2\n"
+  for angle in 0..360 by 45 { text.add("hold {angle} {angle + 45}\n") }
+  with_tool(() => {
+    expect run_command("", input: text).stderr.count("overshoot:") == 8
+  })
+}

@@ -6,6 +6,9 @@ import ./equations
 import ./linear { System }
 import ./missing
 
+// One mistake in a spline can give a conflict at every later joint, so the rest are only counted.
+const most_conflicts = 5
+
 // Returns each piece's lift, if just one motion meets the design's conditions.
 pub fn solve(design: Design) -> List<Curve> {
   claim if succeeds { result.size == design.pieces.size }
@@ -18,12 +21,18 @@ pub fn solve(design: Design) -> List<Curve> {
   blocks = equations.blocks(design)
   demands = equations.demands(design, blocks)
   var system = System(blocks.sum(block => block.degree + 1))
-  var reasons = List<Text>()
+  var reasons = List<Text>(), unnamed = 0
   for label, demand in demands {
-    if system.add(demand.equation, label) is :conflict(labels) {
+    :conflict(labels) = system.add(demand.equation, label) else continue
+    if reasons.size < most_conflicts {
       reasons.push(conflicts.explain(design, blocks, labels.map(each => demands[each].source)))
+    } else {
+      unnamed += 1
     }
   }
+
+  if unnamed == 1 { reasons.push("and 1 more conflict") }
+  if unnamed > 1 { reasons.push("and {unnamed} more conflicts") }
 
   some(values) = system.solution()
     else fail Refusal { reasons: reasons + [missing.explain(design, blocks, system)] }

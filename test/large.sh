@@ -26,6 +26,11 @@ expect_refusal() {
 { cat spline; echo "travel -1 1050"; echo "at 0.5 position 1"; } | expect_refusal '^conflict:'
 { grep -v '^at 7 ' spline; echo "travel -1 1050"; } | expect_refusal '^missing: 1 condition'
 
+# C3 on a cubic spline is one mistake, which conflicts at nearly every joint.
+{ sed 's/C4/C3/; s/degree 5/degree 3/' spline; echo "travel -1 1050"; } > cubic
+expect_refusal '^and [0-9]* more conflicts$' < cubic
+[ "$(grep -c '^conflict:' err)" = 5 ]
+
 # Moves of degree 81.
 pusher=$(dirname "$0")/../examples/pusher.cam
 sed 's/C2/C40/' "$pusher" | "$PROGRAM" > out
