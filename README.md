@@ -124,9 +124,10 @@ would leave the search running. What the refusal says is only tested too.
 
 **Only tested:**
 - Reading the words and lines of a design, which includes giving each piece its angles and each joint
-  its smoothness, and keeping every condition. So is choosing the degrees that it doesn't state.
+  its smoothness, and keeping every condition. So is choosing the degrees that it doesn't state:
+  that each is high enough for its move's values, and no higher.
 - That a design with just one motion is solved, that any other is refused, and the naming of its
-  missing and conflicting conditions.
+  missing and conflicting conditions, with the count of those left unnamed.
 - The turning points, each "reaches … near …", and that each bound is the lowest with that many places.
 - Writing an exact number as a decimal, as in a piece's angles or a turning point's lift.
 - That every run finishes.
@@ -136,6 +137,6 @@ that it prints against a solver that works another way. That includes the pieces
 conditions that a refusal names. It also fills in the missing conditions, and checks the result.
 
 A quintic spline through 360 points takes under a second, or about 8 seconds if they're unevenly
-spaced. High degrees are slow: C100 joints take seconds, and one move through 90 points about 20
-seconds. A degree in the thousands takes minutes or more, and in the tens of thousands, gigabytes too.
-`--places 3000` takes about 10 seconds.
+spaced. High degrees are slow: C49 joints take about a second, and one move through 90 points from 20
+seconds to minutes. A design is refused for its degree at once, unless that depends on dozens of
+speeds or accelerations that have no position beside them, which takes seconds.
