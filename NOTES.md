@@ -1,7 +1,9 @@
 # Notes
 
 ## Open questions about the spec
-None.
+- What should follow "up to" when the highest passing rpm is below 0.001? Three places would give
+  0.000, which isn't an rpm that a design can pass at (rule 10). For now, the places are doubled until
+  it's above 0, as in `it passes at up to 0.000266 rpm`.
 
 ## Rules that must always hold
 1. Every position, speed and acceleration that I state holds exactly.
@@ -14,6 +16,10 @@ None.
    they allow more than one, I'm told which are missing. An earlier stage may refuse the design first.
 7. A move whose degree I left to the program is never too low in degree to meet, by itself, the
    values counted on it.
+8. A cam that breaks a limit, at any covered angle and by however little, is never passed. One that
+   only touches it is.
+9. No move's speed, acceleration or jerk ever leaves its printed range.
+10. At the rpm after "up to", and at every slower one, the design passes.
 
 ## Other rules
 - The travel is one range for the whole turn. A move that passes a neighboring position but stays
@@ -21,14 +27,21 @@ None.
 - A condition that repeats another is accepted. So is one that follows from the others, but it still
   counts toward a degree that isn't stated, and so can leave a condition missing.
 - A move that takes the whole turn counts the values at its two ends separately toward its degree.
-- A second `travel`, `joints` or `joint` at the same angle is refused, even if it agrees.
+- A second `travel`, `rpm`, `joints` or `joint` at the same angle is refused, even if it agrees.
+- Jerk can be limited, but can't be stated as a condition.
 - A line, and so a comment, ends at LF, CR LF or CR, and at no other character.
-- 360 is the same angle as 0. A piece that takes the whole turn is written `0 360`.
-- Position is continuous at every joint. A jump in speed that a C0 joint allows is passed.
-- Problems are reported in stages: unreadable lines, then the layout of pieces and joints, then each
-  move that needs a degree above 100, in order of their starts, then conflicting and missing
-  conditions, and then overshoot. A piece that overlaps the next can hide a gap or another overlap,
-  until it's mended.
+- 360 is the same angle as 0. A piece that takes the whole turn is written `0 360`. A limit
+  `from 90 to 90` has no length, and is unreadable, as such a piece is.
+- Position is continuous at every joint. A jump in speed that a C0 joint allows is passed, unless a
+  limit forbids it. A jump in jerk alone isn't a jolt.
+- Problems are reported in stages: unreadable lines, then the layout of pieces and joints with any
+  limits that need an rpm, then each move that needs a degree above 100, in order of their starts, then
+  conflicting and missing conditions, and then overshoots with broken limits. A piece that overlaps the
+  next can hide a gap or another overlap, until it's mended.
+- A broken limit names one worst place on each side, across all the pieces that it covers. Where
+  several are equally bad, or within a thousandth of the last place, it may name any of them.
+- A refusal offers no slower rpm if there's an overshoot, a broken limit on position, a forbidden jolt,
+  or a value beyond an end of a range that's 0, since no rpm mends those.
 - Each conflict is a set that can't hold together, but could with any one condition left out, given
   the pieces' degrees. Each side of a joint, and each derivative that it keeps continuous, counts as one.
   In a spline, one mistake can give a conflict at every later joint, and each is counted.
