@@ -154,6 +154,22 @@ pub fn Curve.goes_above(self, limit: Fraction) -> Bool {
   not signs.is_never_negative(@excess_over(limit).scaled(Integer.from_int(-1)))
 }
 
+pub fn Curve.goes_below_between(self, limit: Fraction, from: Fraction, to: Fraction) -> Bool {
+  claim result or every u: Rational {
+    if u.is_between(from.value(), to.value()) { limit.value().is_at_most(@value(u)) }
+  }
+
+  not signs.is_never_negative_between(@excess_over(limit), from, to)
+}
+
+pub fn Curve.goes_above_between(self, limit: Fraction, from: Fraction, to: Fraction) -> Bool {
+  claim result or every u: Rational {
+    if u.is_between(from.value(), to.value()) { @value(u).is_at_most(limit.value()) }
+  }
+
+  not signs.is_never_negative_between(@excess_over(limit).scaled(Integer.from_int(-1)), from, to)
+}
+
 // A positive multiple of the curve minus the limit.
 fn Curve.excess_over(self, limit: Fraction) -> Polynomial {
   claim every u: Point {

@@ -1,15 +1,9 @@
 // Checks that a motion stays within its permitted travel.
 import ./curve { Curve }
 import ./design { Design, Piece }
-import ./fraction { Fraction, last_place }
+import ./fraction { Fraction }
 import ./rational { Rational }
-import ./statement { wrapped }
-import ./turning
-
-table Limit | passing: Str | outward: Int | inward: Round {
-  low       | "below"      | -1           | :ceiling
-  high      | "above"      | 1            | :floor
-}
+import ./stretch { Edge }
 
 pub spec fn leaves_travel(design: Design, lifts: [Curve]) -> Bool {
   any lift in lifts {
@@ -17,14 +11,10 @@ pub spec fn leaves_travel(design: Design, lifts: [Curve]) -> Bool {
   }
 }
 
-spec fn passes(lift: Curve, limit: Limit, value: Fraction) -> Bool {
+spec fn passes(lift: Curve, edge: Edge, limit: Fraction) -> Bool {
   any u: Rational {
-    u.is_from_0_to_1() and is_beyond(lift.value(u), limit, value.value())
+    u.is_from_0_to_1() and edge.is_passed(limit.value(), lift.value(u))
   }
-}
-
-spec fn is_beyond(position: Rational, limit: Limit, value: Rational) -> Bool {
-  if limit is :low { position.is_below(value) } else { value.is_below(position) }
 }
 
 // Returns a reason for each limit that each piece passes.
@@ -50,21 +40,9 @@ pub fn explain_all(design: Design, lifts: [Curve]) -> List<Text> {
   reasons
 }
 
-// Uses more decimal places until the overshoot shows, however small it is.
-fn explain(piece: Piece, lift: Curve, limit: Limit, value: Fraction) -> Text {
-  claim passes(lift, limit, value)
+fn explain(piece: Piece, lift: Curve, edge: Edge, limit: Fraction) -> Text {
+  claim passes(lift, edge, limit)
 
-  var places: Size = 6
-  loop {
-    worst = turning.extreme(lift, limit.outward, last_place(places + 3))
-    reached = worst.value.rounded(places, limit.inward)
-    if reached.compare(value) == limit.outward {
-      prove is_beyond(lift.value(worst.u.value()), limit, value.value())
-      angle = wrapped(piece.span.angle_at(worst.u).rounded(3, :half_even))
-      what = "the {piece.name()} goes {limit.passing} {value}"
-      return "overshoot: line {piece.line}: {what}, and reaches {reached} near {angle} degrees"
-    }
-
-    places *= 2
-  }
+  excess = stretch.describe_excess([stretch.whole_piece(piece.span, lift)], edge, limit)
+  "overshoot: line {piece.line}: the {piece.name()} {excess}"
 }

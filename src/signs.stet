@@ -1,6 +1,8 @@
 // Decides a polynomial's sign from 0 to 1, exactly.
 import big { Integer }
+import ./fraction { Fraction }
 import ./polynomial { Point, Polynomial, line, scaled_value }
+import ./rational { Rational }
 import ./squares
 
 pub spec fn is_from_0_to_1(point: Point) -> Bool {
@@ -32,6 +34,30 @@ pub fn is_never_negative(given: Polynomial) -> Bool {
   }
 
   true
+}
+
+pub fn is_never_negative_between(given: Polynomial, from: Fraction, to: Fraction) -> Bool {
+  claim if result {
+    every u: Rational {
+      if u.is_between(from.value(), to.value()) {
+        given.at(Point { top: u.top, bottom: u.bottom }) >= 0
+      }
+    }
+  }
+
+  // As the new variable runs from 0 to 1, the ratio of these runs from `from` to `to`.
+  (top, bottom) = (line_through(from.top, to.top), line_through(from.bottom, to.bottom))
+  is_never_negative(given.substitute(top, bottom))
+}
+
+// The line that has these values at 0 and at 1.
+fn line_through(start: Integer, end: Integer) -> Polynomial {
+  claim result.degree() == 1
+  claim every point: Point {
+    result.at(point) == start.value() * (point.bottom - point.top) + end.value() * point.top
+  }
+
+  Polynomial { coefficients: [start, end.sub(start)] }
 }
 
 // The weights w for which the polynomial is the sum of w[i] * u^i * (1 - u)^(degree - i). They have

@@ -46,19 +46,28 @@ fn first_direction(curve: Curve) -> Int { roots.first_sign(curve.numerator.deriv
 
 pub data Sample { u: Fraction, value: Fraction }
 
-pub spec fn Sample.is_on(self, curve: Curve) -> Bool {
-  @u.value().is_from_0_to_1() and @value.value().equals(curve.value(@u.value()))
+pub spec fn Sample.is_on(self, curve: Curve, from: Fraction, to: Fraction) -> Bool {
+  @u.value().is_between(from.value(), to.value()) and @value.value().equals(curve.value(@u.value()))
 }
 
-// The curve's exact value at some u, where it's within `tolerance` of its highest, or of its lowest
-// if `direction` is -1.
-pub fn extreme(curve: Curve, direction: Int, tolerance: Fraction) -> Sample {
-  claim result.is_on(curve)
+// The curve's exact value at some u between `from` and `to`, where it's within `tolerance` of its
+// highest there, or of its lowest if `direction` is -1.
+pub fn extreme(
+  curve: Curve,
+  direction: Int,
+  tolerance: Fraction,
+  from: Fraction = whole(0),
+  to: Fraction = whole(1),
+) -> Sample {
+  require not to.is_below(from)
+  claim result.is_on(curve, from, to)
 
-  var best = Sample { u: whole(0), value: curve.at(whole(0)) }
-  for u in turns(curve, tolerance).map(crossing => crossing.middle()) + [whole(1)] {
-    invariant best.is_on(curve)
+  var best = Sample { u: from, value: curve.at(from) }
+  for u in turns(curve, tolerance).map(crossing => crossing.middle()) + [to] {
+    invariant best.is_on(curve, from, to)
 
+    // If that leaves out a turn which is just inside, its bracket has the end, which does as well.
+    if u.is_below(from) or to.is_below(u) { continue }
     value = curve.at(u)
     if value.sub(best.value).sign() == direction { best = Sample { u, value } }
   }
