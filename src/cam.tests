@@ -10,8 +10,9 @@ type Kind = hold | move | cubic | quintic
 data Stretch { kind: Kind, extra: Small, smoothness: Small }
 type Stretches = List<Stretch> where 1 <= it.size <= 4
 
+type Statable = Quantity where it is not :jerk
 type Step = Int where 0 <= it < 24
-data Wish { side: Side, step: Step, quantity: Quantity, value: Small }
+data Wish { side: Side, step: Step, quantity: Statable, value: Small }
 type Wishes = List<Wish> where it.size <= 4
 
 // The angles of the joints, with the first repeated a turn later.
@@ -112,10 +113,10 @@ test "with the missing conditions added, a design solves, and all that it states
 
 // A quantity at one of the quarters of a move from 0 to 120, where symmetry is likely to matter.
 type Quarter = Int where 0 <= it <= 4
-type Values = Set<(Quarter, Quantity)> where it.size <= 4
+type Values = Set<(Quarter, Statable)> where it.size <= 4
 
 // The move and a hold, with 1 for the value that's chosen, and 0 for the others.
-fn lone_move(start: Small, end: Small, values: [(Quarter, Quantity)], chosen: Int) -> List<Text> {
+fn lone_move(start: Small, end: Small, values: [(Quarter, Statable)], chosen: Int) -> List<Text> {
   var lines: List<Text> = [
     "move 0 120",
     "hold 120 360",

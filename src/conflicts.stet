@@ -1,7 +1,7 @@
 // Explains, in the designer's terms, equations that contradict each other.
 import ./design { Design }
 import ./equations { Block, Source }
-import ./statement { Quantity }
+import ./statement { statable }
 
 // The pieces are listed too, since a higher degree is often the cure.
 pub fn explain(design: Design, blocks: [Block], sources: [Source]) -> Text {
@@ -44,5 +44,5 @@ pub fn explain(design: Design, blocks: [Block], sources: [Source]) -> Text {
 }
 
 fn derivative_name(order: Size) -> Text {
-  if Quantity.all.get(order) is some(quantity) { "{quantity}" } else { "derivative {order}" }
+  if statable.get(order) is some(quantity) { "{quantity}" } else { "derivative {order}" }
 }

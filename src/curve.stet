@@ -124,6 +124,22 @@ pub fn Curve.differentiated(self, order: Size, length: Fraction) -> Curve {
   curve
 }
 
+// A derivative by the angle, as one by time. Each rpm is 6 degrees a second.
+pub spec fn per_second(per_degree: Rational, order: Int, rpm: Rational) -> Rational {
+  opaque
+  per_degree.times(rational.of(6).times(rpm).to_the(order))
+}
+
+// The same for a curve that's a derivative of this order.
+pub fn Curve.per_second(self, order: Size, rpm: Fraction) -> Curve {
+  claim every u: Rational { result.value(u) == per_second(@value(u), order, rpm.value()) }
+
+  Curve {
+    numerator: @numerator.scaled(rpm.top.mul_int(6).pow(order)),
+    denominator: @denominator.mul(rpm.bottom.pow(order)),
+  }
+}
+
 // Whether the curve is at least `limit` at every u from 0 to 1.
 pub spec fn Curve.never_below(self, limit: Fraction) -> Bool {
   every u: Point {

@@ -3,7 +3,7 @@ import ./fraction { Fraction, whole }
 import ./layout { covers_turn, has_no_overlap, meets_next }
 import ./rational { Rational }
 import ./statement {
-  Quantity, Shape, Side, Span, Target, Travel, add_turn, full_turn, is_in_turn, wrapped,
+  Quantity, Rpm, Shape, Side, Span, Target, Travel, add_turn, full_turn, is_in_turn, wrapped,
 }
 
 // Why a design can't be passed. Each reason is for the designer to read.
@@ -21,6 +21,7 @@ pub type Design {
   pub readonly travel: Travel,
   pub readonly pieces: List<Piece>,
   pub readonly conditions: List<Condition>,
+  pub readonly rpm: Rpm?,
 }
   // The pieces are in order, and cover the turn with no gap and no overlap.
   claim covers_turn(spans_of(@pieces))
@@ -33,6 +34,7 @@ data Outline { line: Int, span: Span, shape: Shape }
 // The statements of a file, before they're checked against each other.
 type Draft {
   travel: (Int, Travel)? = none,
+  rpm: (Int, Rpm)? = none,
   outlines: List<Outline> = [],
   joints: Map<Fraction, Joint> = Map(),
   other_joints: Joint? = none,
@@ -61,6 +63,10 @@ fn Draft.add_line(edit self, line: Int, text: Str) {
     :travel(travel) => {
       if @travel is some((earlier, _)) { fail repeated("the travel", earlier) }
       @travel = (line, travel)
+    }
+    :rpm(rpm) => {
+      if @rpm is some((earlier, _)) { fail repeated("the rpm", earlier) }
+      @rpm = (line, rpm)
     }
     :piece(span, shape) => @outlines.push(Outline { line, span, shape })
     :joint(angle, smoothness) => {
@@ -108,7 +114,7 @@ fn Draft.finish(self) -> Design {
     else fail Refusal { reasons: problems + ["missing: the permitted travel, as in: travel 0 40"] }
 
   if not problems.is_empty() { fail Refusal { reasons: problems } }
-  Design { travel, pieces, conditions: @conditions }
+  Design { travel, pieces, conditions: @conditions, rpm: @rpm.map(((_, rpm)) => rpm) }
 }
 
 // Names the gaps and overlaps among pieces that are in order of their starts.

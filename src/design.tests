@@ -44,6 +44,8 @@ test "every unreadable or repeated line is named" {
     ]
 }
 
+expect problems("rpm 90\nrpm 90") == ["line 2: the rpm is already given on line 1"]
+
 test "what's left out is named" {
   expect problems("") == [
     "missing: a move or a hold from 0 to 360",

@@ -45,6 +45,7 @@ fn main() -> u8 {
     add("{report.pieces(cam)}\n")
     add("{report.turning_points(cam, options.places)}\n")
     add("{report.peak_bounds(cam, options.places)}\n")
+    if cam.design.rpm is some(rpm) { add("{report.at_speed(cam, rpm, options.places)}\n") }
     report.lift_table(cam, options.step, options.places, add)
   }) catch e {
     return io.report(3, "cam: the output is incomplete: {e}")

@@ -3,7 +3,7 @@ import ./design { Design, Spot }
 import ./equations { Block }
 import ./fraction { whole }
 import ./linear { System }
-import ./statement { Quantity, Side, wrapped }
+import ./statement { Quantity, Side, statable, wrapped }
 
 data Candidate { spot: Spot, side: Side, quantity: Quantity }
 
@@ -37,7 +37,7 @@ pub fn explain(design: Design, blocks: [Block], take system: System) -> Text {
 // The values that the piece's joints share come first.
 fn at_ends(design: Design, piece: Size) -> List<Candidate> {
   var candidates = List<Candidate>()
-  for quantity in Quantity.all {
+  for quantity in statable {
     for (u, one_side) in [(0, Side.after), (1, Side.before)] {
       spot = Spot { piece, u: whole(u) }
       side = if design.is_joined(spot, quantity) { Side.at } else { one_side }

@@ -1,10 +1,10 @@
-// Guaranteed bounds on the size of the pusher's speed and acceleration.
+// Guaranteed bounds on the pusher's speed, acceleration and jerk.
 import ./audit
 import ./cam { Cam }
-import ./curve { Curve }
+import ./curve { Curve, per_second }
 import ./fraction { Fraction, last_place, whole }
 import ./rational { Rational }
-import ./statement { Quantity }
+import ./statement { Quantity, Rpm }
 import ./turning
 
 // The peak is at least `reached`, which is the size at `angle`, and at most `bound`.
@@ -45,6 +45,44 @@ fn exceeds(curve: Curve, bound: Fraction) -> Bool {
   }
 
   curve.goes_above(bound) or curve.goes_below(bound.neg())
+}
+
+// The narrowest range with this many decimal places that has all of a piece's values, per second.
+pub fn range(
+  cam: Cam,
+  piece: Size,
+  quantity: Quantity,
+  rpm: Rpm,
+  places: Size,
+) -> (Fraction, Fraction) {
+  require piece < cam.lifts.size
+  claim is_range(result.0.value(), result.1.value(), cam, piece, quantity, rpm)
+
+  // As for a peak, the samples only propose each end.
+  curve = cam.curve(piece, quantity).per_second(quantity.order, rpm)
+  var low = turning.extreme(curve, -1, last_place(places + 3)).value.rounded(places, :floor)
+  var high = turning.extreme(curve, 1, last_place(places + 3)).value.rounded(places, :ceiling)
+  while curve.goes_below(low) { low = low.sub(last_place(places)) }
+  while curve.goes_above(high) { high = high.add(last_place(places)) }
+  (low, high)
+}
+
+// Whether the quantity, per second, is from `low` to `high` all the way across the piece.
+pub spec fn is_range(
+  low: Rational,
+  high: Rational,
+  cam: Cam,
+  piece: Int,
+  quantity: Quantity,
+  rpm: Rpm,
+) -> Bool {
+  require 0 <= piece < cam.lifts.size
+
+  every u: Rational {
+    if u.is_from_0_to_1() {
+      per_second(cam.motion(piece, quantity, u), quantity.order, rpm.value()).is_between(low, high)
+    }
+  }
 }
 
 // The joints where the speed changes at once, so that no bound on acceleration holds there.

@@ -7,7 +7,7 @@ import ./layout
 import ./numerals
 import ./peaks
 import ./rational { Rational }
-import ./statement { Quantity, full_turn, is_in_turn, wrapped }
+import ./statement { Quantity, Rpm, full_turn, is_in_turn, rates, statable, wrapped }
 import ./turning
 
 pub type Places = Int where 0 <= it <= 100
@@ -114,6 +114,34 @@ spec fn states_bound(line: [u8], label: [u8], cam: Cam, quantity: Quantity) -> B
   }
 }
 
+pub fn at_speed(cam: Cam, rpm: Rpm, places: Places) -> Text {
+  var text = "At {rpm} rpm, per second\n"
+  for index, piece in cam.design.pieces {
+    if piece.shape is :hold { continue }
+    text.add("  {piece.name()}\n")
+    for quantity in rates {
+      text.add("    {quantity}: {range_text(cam, index, quantity, rpm, places)}\n")
+    }
+  }
+
+  text
+}
+
+fn range_text(cam: Cam, piece: Size, quantity: Quantity, rpm: Rpm, places: Size) -> Text {
+  proved require piece < cam.lifts.size
+
+  // It's two numbers with " to " between them, and the quantity never leaves their range.
+  claim any end in 0..=result.size - 4 {
+    result.bytes[end..end + 4] == " to ".bytes
+      and numerals.value(result.bytes[..end]) is some(shown_low)
+      and numerals.value(result.bytes[end + 4..]) is some(shown_high)
+      and peaks.is_range(shown_low, shown_high, cam, piece, quantity, rpm)
+  }
+
+  (low, high) = peaks.range(cam, piece, quantity, rpm, places)
+  "{low.decimal(places, :floor)} to {high.decimal(places, :ceiling)}"
+}
+
 // A fine step makes a long table, so each line is passed on as it's made. Where a value jumps at a
 // joint, the row has the value after it.
 pub fn lift_table<E>(cam: Cam, step: Fraction, places: Places, add: fn([u8]) fails E) {
@@ -148,7 +176,7 @@ fn row_values(cam: Cam, angle: Fraction, places: Size) -> List<Text> {
     }
   }
 
-  Quantity.all.map(quantity => cell(cam, spot, quantity, places))
+  statable.map(quantity => cell(cam, spot, quantity, places))
 }
 
 fn cell(cam: Cam, spot: Spot, quantity: Quantity, places: Size) -> Text {

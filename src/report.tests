@@ -88,6 +88,36 @@ test "where the speed jumps, no bound on acceleration is promised" {
     ]
 }
 
+fn running(text: Str, rpm: Rpm, places: Places) -> List<Text> {
+  at_speed(cam(text), rpm, places).lines().map(line => "{line.trim()}")
+}
+
+test "each move has its own signed ranges, per second, and a hold has none" {
+  // The return is twice as fast as the rise, so it has 2, 4 and 8 times its values.
+  expect running(quick_return, whole(90), 2)[..9] == [
+    "At 90 rpm, per second",
+    "move from 0 to 120",
+    "speed: 0.00 to 337.50",
+    "acceleration: -4676.54 to 4676.54",
+    "jerk: -109350.00 to 218700.00",
+    "move from 240 to 300",
+    "speed: -675.00 to 0.00",
+    "acceleration: -18706.15 to 18706.15",
+    "jerk: -1749600.00 to 874800.00",
+  ]
+}
+
+test "a range that's a hair wider than a round number gets the next one" {
+  // At 1/6 rpm, a degree takes a second. The speed peaks at 30, which halving never samples.
+  sign = each("", "-")
+  design =
+    "{corners}move 0 90\nmove 90 0\nat 90 position {sign}60\nat 30 acceleration 0 speed {sign}"
+  rpm = fraction.ratio(1, 6)
+  (round, wider) = (running("{design}1", rpm, 2), running("{design}1.{"0".repeat(20)}1", rpm, 2))
+  expect round[2] == if sign == "" { "speed: -0.34 to 1.00" } else { "speed: -1.00 to 0.34" }
+  expect wider[2] == if sign == "" { "speed: -0.34 to 1.01" } else { "speed: -1.01 to 0.34" }
+}
+
 test "the table starts at 0, even inside a piece, and has the values after each joint" {
   var text = List<u8>()
   wrapping = cam("joints C0\nmove 270 90\nmove 90 270\nat 270 position 0\nat 90 position 60")

@@ -12,11 +12,21 @@ pub table Quantity | order: Size {
   position         | 0
   speed            | 1
   acceleration     | 2
+  jerk             | 3
 }
 
 // The code and its claims both read that table, so they'd agree on a slip in it.
 claim Quantity.position.order == 0 and Quantity.speed.order == 1
-claim Quantity.acceleration.order == 2
+claim Quantity.acceleration.order == 2 and Quantity.jerk.order == 3
+
+// Those that a condition can state, and the lift table shows.
+pub const statable: List<Quantity> = [:position, :speed, :acceleration]
+
+// Those that depend on how fast the shaft turns.
+pub const rates: List<Quantity> = [:speed, :acceleration, :jerk]
+
+// The shaft's speed, in turns a minute.
+pub type Rpm = Fraction where it.sign() > 0
 
 // Which side of a joint a condition is about. `at` is both.
 pub type Side = at | before | after
@@ -113,6 +123,7 @@ pub data Target { quantity: Quantity, value: Fraction }
 
 pub type Statement =
   | travel(Travel)
+  | rpm(Rpm)
   | piece(Span, Shape)
   | joint(angle: Fraction, smoothness: u16)
   | other_joints(smoothness: u16)
@@ -160,6 +171,7 @@ pub fn read(line: Str) -> Statement? {
 
   match words {
     ["travel", low, high] => :travel(read_travel(low, high))
+    ["rpm", rpm] => :rpm(read_rpm(rpm))
     ["hold", from, to] => :piece(read_span(from, to), :hold)
     ["move", from, to] => :piece(read_span(from, to), :move(none))
     ["move", from, to, "degree", degree] => :piece(read_span(from, to), :move(read_degree(degree)))
@@ -171,11 +183,12 @@ pub fn read(line: Str) -> Statement? {
 
 table usage(keyword: Str) -> Str {
   "travel" => "travel LOW HIGH"
+  "rpm"    => "rpm N, as in rpm 90"
   "hold"   => "hold FROM TO"
   "move"   => "move FROM TO, or move FROM TO degree N"
   "joint"  => "joint ANGLE SMOOTHNESS, as in joint 120 C2"
   "joints" => "joints SMOOTHNESS, as in joints C2"
-  else     => "a line that begins with travel, move, hold, joint, joints, at, before or after"
+  else     => "a line that begins with travel, move, hold, joint, joints, at, before, after or rpm"
 }
 
 fn misread(word: Str, wanted: Str) -> Unreadable {
@@ -211,6 +224,10 @@ fn read_smoothness(word: Str) -> u16 {
   fail misread(word, "a smoothness such as C0, C1 or C2")
 }
 
+fn read_rpm(word: Str) -> Rpm {
+  Rpm.of(read_number(word)) else fail misread(word, "an rpm above 0")
+}
+
 fn read_travel(low: Str, high: Str) -> Travel {
   travel = Travel { low: read_number(low), high: read_number(high) }
   if travel.high.is_below(travel.low) {
@@ -241,8 +258,8 @@ fn read_conditions(side: Side, words: [Str]) -> Statement {
   angle = wrapped(read_angle(words[0]))
   var targets = List<Target>()
   for pair in words[1..].chunks(2) {
-    quantity =
-      Quantity.from_name(pair[0]) else fail misread(pair[0], "position, speed or acceleration")
+    quantity = statable.first_where(each => each.name == pair[0])
+      else fail misread(pair[0], "position, speed or acceleration")
     targets.push(Target { quantity, value: read_number(pair[1]) })
   }
 

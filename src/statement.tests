@@ -40,3 +40,12 @@ test "a mistake is explained" {
   expect complaint(each("at", "at 9", "at 9 speed", "at 9 speed 1 position"))
     == "expected at ANGLE QUANTITY VALUE, as in at 90 position 20"
 }
+
+test "an rpm is above 0" {
+  expect read("rpm 100/3") == :rpm(fraction.ratio(100, 3))
+  expect complaint("rpm 0") == `expected an rpm above 0, but found "0"`
+  expect complaint("rpm -90") == `expected an rpm above 0, but found "-90"`
+  expect complaint(each("rpm", "rpm 90 100")) == "expected rpm N, as in rpm 90"
+}
+
+expect complaint("at 9 jerk 0") == `expected position, speed or acceleration, but found "jerk"`
