@@ -5,7 +5,7 @@ import ./design { Condition, Design, Spot, spans_of }
 import ./fraction { Fraction, whole }
 import ./layout
 import ./rational { Rational }
-import ./statement { Target, is_in_turn }
+import ./statement { Quantity, Target, is_in_turn }
 
 // The lift's derivative of this order by the angle, where u runs from 0 to 1 across the piece.
 pub spec fn motion(
@@ -134,6 +134,25 @@ pub fn is_continuous(design: Design, lifts: [Curve], piece: Size, order: Size) -
 
   arriving = measure(design, lifts, design.before_joint(piece), order)
   arriving.equals(measure(design, lifts, Spot { piece, u: whole(0) }, order))
+}
+
+// What really jumps at the joint where the piece starts: the speed, or else the acceleration.
+pub fn jolt(design: Design, lifts: [Curve], piece: Size) -> Quantity? {
+  proved require lifts.size == design.pieces.size, piece < lifts.size
+  claim match result {
+    none => sides_agree(design, lifts, piece, 1) and sides_agree(design, lifts, piece, 2)
+    some(:speed) => not sides_agree(design, lifts, piece, 1)
+    some(:acceleration) =>
+      sides_agree(design, lifts, piece, 1) and not sides_agree(design, lifts, piece, 2)
+    some(:position | :jerk) => false
+  }
+
+  if not is_continuous(design, lifts, piece, Quantity.speed.order) { return :speed }
+  if is_continuous(design, lifts, piece, Quantity.acceleration.order) {
+    none
+  } else {
+    :acceleration
+  }
 }
 
 fn measure(design: Design, lifts: [Curve], spot: Spot, order: Size) -> Fraction {

@@ -1,4 +1,5 @@
 // What's printed for a cam that has passed.
+import ./audit
 import ./cam { Cam }
 import ./curve { Curve }
 import ./design { Spot, spans_of }
@@ -122,6 +123,11 @@ pub fn at_speed(cam: Cam, rpm: Rpm, places: Places) -> Text {
     for quantity in rates {
       text.add("    {quantity}: {range_text(cam, index, quantity, rpm, places)}\n")
     }
+  }
+
+  for index, piece in cam.design.pieces {
+    quantity = audit.jolt(cam.design, cam.lifts, index) else continue
+    text.add("  jolt at {piece.span.start}: the {quantity} jumps\n")
   }
 
   text

@@ -118,6 +118,22 @@ test "a range that's a hair wider than a round number gets the next one" {
   expect wider[2] == if sign == "" { "speed: -0.34 to 1.01" } else { "speed: -1.01 to 0.34" }
 }
 
+fn jolts(text: Str) -> List<Text> {
+  running(text, whole(90), 0).filter(line => line.starts_with("jolt"))
+}
+
+test "a jolt is where the speed or the acceleration really jumps, whatever was asked for" {
+  expect jolts(quick_return) == []
+  expect jolts("{quick_return}\njoint 0 C0\nat 0 speed 0 acceleration 0") == []
+  expect jolts("{quick_return}\njoint 300 C0\njoint 0 C1")
+    == ["jolt at 0: the acceleration jumps", "jolt at 300: the speed jumps"]
+}
+
+test "a move that takes the whole turn can jolt where it meets itself" {
+  expect jolts("joints C1\nmove 0 360\nat 0 position 0 speed 0.2")
+    == ["jolt at 0: the acceleration jumps"]
+}
+
 test "the table starts at 0, even inside a piece, and has the values after each joint" {
   var text = List<u8>()
   wrapping = cam("joints C0\nmove 270 90\nmove 90 270\nat 270 position 0\nat 90 position 60")
