@@ -2,6 +2,7 @@
 import ./audit
 import ./curve { Curve }
 import ./design { Design, Refusal }
+import ./limits
 import ./overshoot
 import ./rational { Rational }
 import ./solver
@@ -19,24 +20,30 @@ pub type Cam { pub readonly design: Design, pub readonly lifts: List<Curve> }
   claim every lift in @lifts {
     lift.never_below(@design.travel.low) and lift.never_above(@design.travel.high)
   }
+  // No limit is broken, at any angle that it covers.
+  claim limits.all_hold(@design, @lifts, @design.checked_rpm().value())
 
 pub fn Cam.new(take design: Design) -> Cam {
   claim if succeeds { result.design == design }
 
-  // A design that can be solved is refused only if it really leaves its travel.
-  claim if fails and solver.solve(design) returns lifts { overshoot.leaves_travel(design, lifts) }
+  // A design that can be solved is refused only if it really leaves its travel or breaks a limit.
+  claim if fails and solver.solve(design) returns lifts {
+    overshoot.leaves_travel(design, lifts)
+      or not limits.all_hold(design, lifts, design.checked_rpm().value())
+  }
 
   lifts = solver.solve(design)
   if not (audit.meets_conditions(design, lifts) and audit.has_smooth_joints(design, lifts)) {
     panic("the solver's answer doesn't meet the design")
   }
 
-  reasons = overshoot.explain_all(design, lifts)
+  reasons =
+    overshoot.explain_all(design, lifts) + limits.explain_all(design, lifts, design.checked_rpm())
   if not reasons.is_empty() { fail Refusal { reasons } }
   Cam { design, lifts }
 }
 
-// The pusher's position, speed or acceleration, where u runs from 0 to 1 across the piece.
+// The pusher's position, speed, acceleration or jerk, where u runs from 0 to 1 across the piece.
 pub spec fn Cam.motion(self, piece: Int, quantity: Quantity, u: Rational) -> Rational {
   require 0 <= piece < @lifts.size
 

@@ -3,7 +3,7 @@ import ./fraction { Fraction, whole }
 import ./layout { covers_turn, has_no_overlap, meets_next }
 import ./rational { Rational }
 import ./statement {
-  Quantity, Rpm, Shape, Side, Span, Target, Travel, add_turn, full_turn, is_in_turn, wrapped,
+  Quantity, Range, Rpm, Shape, Side, Span, Target, Travel, add_turn, full_turn, is_in_turn, wrapped,
 }
 
 // Why a design can't be passed. Each reason is for the designer to read.
@@ -17,15 +17,26 @@ pub data Piece { line: Int, span: Span, shape: Shape, joint: Joint }
 
 pub data Condition { line: Int, side: Side, angle: Fraction, target: Target }
 
+pub data Limit { line: Int, range: Range, span: Span }
+
 pub type Design {
   pub readonly travel: Travel,
   pub readonly pieces: List<Piece>,
   pub readonly conditions: List<Condition>,
   pub readonly rpm: Rpm?,
+  pub readonly limits: List<Limit>,
 }
   // The pieces are in order, and cover the turn with no gap and no overlap.
   claim covers_turn(spans_of(@pieces))
   claim every condition in @conditions { is_in_turn(condition.angle.value()) }
+  claim @rpm is not none or every limit in @limits { limit.range.quantity is :position }
+
+// A design with no rpm can only limit position, which is the same at any rpm.
+pub fn Design.checked_rpm(self) -> Rpm {
+  claim if @rpm is some(rpm) { result == rpm }
+
+  @rpm else whole(1)
+}
 
 pub spec fn spans_of(pieces: [Piece]) -> [Span] { pieces.map(piece => piece.span) }
 
@@ -39,6 +50,7 @@ type Draft {
   joints: Map<Fraction, Joint> = Map(),
   other_joints: Joint? = none,
   conditions: List<Condition> = [],
+  limits: List<Limit> = [],
   problems: List<Text> = [],
 }
   claim every condition in @conditions { is_in_turn(condition.angle.value()) }
@@ -68,6 +80,7 @@ fn Draft.add_line(edit self, line: Int, text: Str) {
       if @rpm is some((earlier, _)) { fail repeated("the rpm", earlier) }
       @rpm = (line, rpm)
     }
+    :limit(range, span) => @limits.push(Limit { line, range, span })
     :piece(span, shape) => @outlines.push(Outline { line, span, shape })
     :joint(angle, smoothness) => {
       if @joints.get(angle) is some(earlier) { fail repeated("the joint at {angle}", earlier.line) }
@@ -110,11 +123,23 @@ fn Draft.finish(self) -> Design {
     }
   }
 
+  for limit in @limits {
+    if @rpm is none and limit.range.quantity is not :position {
+      problems.push("line {limit.line}: a limit on {limit.range.quantity} needs an rpm")
+    }
+  }
+
   some((_, travel)) = @travel
     else fail Refusal { reasons: problems + ["missing: the permitted travel, as in: travel 0 40"] }
 
   if not problems.is_empty() { fail Refusal { reasons: problems } }
-  Design { travel, pieces, conditions: @conditions, rpm: @rpm.map(((_, rpm)) => rpm) }
+  Design {
+    travel,
+    pieces,
+    conditions: @conditions,
+    rpm: @rpm.map(((_, rpm)) => rpm),
+    limits: @limits,
+  }
 }
 
 // Names the gaps and overlaps among pieces that are in order of their starts.

@@ -59,6 +59,17 @@ test "what's left out is named" {
   ]
 }
 
+test "each limit that needs an rpm is named with the layout's problems" {
+  limits = "limit jerk 0 1\nlimit position 0 1\nlimit speed 0 1\njoints C2\n"
+  expect problems("{limits}hold 0 90") == [
+    "missing: a move or a hold from 90 to 360",
+    "line 1: a limit on jerk needs an rpm",
+    "line 3: a limit on speed needs an rpm",
+    "missing: the permitted travel, as in: travel 0 40",
+  ]
+  expect problems("{limits}hold 0 360\ntravel 0 1\nrpm 1") == []
+}
+
 test "an overlap is named, and isn't taken for a gap too" {
   expect problems("travel 0 1\njoints C2\nmove 0 360\nhold 10 20")
     == ["conflict: the pieces on lines 3 and 4 overlap"]

@@ -11,7 +11,7 @@ import ./report
 
 type Step = Fraction where it.sign() > 0, "has to be above 0"
 
-// Solves a cam's motion from its design, and checks that it stays within its travel.
+// Solves a cam's motion from its design, and checks that it stays within its travel and limits.
 data Options {
   file: cli.File?,            // the design, which is otherwise read from standard input
   step: Step = whole(10),     // degrees between the rows of the lift table

@@ -150,3 +150,35 @@ test "every overshoot is named, however many there are" with scenarios {
     expect run_command("", input: text).stderr.count("overshoot:") == 8
   })
 }
+
+fn with_lines(lines: Str) -> Text { "{pusher.utf8_lossy()}{lines}\n" }
+
+test "a limit on position needs no rpm, and changes nothing in the report" with scenarios {
+  with_tool(() => {
+    expect run_command("", input: with_lines("limit position 0 20 from 240 to 60"))
+      == CommandResult { stdout: pusher_report.utf8_lossy() }
+    expect run_command("", input: with_lines("limit speed -400 400"))
+      == refused("line 12: a limit on speed needs an rpm")
+  })
+}
+
+test "a broken limit follows the overshoots" with scenarios {
+  with_tool(() => {
+    expect run_command(
+      "",
+      input: with_lines("at 60 position 39\nlimit position 0 5 from 290 to 40"),
+    )
+      == refused("""
+        overshoot: line 4: the move from 0 to 120 goes above 40, and reaches 44.950113 near 79.737 degrees
+        limit: line 13: the position goes above 5, and reaches 21.739368 near 40 degrees
+        """)
+  })
+}
+
+test "jolts break a limit on jerk, however slow the shaft is" with scenarios {
+  with_tool(() => {
+    text = with_lines("rpm 1\nlimit jerk -1000000 1000000 from 300 to 120").replace("C2", "C1")
+    expect run_command("", input: text)
+      == refused("limit: line 13: the jerk is unbounded at 0, 120, 300")
+  })
+}

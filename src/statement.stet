@@ -37,6 +37,7 @@ pub data Travel { low: Fraction, high: Fraction }
 // A stretch of the turn, in degrees. It may run on through 360.
 pub type Span { pub readonly start: Fraction, pub readonly length: Fraction }
   claim is_in_turn(@start.value()) and @length.sign() > 0
+  claim @length.value().is_at_most(rational.of(360))
 
 // From 0 to just short of 360.
 pub spec fn is_in_turn(angle: Rational) -> Bool {
@@ -121,9 +122,18 @@ pub type Shape = hold | move(degree: Degree?)
 
 pub data Target { quantity: Quantity, value: Fraction }
 
+// The values that a limit permits, per second.
+pub type Range {
+  pub readonly quantity: Quantity,
+  pub readonly low: Fraction,
+  pub readonly high: Fraction,
+}
+  claim @quantity is :position or @low.sign() <= 0 <= @high.sign()
+
 pub type Statement =
   | travel(Travel)
   | rpm(Rpm)
+  | limit(Range, Span)
   | piece(Span, Shape)
   | joint(angle: Fraction, smoothness: u16)
   | other_joints(smoothness: u16)
@@ -172,9 +182,13 @@ pub fn read(line: Str) -> Statement? {
   match words {
     ["travel", low, high] => :travel(read_travel(low, high))
     ["rpm", rpm] => :rpm(read_rpm(rpm))
-    ["hold", from, to] => :piece(read_span(from, to), :hold)
-    ["move", from, to] => :piece(read_span(from, to), :move(none))
-    ["move", from, to, "degree", degree] => :piece(read_span(from, to), :move(read_degree(degree)))
+    ["limit", quantity, low, high] => :limit(read_range(quantity, low, high), whole_turn())
+    ["limit", quantity, low, high, "from", from, "to", to] =>
+      :limit(read_range(quantity, low, high), read_span(from, to, "limit"))
+    ["hold", from, to] => :piece(read_span(from, to, "piece"), :hold)
+    ["move", from, to] => :piece(read_span(from, to, "piece"), :move(none))
+    ["move", from, to, "degree", degree] =>
+      :piece(read_span(from, to, "piece"), :move(read_degree(degree)))
     ["joint", angle, smoothness] => :joint(wrapped(read_angle(angle)), read_smoothness(smoothness))
     ["joints", smoothness] => :other_joints(read_smoothness(smoothness))
     else => fail Unreadable { reason: "expected {usage(keyword)}" }
@@ -184,11 +198,12 @@ pub fn read(line: Str) -> Statement? {
 table usage(keyword: Str) -> Str {
   "travel" => "travel LOW HIGH"
   "rpm"    => "rpm N, as in rpm 90"
+  "limit"  => "limit QUANTITY LOW HIGH, or limit QUANTITY LOW HIGH from A to B"
   "hold"   => "hold FROM TO"
   "move"   => "move FROM TO, or move FROM TO degree N"
   "joint"  => "joint ANGLE SMOOTHNESS, as in joint 120 C2"
   "joints" => "joints SMOOTHNESS, as in joints C2"
-  else     => "a line that begins with travel, move, hold, joint, joints, at, before, after or rpm"
+  else     => "a line that begins with travel, move, hold, joint, joints, at, before, after, rpm or limit"
 }
 
 fn misread(word: Str, wanted: Str) -> Unreadable {
@@ -237,7 +252,26 @@ fn read_travel(low: Str, high: Str) -> Travel {
   travel
 }
 
-fn read_span(from: Str, to: Str) -> Span {
+fn read_range(name: Str, low: Str, high: Str) -> Range {
+  quantity =
+    Quantity.from_name(name) else fail misread(name, "position, speed, acceleration or jerk")
+  (lowest, highest) = (read_number(low), read_number(high))
+  if highest.is_below(lowest) {
+    fail Unreadable { reason: "the limit's low end has to come first" }
+  }
+
+  if quantity is not :position and (lowest.sign() > 0 or highest.sign() < 0) {
+    fail Unreadable {
+      reason: "a limit on {quantity} has to permit 0, since the machine starts from rest",
+    }
+  }
+
+  Range { quantity, low: lowest, high: highest }
+}
+
+fn whole_turn() -> Span { Span { start: whole(0), length: whole(full_turn) } }
+
+fn read_span(from: Str, to: Str, owner: Str) -> Span {
   (start, end) = (read_angle(from), read_angle(to))
   difference = end.sub(start)
   prove rational.of(0).is_at_most(a_turn_after(difference.value())) by {
@@ -246,7 +280,7 @@ fn read_span(from: Str, to: Str) -> Span {
 
   length = if difference.sign() < 0 { wrapped(difference) } else { difference }
   prove rational.of(0).is_at_most(length.value())
-  if length.is_zero() { fail Unreadable { reason: "the piece has no length" } }
+  if length.is_zero() { fail Unreadable { reason: "the {owner} has no length" } }
   Span { start: wrapped(start), length }
 }
 

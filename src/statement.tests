@@ -49,3 +49,28 @@ test "an rpm is above 0" {
 }
 
 expect complaint("at 9 jerk 0") == `expected position, speed or acceleration, but found "jerk"`
+
+test "a limit covers the whole turn, or angles that are written like a piece's" {
+  range = Range { quantity: :jerk, low: whole(-1), high: whole(0) }
+  expect read("limit jerk -1 0") == :limit(range, span(0, 360))
+  expect read("limit jerk -1 0 from 0 to 360") == :limit(range, span(0, 360))
+  expect read("limit jerk -1 0 from 300 to 30") == :limit(range, span(300, 90))
+}
+
+test "a mistake in a limit is explained" {
+  expect complaint(each("limit speed 0", "limit speed 0 1 from 9", "limit speed 0 1 9 to 10"))
+    == "expected limit QUANTITY LOW HIGH, or limit QUANTITY LOW HIGH from A to B"
+  expect complaint("limit lift 0 1")
+    == `expected position, speed, acceleration or jerk, but found "lift"`
+  expect complaint("limit position 2 1") == "the limit's low end has to come first"
+  expect complaint("limit speed 0 1 from 90 to 90") == "the limit has no length"
+  expect complaint("limit speed 0 1 from 0 to 361")
+    == `expected an angle from 0 to 360, but found "361"`
+}
+
+test "only a range of position may leave out 0" {
+  (quantity, range) = (each("speed", "acceleration", "jerk"), each("1 2", "-2 -1", "1 1"))
+  expect complaint("limit position {range}") == "accepted"
+  expect complaint("limit {quantity} {range}")
+    == "a limit on {quantity} has to permit 0, since the machine starts from rest"
+}
