@@ -5,6 +5,7 @@ import ./design { Design, Refusal }
 import ./limits
 import ./overshoot
 import ./rational { Rational }
+import ./shaft
 import ./solver
 import ./statement { Quantity }
 
@@ -37,10 +38,15 @@ pub fn Cam.new(take design: Design) -> Cam {
     panic("the solver's answer doesn't meet the design")
   }
 
-  reasons =
-    overshoot.explain_all(design, lifts) + limits.explain_all(design, lifts, design.checked_rpm())
-  if not reasons.is_empty() { fail Refusal { reasons } }
-  Cam { design, lifts }
+  overshoots = overshoot.explain_all(design, lifts)
+  var reasons = overshoots + limits.explain_all(design, lifts, design.checked_rpm())
+  if reasons.is_empty() { return Cam { design, lifts } }
+
+  if overshoots.is_empty() and shaft.can_pass(design, lifts) {
+    reasons.push(shaft.passing_line(design, lifts))
+  }
+
+  fail Refusal { reasons }
 }
 
 // The pusher's position, speed, acceleration or jerk, where u runs from 0 to 1 across the piece.

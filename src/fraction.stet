@@ -124,6 +124,20 @@ pub fn Fraction.rounded(self, places: Size, rounding: Round) -> Fraction {
   rounded
 }
 
+// The square root, the cube root and so on, rounded down to this many decimal places.
+pub fn Fraction.root(self, degree: Size, places: Size) -> Fraction {
+  require @sign() >= 0, degree > 0
+
+  power = @units(places * degree, :floor)
+  var units = Integer.from_int(0)
+  for bit in reverse 0..=power.magnitude.bit_length() / degree {
+    larger = units.add(Integer.from_int(1).shl(bit))
+    if larger.pow(degree).compare(power) <= 0 { units = larger }
+  }
+
+  Fraction(units, power_of_ten(places))
+}
+
 // Writes exactly this many decimal places.
 pub fn Fraction.decimal(self, places: Size, rounding: Round = :half_even) -> Text {
   claim numerals.value(result) is some(shown) and shown.is_rounding_of(@value(), places, rounding)

@@ -25,6 +25,22 @@ test "rounding down and up brackets the number" (top: Small, bottom: Positive) {
   expect parse(number.decimal(places, :ceiling)) == high
 }
 
+test "a root is the highest with so many places whose power isn't too large" (
+  top: u32,
+  bottom: Positive,
+) {
+  (number, degree, places) = (ratio(top, bottom), each(1, 2, 3), each(0, 3))
+  root = number.root(degree, places)
+  var power = whole(1), next_power = whole(1)
+  for _ in 0..degree {
+    power = power.mul(root)
+    next_power = next_power.mul(root.add(last_place(places)))
+  }
+
+  expect root.rounded(places, :floor) == root
+  expect not number.is_below(power) and number.is_below(next_power)
+}
+
 expect ratio(6, -4).as_ratio() == "-3/2"
 
 expect [whole(0), whole(100), ratio(-3, 8), ratio(100, 3)].map(number => "{number}")

@@ -8,6 +8,7 @@ import ./layout
 import ./numerals
 import ./peaks
 import ./rational { Rational }
+import ./shaft
 import ./statement { Quantity, Rpm, full_turn, is_in_turn, rates, statable, wrapped }
 import ./turning
 
@@ -130,7 +131,15 @@ pub fn at_speed(cam: Cam, rpm: Rpm, places: Places) -> Text {
     text.add("  jolt at {piece.span.start}: the {quantity} jumps\n")
   }
 
-  text
+  text + "  {rpm_line(cam)}\n"
+}
+
+fn rpm_line(cam: Cam) -> Text {
+  if shaft.has_highest(cam.design, cam.lifts) {
+    shaft.passing_line(cam.design, cam.lifts)
+  } else {
+    "it passes at any rpm"
+  }
 }
 
 fn range_text(cam: Cam, piece: Size, quantity: Quantity, rpm: Rpm, places: Size) -> Text {
