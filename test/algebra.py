@@ -70,12 +70,18 @@ def stays_within(curves, low, high):
     )
 
 
-def gets_to(p, level, direction, low=0, high=1):
-    """Whether p is at the level or beyond it, somewhere from u = low to u = high."""
+def restricted(p, low, high):
+    """Puts low + (high - low) u in place of u."""
     part = [Fraction(0)]
-    for c in reversed(p):  # Puts low + (high - low) u in place of u.
+    for c in reversed(p):
         part = [a * low + b * (high - low) for a, b in zip(part + [0], [0] + part)]
         part[0] += c
+    return part
+
+
+def gets_to(p, level, direction, low=0, high=1):
+    """Whether p is at the level or beyond it, somewhere from u = low to u = high."""
+    part = restricted(p, low, high)
     part = [direction * c for c in [part[0] - level] + part[1:]]
     return value(part, 0) >= 0 or value(part, 1) >= 0 or bool(brackets(part))
 

@@ -223,8 +223,8 @@ class Design:
         pivots = eliminate(self.rows())
         return pivots, sum(column not in pivots for column in range(self.size))
 
-    def run(self, low, high):
-        text = self.text.replace("LOW HIGH", f"{low} {high}")
+    def run(self, low, high, more_lines=()):
+        text = "\n".join([self.text.replace("LOW HIGH", f"{low} {high}"), *more_lines])
         command = [os.environ["PROGRAM"], *map(str, chain(*self.options.items()))]
         ended = subprocess.run(command, input=text, capture_output=True, text=True)
         assert ended.returncode == (0 if ended.stdout else 1), ended

@@ -26,6 +26,17 @@ expect_refusal() {
 { cat spline; echo "travel -1 1050"; echo "at 0.5 position 1"; } | expect_refusal '^conflict:'
 { grep -v '^at 7 ' spline; echo "travel -1 1050"; } | expect_refusal '^missing: 1 condition'
 
+# A limit of its own on every piece, which also covers an end of each neighbor.
+{
+  cat spline
+  echo "travel -1 1050"
+  for angle in $(seq 0 359); do echo "limit speed -5000 5000 from $angle to $((angle + 1))"; done
+} > limited
+{ cat limited; echo "rpm 90"; } | "$PROGRAM" > out
+[ "$(grep -c '^    jerk: ' out)" = 360 ]
+grep -qxF '  it passes at up to 92.809 rpm' out
+{ cat limited; echo "rpm 92.81"; } | expect_refusal '^it passes at up to 92.809 rpm$'
+
 # C3 on a cubic spline is one mistake, which conflicts at nearly every joint.
 { sed 's/C4/C3/; s/degree 5/degree 3/' spline; echo "travel -1 1050"; } > cubic
 expect_refusal '^and [0-9]* more conflicts$' < cubic
@@ -39,6 +50,15 @@ grep -qF 'u^81' out
 # The highest degree and the most places.
 { sed 's/C2/C49/' "$pusher"; echo "joint 120 C50"; } | "$PROGRAM" --places 100 > out
 grep -qF 'u^100' out
+
+# The same degree, with limits that end inside its moves.
+{
+  sed 's/C2/C49/' "$pusher"
+  echo "joint 120 C50"
+  echo "rpm 90"
+  for quantity in speed acceleration jerk; do echo "limit $quantity -100 100 from 10.5 to 290.25"; done
+} | expect_refusal '^it passes at up to '
+[ "$(grep -c '^limit:' err)" = 6 ]
 
 # The highest smoothness on every move of the spline.
 { sed 's/C4/C65535/; s/ degree 5//' spline; echo "travel -1 1050"; } | expect_refusal '^line 2: '

@@ -16,6 +16,7 @@ from algebra import (
     without_end_roots,
 )
 from designs import QUANTITIES, Condition, Design, decimal, exactly
+from machine import NAMES, Machine
 
 REACHES = r"reaches (\S+) near (\S+) degrees"
 NEAR = Fraction(1, 2000)  # An angle after "near" is rounded to three places.
@@ -25,6 +26,10 @@ def gets_to_near(piece, p, level, direction, angle):
     """The same, at an angle on the piece that rounds to this one."""
     assert 0 <= angle < 360 and angle == round(angle, 3), angle
     for lap in [-360, 0, 360, 720]:
+        if piece.length == 0:  # A limit may cover just one end of a piece.
+            if abs(angle + lap - piece.start) <= NEAR and gets_to(p, level, direction):
+                return True
+            continue
         low, high = [(angle + lap + off - piece.start) / piece.length for off in [-NEAR, NEAR]]
         if low <= 1 and high >= 0 and gets_to(p, level, direction, max(low, 0), min(high, 1)):
             return True
@@ -157,6 +162,80 @@ def check_overshoots(design, lifts, travel, reasons):
         assert not gets_to(lift, reached + direction * slack, direction), reason
 
 
+def check_highest_rpm(machine, line):
+    written = re.fullmatch(r"it passes at up to (\d+\.\d{3,}) rpm", line)[1]
+    rpm, places = Fraction(written), len(written.split(".")[1])
+    assert rpm > 0 and (places == 3 or rpm < Fraction(1, 10 ** (places // 2))), line
+    assert machine.passes(rpm) and not machine.passes(rpm + Fraction(1, 10**places)), line
+
+
+def check_running(machine, places, lines):
+    design, last_place = machine.design, Fraction(1, 10**places)
+    lines = iter(lines)
+    assert next(lines) == f"At {exactly(machine.rpm)} rpm, per second"
+    for i, piece in enumerate(design.pieces):
+        if piece.kind == "hold":
+            continue
+        assert next(lines) == f"  {piece.name()}"
+        for order in [1, 2, 3]:
+            line, curves = next(lines), [machine.curve(i, order, machine.rpm)]
+            low, high = map(Fraction, line.split()[1::2])
+            assert line == f"    {NAMES[order]}: {decimal(low, places)} to {decimal(high, places)}"
+            assert stays_within(curves, low, high), line
+            assert not stays_within(curves, low + last_place, high), line
+            assert not stays_within(curves, low, high - last_place), line
+    for angle, order in machine.jolts():
+        assert next(lines) == f"  jolt at {exactly(angle)}: the {NAMES[order]} jumps"
+    [last] = lines
+    if machine.passes(Fraction(10**60)):
+        assert last == "  it passes at any rpm", last
+    else:
+        check_highest_rpm(machine, last[2:])
+
+
+def check_broken_limits(machine, reasons):
+    """Returns the reasons that follow the limits'."""
+    reasons = iter(reasons)
+    for limit in machine.limits:
+        opening = f"limit: line {limit.line}: the {NAMES[limit.order]}"
+        if jolts := machine.forbidden_jolts(limit):
+            assert next(reasons) == f"{opening} is unbounded at {', '.join(map(exactly, jolts))}"
+            continue
+        parts = machine.covered(limit, machine.rpm)
+        for direction, end in machine.passed_ends(limit, machine.rpm):
+            reason = next(reasons)
+            named, *numbers = re.fullmatch(f"(.*), and {REACHES}", reason).groups()
+            passing = "above" if direction > 0 else "below"
+            assert named == f"{opening} goes {passing} {exactly(end)}", reason
+            reached, angle = map(Fraction, numbers)
+            assert direction * (reached - end) > 0, reason
+            assert any(gets_to_near(part, p, reached, direction, angle) for part, p in parts), reason
+            beyond = reached + direction * (Fraction(1, 10**6) + Fraction(1, 10**9))
+            assert not any(gets_to(p, beyond, direction) for _, p in parts), reason
+    return list(reasons)
+
+
+def check_machine(design, lifts, travel, plain):
+    """Adds an rpm and limits to a design, for which the program printed `plain` without them."""
+    machine = Machine(design, lifts)
+    ended = design.run(*travel, machine.lines)
+    if plain.returncode == 0 and machine.passes(machine.rpm):
+        *before, running, table = ended.stdout.split("\n\n")
+        assert "\n\n".join(before + [table]) == plain.stdout, ended
+        check_running(machine, design.options.get("--places", 6), running.splitlines())
+        return "within limits"
+
+    overshoots, reasons = refusal(plain) if plain.returncode else [], refusal(ended)
+    assert reasons[: len(overshoots)] == overshoots, ended
+    rest = check_broken_limits(machine, reasons[len(overshoots) :])
+    if overshoots or not machine.passes(Fraction(1, 10**30)):
+        assert rest == [], ended
+        return "never passes"
+    [last] = rest
+    check_highest_rpm(machine, last)
+    return "too fast"
+
+
 def check_conflict(design, reason):
     """Returns the angles and derivatives that the conflict names."""
     heading, *entries = reason.split("\n  ")
@@ -269,6 +348,7 @@ def check(design):
         else:
             check_overshoots(design, lifts, [low, high], refusal(ended))
             outcomes.append("overshoot")
+        outcomes.append(check_machine(design, lifts, [low, high], ended))
     return outcomes
 
 
@@ -281,4 +361,4 @@ for seed in range(int(os.environ.get("DESIGNS", 200))):
         print(f"seed {seed}, with {design.options}:\n{design.text}")
         raise
 print(dict(tally))
-assert len(tally) == 5, "some outcome was never tried"
+assert len(tally) == 8, "some outcome was never tried"
