@@ -1,13 +1,14 @@
 // A cam that has passed. Only this module can make one, and only a Cam can be reported.
 import ./audit
 import ./curve { Curve }
-import ./design { Design, Refusal }
+import ./design { Design, Limit, Refusal }
 import ./limits
+import ./overlap
 import ./overshoot
 import ./rational { Rational }
 import ./shaft
 import ./solver
-import ./statement { Quantity }
+import ./statement { Quantity, is_in_turn }
 
 pub type Cam { pub readonly design: Design, pub readonly lifts: List<Curve> }
   claim @lifts.size == @design.pieces.size
@@ -86,6 +87,33 @@ pub proof fn travel_is_kept(cam: Cam) {
     curve.value_is_derivative_0(cam.lifts[piece], cam.design.pieces[piece].span.length.value(), u)
     curve.limits_hold_at(cam.lifts[piece], travel.low, travel.high, u)
   }
+}
+
+// Rule 8 again, as what the pusher does on either side of an angle that a limit covers.
+pub proof fn limit_is_kept(cam: Cam, limit: Limit, angle: Rational, piece: Int, u: Rational) {
+  require cam.design.limits.has(limit), 0 <= piece < cam.lifts.size, is_in_turn(angle)
+  require limit.span.u_after(angle) is not none or limit.span.u_before(angle) is not none
+
+  spec span = cam.design.pieces[piece].span
+
+  require span.u_after(angle) == u or span.u_before(angle) == u
+
+  spec range = limit.range
+  spec value = cam.motion(piece, range.quantity, u)
+  claim if range.quantity is :position { value.is_between(range.low.value(), range.high.value()) }
+  claim range.quantity is :position or cam.design.rpm is not none
+  claim if cam.design.rpm is some(stated) {
+    value.times(stated.value().times(rational.of(6)).to_the(range.quantity.order))
+      .is_between(range.low.value(), range.high.value())
+  }
+
+  overlap.both_sides_are_covered(limit.span, span, angle, u)
+  rpm = cam.design.checked_rpm().value()
+  prove limits.is_in_range(cam.design, cam.lifts, limit, rpm)
+  prove limits.value_at(cam.design, cam.lifts, limit, rpm, piece, u)
+    .is_between(range.low.value(), range.high.value())
+  prove limits.value_at(cam.design, cam.lifts, limit, rpm, piece, u)
+    == value.times(rpm.times(rational.of(6)).to_the(range.quantity.order))
 }
 
 pub fn Cam.curve(self, piece: Size, quantity: Quantity) -> Curve {

@@ -134,6 +134,7 @@ pub spec fn per_second(per_degree: Rational, order: Int, rpm: Rational) -> Ratio
 pub fn Curve.per_second(self, order: Size, rpm: Fraction) -> Curve {
   claim every u: Rational { result.value(u) == per_second(@value(u), order, rpm.value()) }
 
+  proof rational.powers_agree(6 * rpm.top.value(), order)
   Curve {
     numerator: @numerator.scaled(rpm.top.mul_int(6).pow(order)),
     denominator: @denominator.mul(rpm.bottom.pow(order)),

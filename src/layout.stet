@@ -136,4 +136,12 @@ pub proof fn side_before(spans: [Span], index: Int, angle: Rational) {
   statement.u_runs_from_0_to_1(span, a_turn_after(angle))
   statement.u_runs_from_0_to_1(earlier, angle)
   statement.u_runs_from_0_to_1(earlier, a_turn_after(angle))
+  if after.equals(rational.of(0)) {
+    prove angle.equals(span.start.value())
+    reached = if index == 0 { a_turn_after(angle) } else { angle }
+    prove earlier.stop().equals(reached)
+    prove angle.is_at_most(earlier.start.value()) == (index == 0)
+    prove earlier.u_before(angle) == earlier.u_of(reached)
+    prove earlier.u_of(reached).equals(rational.of(1))
+  }
 }

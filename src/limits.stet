@@ -31,12 +31,41 @@ pub spec fn has_no_jolt(design: Design, lifts: [Curve], limit: Limit) -> Bool {
 pub spec fn is_in_range(design: Design, lifts: [Curve], limit: Limit, rpm: Rational) -> Bool {
   require lifts.size == design.pieces.size
 
-  order = limit.range.quantity.order
   every index, piece in design.pieces {
     every u: Rational {
       if overlap.covers(limit.span, piece.span, u) {
-        per_second(audit.motion(design, lifts, index, order, u), order, rpm)
+        value_at(design, lifts, limit, rpm, index, u)
           .is_between(limit.range.low.value(), limit.range.high.value())
+      }
+    }
+  }
+}
+
+// The limit's quantity, per second, where u runs from 0 to 1 across the piece.
+pub spec fn value_at(
+  design: Design,
+  lifts: [Curve],
+  limit: Limit,
+  rpm: Rational,
+  piece: Int,
+  u: Rational,
+) -> Rational {
+  opaque
+
+  require lifts.size == design.pieces.size, 0 <= piece < lifts.size
+
+  order = limit.range.quantity.order
+  per_second(audit.motion(design, lifts, piece, order, u), order, rpm)
+}
+
+// The limit is on position, or its quantity is 0 at every angle that it covers.
+pub spec fn ignores_rpm(design: Design, lifts: [Curve], limit: Limit) -> Bool {
+  require lifts.size == design.pieces.size
+
+  limit.range.quantity is :position or every index, piece in design.pieces {
+    every u: Rational {
+      if overlap.covers(limit.span, piece.span, u) {
+        value_at(design, lifts, limit, rational.of(1), index, u).equals(rational.of(0))
       }
     }
   }
@@ -68,13 +97,22 @@ fn explain(design: Design, lifts: [Curve], limit: Limit, rpm: Rpm) -> List<Text>
   if not jolts.is_empty() { return ["is unbounded at {jolts.join(", ")}"] }
 
   stretches = covered(design, lifts, limit, rpm)
-  var excesses = List<Text>()
-  for (edge, end) in ends(limit) {
-    beyond = stretches.filter(each => each.goes_past(edge, end))
-    if not beyond.is_empty() { excesses.push(stretch.describe_excess(beyond, edge, end)) }
+  prove every index in 0..lifts.size {
+    if is_in_range(design, lifts, limit, rpm.value()) {
+      not passes_on(design, lifts, limit, rpm.value(), index, :low, limit.range.low)
+        and not passes_on(design, lifts, limit, rpm.value(), index, :high, limit.range.high)
+    }
   }
 
-  excesses
+  describe(stretches, :low, limit.range.low) + describe(stretches, :high, limit.range.high)
+}
+
+// It's empty unless one of the stretches goes past this end of the range.
+fn describe(stretches: [Stretch], edge: Edge, end: Fraction) -> List<Text> {
+  claim result.is_empty() == not any each in stretches { each.passes(edge, end) }
+
+  beyond = stretches.filter(each => each.goes_past(edge, end))
+  if beyond.is_empty() { [] } else { [stretch.describe_excess(beyond, edge, end)] }
 }
 
 pub fn ends(limit: Limit) -> [(Edge, Fraction); 2] {
@@ -99,15 +137,149 @@ pub fn forbidden_jolts(design: Design, lifts: [Curve], limit: Limit) -> List<Fra
 // The limit's quantity, per second, on each part of a piece that it covers.
 pub fn covered(design: Design, lifts: [Curve], limit: Limit, rpm: Rpm) -> List<Stretch> {
   proved require lifts.size == design.pieces.size
-
-  order = limit.range.quantity.order
-  var stretches = List<Stretch>()
-  for index, piece in design.pieces {
-    for part in overlap.parts(limit.span, piece.span) {
-      curve = lifts[index].differentiated(order, piece.span.length).per_second(order, rpm)
-      stretches.push(Stretch { span: piece.span, curve, from: part.from, to: part.to })
+  claim every edge: Edge, end: Fraction {
+    (any each in result { each.passes(edge, end) }) == any index in 0..lifts.size {
+      passes_on(design, lifts, limit, rpm.value(), index, edge, end)
     }
   }
 
+  var stretches = List<Stretch>()
+  for index in 0..lifts.size {
+    invariant every edge: Edge, end: Fraction {
+      (any each in stretches { each.passes(edge, end) }) == any done in 0..index {
+        passes_on(design, lifts, limit, rpm.value(), done, edge, end)
+      }
+    }
+
+    stretches += covered_on(design, lifts, limit, rpm, index)
+  }
+
   stretches
+}
+
+fn covered_on(
+  design: Design,
+  lifts: [Curve],
+  limit: Limit,
+  rpm: Rpm,
+  piece: Size,
+) -> List<Stretch> {
+  proved require lifts.size == design.pieces.size, piece < lifts.size
+  claim every edge: Edge, end: Fraction {
+    (any each in result { each.passes(edge, end) })
+      == passes_on(design, lifts, limit, rpm.value(), piece, edge, end)
+  }
+
+  (span, order) = (design.pieces[piece].span, limit.range.quantity.order)
+  parts = overlap.parts(limit.span, span)
+  if parts.is_empty() { return [] }
+  curve = lifts[piece].differentiated(order, span.length).per_second(order, rpm)
+  prove every u: Rational {
+    curve.value(u) == value_at(design, lifts, limit, rpm.value(), piece, u)
+  }
+
+  stretches = parts.map(part => Stretch { span, curve, from: part.from, to: part.to })
+  prove every u: Rational {
+    overlap.covers(limit.span, span, u) == any each in stretches { each.has(u) }
+  }
+
+  prove every each in stretches { each.curve == curve }
+  stretches
+}
+
+// Somewhere that the limit covers on the piece, its quantity is beyond `end`.
+pub spec fn passes_on(
+  design: Design,
+  lifts: [Curve],
+  limit: Limit,
+  rpm: Rational,
+  piece: Int,
+  edge: Edge,
+  end: Fraction,
+) -> Bool {
+  require lifts.size == design.pieces.size, 0 <= piece < lifts.size
+
+  any u: Rational {
+    overlap.covers(limit.span, design.pieces[piece].span, u)
+      and edge.is_passed(end.value(), value_at(design, lifts, limit, rpm, piece, u))
+  }
+}
+
+pub proof fn slower_holds(design: Design, lifts: [Curve], rpm: Rational, slower: Rational) {
+  require all_hold(design, lifts, rpm), slower.top > 0, slower.is_at_most(rpm)
+  claim all_hold(design, lifts, slower)
+
+  prove every limit in design.limits {
+    every index, piece in design.pieces {
+      every u: Rational {
+        if overlap.covers(limit.span, piece.span, u) {
+          value_at(design, lifts, limit, slower, index, u)
+            .is_between(limit.range.low.value(), limit.range.high.value())
+        }
+      }
+    }
+  } by {
+    order = limit.range.quantity.order
+    prove value_at(design, lifts, limit, rpm, index, u)
+      .is_between(limit.range.low.value(), limit.range.high.value())
+    slower_is_between(
+      audit.motion(design, lifts, index, order, u),
+      order,
+      rpm,
+      slower,
+      limit.range.low.value(),
+      limit.range.high.value(),
+    )
+  }
+}
+
+proof fn slower_is_between(
+  per_degree: Rational,
+  order: Size,
+  rpm: Rational,
+  slower: Rational,
+  low: Rational,
+  high: Rational,
+) {
+  require per_second(per_degree, order, rpm).is_between(low, high),
+    slower.top > 0,
+    slower.is_at_most(rpm)
+  require order == 0 or low.top <= 0 <= high.top
+  claim per_second(per_degree, order, slower).is_between(low, high)
+
+  (fast, slow) = (rational.of(6).times(rpm), rational.of(6).times(slower))
+  rational.powers_keep_order(slow, fast, order)
+  if order > 0 {
+    rational.shrinking_stays_between(per_degree, slow.to_the(order), fast.to_the(order), low, high)
+  }
+}
+
+pub proof fn any_rpm_holds(design: Design, lifts: [Curve], rpm: Rational, other: Rational) {
+  require all_hold(design, lifts, rpm)
+  require every limit in design.limits { ignores_rpm(design, lifts, limit) }
+  claim all_hold(design, lifts, other)
+
+  prove every limit in design.limits {
+    every index, piece in design.pieces {
+      every u: Rational {
+        if overlap.covers(limit.span, piece.span, u) {
+          value_at(design, lifts, limit, other, index, u)
+            .equals(value_at(design, lifts, limit, rpm, index, u))
+        }
+      }
+    }
+  } by {
+    order = limit.range.quantity.order
+    prove order == 0
+      or value_at(design, lifts, limit, rational.of(1), index, u).equals(rational.of(0))
+    rpm_changes_nothing(audit.motion(design, lifts, index, order, u), order, rpm, other)
+  }
+}
+
+proof fn rpm_changes_nothing(per_degree: Rational, order: Size, rpm: Rational, other: Rational) {
+  require order == 0 or per_second(per_degree, order, rational.of(1)).equals(rational.of(0))
+  claim per_second(per_degree, order, other).equals(per_second(per_degree, order, rpm))
+
+  rational.powers_agree(6, order)
+  prove order == 0 or per_degree.top == 0
 }

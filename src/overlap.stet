@@ -1,7 +1,7 @@
 // Which parts of a piece a limit covers. Either may run through 360.
 import ./fraction { Fraction, whole }
 import ./rational { Rational }
-import ./statement { Span, full_turn }
+import ./statement { Span, a_turn_after, full_turn, is_in_turn }
 
 // Whether the limit covers the place on the piece, where u runs from 0 to 1 across that. Both spans
 // have both of their ends, so an angle on a joint is covered on both of its pieces.
@@ -11,9 +11,14 @@ pub spec fn covers(limit: Span, piece: Span, u: Rational) -> Bool {
 
 // The place's angle is within the limit's, once those are moved on by so many turns.
 spec fn covers_in_turn(limit: Span, piece: Span, u: Rational, turns: Int) -> Bool {
-  angle = piece.start.value().plus(piece.length.value().times(u))
+  opaque
   first = limit.start.value().plus(rational.of(360 * turns))
-  angle.is_between(first, first.plus(limit.length.value()))
+  angle_at(piece, u).is_between(first, first.plus(limit.length.value()))
+}
+
+spec fn angle_at(piece: Span, u: Rational) -> Rational {
+  opaque
+  piece.start.value().plus(piece.length.value().times(u))
 }
 
 // From one u to another, with both included. They may be the same.
@@ -27,7 +32,29 @@ pub fn parts(limit: Span, piece: Span) -> List<Part> {
     covers(limit, piece, u) == any part in result { part.has(u) }
   }
 
-  [-1, 0, 1].filter_map(turns => part_in_turn(limit, piece, turns))
+  claim every part in result { part.has(part.from.value()) }
+
+  var found = List<Part>()
+  for turns in -1..2 {
+    invariant every u: Rational {
+      (u.is_from_0_to_1() and any done in -1..turns { covers_in_turn(limit, piece, u, done) })
+        == any part in found { part.has(u) }
+    }
+
+    invariant every part in found { part.has(part.from.value()) }
+
+    if part_in_turn(limit, piece, turns) is some(part) { found.push(part) }
+  }
+
+  prove every u: Rational {
+    every turns: Int {
+      if u.is_from_0_to_1() and covers_in_turn(limit, piece, u, turns) { -1 <= turns <= 1 }
+    }
+  } by {
+    three_turns_are_enough(limit, piece, u, turns)
+  }
+
+  found
 }
 
 pub fn covers_start(limit: Span, piece: Span) -> Bool {
@@ -37,12 +64,148 @@ pub fn covers_start(limit: Span, piece: Span) -> Bool {
 }
 
 fn part_in_turn(limit: Span, piece: Span, turns: Int) -> Part? {
-  // These are in degrees from the piece's start.
-  first = limit.start.add(whole(full_turn * turns)).sub(piece.start)
-  last = first.add(limit.length)
-  if last.sign() < 0 or piece.length.is_below(first) { return none }
-  Part {
-    from: if first.sign() < 0 { whole(0) } else { first.div(piece.length) },
-    to: if piece.length.is_below(last) { whole(1) } else { last.div(piece.length) },
+  claim every u: Rational {
+    (u.is_from_0_to_1() and covers_in_turn(limit, piece, u, turns))
+      == (result is some(part) and part.has(u))
   }
+
+  claim if result is some(part) { part.has(part.from.value()) }
+
+  (from, to) = ends_in_turn(limit, piece, turns)
+  if to.is_below(whole(0)) or whole(1).is_below(from) { return none }
+  Part {
+    from: if from.is_below(whole(0)) { whole(0) } else { from },
+    to: if whole(1).is_below(to) { whole(1) } else { to },
+  }
+}
+
+// The u at each end of the limit, which may be off the piece.
+fn ends_in_turn(limit: Span, piece: Span, turns: Int) -> (Fraction, Fraction) {
+  claim result.0.value().is_at_most(result.1.value())
+  claim every u: Rational {
+    covers_in_turn(limit, piece, u, turns) == u.is_between(result.0.value(), result.1.value())
+  }
+
+  start = limit.start.add(whole(full_turn * turns))
+  end = start.add(limit.length)
+  proof {
+    first = limit.start.value().plus(rational.of(360 * turns))
+    rational.sums_agree(start.value(), limit.length.value(), first, limit.length.value())
+    prove start.value().equals(first)
+    prove end.value().equals(first.plus(limit.length.value()))
+    prove first.is_at_most(first.plus(limit.length.value()))
+    prove start.value().is_at_most(end.value())
+    prove every u: Rational {
+      covers_in_turn(limit, piece, u, turns)
+        == angle_at(piece, u).is_between(start.value(), end.value())
+    } by {
+      unfold covers_in_turn(limit, piece, u, turns)
+    }
+  }
+
+  (u_at(piece, start), u_at(piece, end))
+}
+
+// Unlike `Span.u_at`, this doesn't wrap, so it's below 0 before the piece, and above 1 after it.
+fn u_at(piece: Span, angle: Fraction) -> Fraction {
+  claim angle_at(piece, result.value()).equals(angle.value())
+  claim every u: Rational {
+    u.is_at_most(result.value()) == angle_at(piece, u).is_at_most(angle.value())
+      and result.value().is_at_most(u) == angle.value().is_at_most(angle_at(piece, u))
+  } by {
+    angles_rise_with_u(piece, u, result.value())
+    angles_rise_with_u(piece, result.value(), u)
+  }
+
+  distance = angle.sub(piece.start)
+  along = distance.div(piece.length)
+  proof quotient_leads_back(piece, angle.value(), distance.value(), along.value())
+  along
+}
+
+proof fn quotient_leads_back(piece: Span, angle: Rational, distance: Rational, u: Rational) {
+  spec (start, length) = (piece.start.value(), piece.length.value())
+
+  require distance.equals(angle.minus(start)), u.equals(distance.over(length))
+
+  claim angle_at(piece, u).equals(angle)
+
+  prove length.times(u).equals(distance)
+  rational.sums_agree(start, length.times(u), start, angle.minus(start))
+  prove start.plus(angle.minus(start)).equals(angle)
+}
+
+proof fn angles_rise_with_u(piece: Span, a: Rational, b: Rational) {
+  claim angle_at(piece, a).is_at_most(angle_at(piece, b)) == a.is_at_most(b)
+
+  length = piece.length.value()
+  rational.scaling_keeps_order(a, b, length)
+  rational.adding_keeps_order(length.times(a), length.times(b), piece.start.value())
+}
+
+proof fn three_turns_are_enough(limit: Span, piece: Span, u: Rational, turns: Int) {
+  require u.is_from_0_to_1(), covers_in_turn(limit, piece, u, turns)
+  claim -1 <= turns <= 1
+
+  angles_rise_with_u(piece, rational.of(0), u)
+  angles_rise_with_u(piece, u, rational.of(1))
+  prove rational.of(0).is_at_most(angle_at(piece, rational.of(0)))
+  prove angle_at(piece, rational.of(1)).is_below(rational.of(720))
+  first = limit.start.value().plus(rational.of(360 * turns))
+  prove rational.of(360 * turns).is_at_most(first)
+  prove first.is_below(rational.of(360 * turns + 360))
+  rational.sums_keep_order(
+    first,
+    limit.length.value(),
+    rational.of(360 * turns + 360),
+    rational.of(360),
+  )
+  prove first.plus(limit.length.value()).is_below(rational.of(360 * turns + 720))
+}
+
+// `covers` again, in the terms that conditions use: an angle that the limit goes on from or leads
+// up to is covered on the piece that goes on from it, and on the one that leads up to it.
+pub proof fn both_sides_are_covered(limit: Span, piece: Span, angle: Rational, u: Rational) {
+  require is_in_turn(angle), limit.u_after(angle) is not none or limit.u_before(angle) is not none
+  require piece.u_after(angle) == u or piece.u_before(angle) == u
+  claim covers(limit, piece, u)
+
+  later = a_turn_after(angle)
+  piece_laps = if piece.u_after(angle) == u {
+    if angle.is_below(piece.start.value()) { 1 } else { 0 }
+  } else if angle.is_at_most(piece.start.value()) {
+    1
+  } else {
+    0
+  }
+
+  limit_laps = if angle.is_between(limit.start.value(), limit.stop()) { 0 } else { 1 }
+  on_piece = if piece_laps == 0 { angle } else { later }
+  on_limit = if limit_laps == 0 { angle } else { later }
+  prove u == piece.u_of(on_piece)
+  prove on_piece.is_between(piece.start.value(), piece.stop())
+  prove on_limit.is_between(limit.start.value(), limit.stop())
+  prove on_piece.equals(on_limit.plus(rational.of(360 * (piece_laps - limit_laps))))
+  statement.u_runs_from_0_to_1(piece, on_piece)
+  turned_angle_is_covered(limit, piece, on_limit, on_piece, piece_laps - limit_laps)
+}
+
+proof fn turned_angle_is_covered(
+  limit: Span,
+  piece: Span,
+  on_limit: Rational,
+  on_piece: Rational,
+  turns: Int,
+) {
+  spec shift = rational.of(360 * turns)
+
+  require on_limit.is_between(limit.start.value(), limit.stop()),
+    on_piece.equals(on_limit.plus(shift))
+
+  claim covers_in_turn(limit, piece, piece.u_of(on_piece), turns)
+
+  quotient_leads_back(piece, on_piece, on_piece.minus(piece.start.value()), piece.u_of(on_piece))
+  rational.adding_keeps_order(limit.start.value(), on_limit, shift)
+  rational.adding_keeps_order(on_limit, limit.stop(), shift)
+  prove limit.stop().plus(shift).equals(limit.start.value().plus(shift).plus(limit.length.value()))
 }

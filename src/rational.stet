@@ -85,3 +85,64 @@ pub proof fn rounding_has_a_side(rounded: Rational, exact: Rational, places: Int
   claim if rounding is :floor { rounded.is_at_most(exact) }
   claim if rounding is :ceiling { exact.is_at_most(rounded) }
 }
+
+pub proof fn powers_agree(base: Int, exponent: Int) {
+  claim big.power(base, exponent) == base.power(exponent)
+
+  if exponent > 0 { powers_agree(base, exponent - 1) }
+}
+
+pub proof fn adding_keeps_order(a: Rational, b: Rational, c: Rational) {
+  claim c.plus(a).is_at_most(c.plus(b)) == a.is_at_most(b)
+  claim a.plus(c).is_at_most(b.plus(c)) == a.is_at_most(b)
+}
+
+pub proof fn scaling_keeps_order(a: Rational, b: Rational, factor: Rational) {
+  require factor.top > 0
+  claim factor.times(a).is_at_most(factor.times(b)) == a.is_at_most(b)
+}
+
+pub proof fn sums_keep_order(a: Rational, b: Rational, higher_a: Rational, higher_b: Rational) {
+  require a.is_at_most(higher_a), b.is_at_most(higher_b)
+  claim a.plus(b).is_at_most(higher_a.plus(higher_b))
+  claim if a.is_below(higher_a) { a.plus(b).is_below(higher_a.plus(higher_b)) }
+
+  adding_keeps_order(a, higher_a, b)
+  adding_keeps_order(higher_a, a, b)
+  adding_keeps_order(b, higher_b, higher_a)
+}
+
+pub proof fn powers_keep_order(a: Rational, b: Rational, exponent: Size) {
+  require a.top >= 0, a.is_at_most(b)
+  claim a.to_the(exponent).top >= 0 and a.to_the(exponent).is_at_most(b.to_the(exponent))
+
+  powers_agree(a.bottom, exponent)
+  powers_agree(b.bottom, exponent)
+  power_of_product(a.top, b.bottom, exponent)
+  power_of_product(b.top, a.bottom, exponent)
+  power_grows_with_base(0, a.top, exponent)
+  power_grows_with_base(a.top * b.bottom, b.top * a.bottom, exponent)
+}
+
+// A smaller multiple of a number is nearer to 0, so it's still in any range that has 0.
+pub proof fn shrinking_stays_between(
+  a: Rational,
+  smaller: Rational,
+  factor: Rational,
+  low: Rational,
+  high: Rational,
+) {
+  require smaller.top >= 0, smaller.is_at_most(factor), low.top <= 0 <= high.top
+  require a.times(factor).is_between(low, high)
+  claim a.times(smaller).is_between(low, high)
+
+  prove of(0).is_between(low, high)
+
+  if a.top >= 0 {
+    prove a.times(smaller).is_between(of(0), a.times(factor))
+  } else {
+    scaling_keeps_order(smaller, factor, a.negated())
+    prove a.times(factor).is_at_most(a.times(smaller))
+    prove a.times(smaller).is_at_most(of(0))
+  }
+}

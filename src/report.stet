@@ -5,6 +5,7 @@ import ./curve { Curve }
 import ./design { Spot, spans_of }
 import ./fraction { Fraction, whole }
 import ./layout
+import ./limits
 import ./numerals
 import ./peaks
 import ./rational { Rational }
@@ -135,11 +136,16 @@ pub fn at_speed(cam: Cam, rpm: Rpm, places: Places) -> Text {
 }
 
 fn rpm_line(cam: Cam) -> Text {
-  if shaft.has_highest(cam.design, cam.lifts) {
-    shaft.passing_line(cam.design, cam.lifts)
-  } else {
-    "it passes at any rpm"
+  claim shaft.offers_rpm(result, cam.design, cam.lifts)
+    or (result == "it passes at any rpm"
+      and every rpm: Rational { limits.all_hold(cam.design, cam.lifts, rpm) })
+
+  if shaft.has_highest(cam.design, cam.lifts) { return shaft.passing_line(cam.design, cam.lifts) }
+  prove every rpm: Rational { limits.all_hold(cam.design, cam.lifts, rpm) } by {
+    limits.any_rpm_holds(cam.design, cam.lifts, cam.design.checked_rpm().value(), rpm)
   }
+
+  "it passes at any rpm"
 }
 
 fn range_text(cam: Cam, piece: Size, quantity: Quantity, rpm: Rpm, places: Size) -> Text {
@@ -154,7 +160,18 @@ fn range_text(cam: Cam, piece: Size, quantity: Quantity, rpm: Rpm, places: Size)
   }
 
   (low, high) = peaks.range(cam, piece, quantity, rpm, places)
-  "{low.decimal(places, :floor)} to {high.decimal(places, :ceiling)}"
+  (first, second) = (low.decimal(places, :floor), high.decimal(places, :ceiling))
+  text = "{first} to {second}"
+  proof if numerals.value(first) is some(lower) and numerals.value(second) is some(higher) {
+    rational.rounding_has_a_side(lower, low.value(), places, :floor)
+    rational.rounding_has_a_side(higher, high.value(), places, :ceiling)
+    prove peaks.is_range(lower, higher, cam, piece, quantity, rpm)
+    end = first.size
+    prove text.bytes[..end] == first.bytes and text.bytes[end + 4..] == second.bytes
+    prove text.bytes[end..end + 4] == " to ".bytes
+  }
+
+  text
 }
 
 // A fine step makes a long table, so each line is passed on as it's made. Where a value jumps at a

@@ -47,15 +47,44 @@ pub fn is_never_negative_between(given: Polynomial, from: Fraction, to: Fraction
 
   // As the new variable runs from 0 to 1, the ratio of these runs from `from` to `to`.
   (top, bottom) = (line_through(from.top, to.top), line_through(from.bottom, to.bottom))
-  is_never_negative(given.substitute(top, bottom))
+  stretched = given.substitute(top, bottom)
+  prove every u: Rational {
+    if never_negative(stretched) and u.is_between(from.value(), to.value()) {
+      given.at(Point { top: u.top, bottom: u.bottom }) >= 0
+    }
+  } by {
+    point = share_of(u, from.value(), to.value())
+    prove stretched.at(point) >= 0
+    equal_points_share_sign(
+      given,
+      Point { top: top.at(point), bottom: bottom.at(point) },
+      Point { top: u.top, bottom: u.bottom },
+    )
+  }
+
+  is_never_negative(stretched)
+}
+
+// The value of that new variable which stands for u.
+spec fn share_of(u: Rational, from: Rational, to: Rational) -> Point {
+  opaque
+
+  require u.is_between(from, to)
+  claim is_from_0_to_1(result) and blend(from.bottom, to.bottom, result) > 0
+  claim blend(from.top, to.top, result) * u.bottom == u.top * blend(from.bottom, to.bottom, result)
+
+  (past, short) = (u.minus(from).top, to.minus(u).top)
+  if past == 0 { Point { top: 0, bottom: 1 } } else { Point { top: past, bottom: past + short } }
+}
+
+spec fn blend(start: Int, end: Int, point: Point) -> Int {
+  start * (point.bottom - point.top) + end * point.top
 }
 
 // The line that has these values at 0 and at 1.
 fn line_through(start: Integer, end: Integer) -> Polynomial {
   claim result.degree() == 1
-  claim every point: Point {
-    result.at(point) == start.value() * (point.bottom - point.top) + end.value() * point.top
-  }
+  claim every point: Point { result.at(point) == blend(start.value(), end.value(), point) }
 
   Polynomial { coefficients: [start, end.sub(start)] }
 }
@@ -132,4 +161,11 @@ proof fn doubling_scales(coefficients: [Integer], point: Point) {
     doubling_scales(coefficients[..coefficients.size - 1], point)
     power_of_product(2, point.top, coefficients.size - 1)
   }
+}
+
+proof fn equal_points_share_sign(given: Polynomial, p: Point, q: Point) {
+  require p.bottom > 0, q.bottom > 0, p.top * q.bottom == q.top * p.bottom
+  claim if given.at(p) >= 0 { given.at(q) >= 0 }
+
+  polynomial.equal_points_agree(given.coefficients, p, q)
 }
