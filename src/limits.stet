@@ -115,10 +115,6 @@ fn describe(stretches: [Stretch], edge: Edge, end: Fraction) -> List<Text> {
   if beyond.is_empty() { [] } else { [stretch.describe_excess(beyond, edge, end)] }
 }
 
-pub fn ends(limit: Limit) -> [(Edge, Fraction); 2] {
-  [(:low, limit.range.low), (:high, limit.range.high)]
-}
-
 // The angles of the jolts that break a limit, in rising order.
 pub fn forbidden_jolts(design: Design, lifts: [Curve], limit: Limit) -> List<Fraction> {
   proved require lifts.size == design.pieces.size
@@ -280,6 +276,5 @@ proof fn rpm_changes_nothing(per_degree: Rational, order: Size, rpm: Rational, o
   require order == 0 or per_second(per_degree, order, rational.of(1)).equals(rational.of(0))
   claim per_second(per_degree, order, other).equals(per_second(per_degree, order, rpm))
 
-  rational.powers_agree(6, order)
   prove order == 0 or per_degree.top == 0
 }

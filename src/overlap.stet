@@ -41,8 +41,6 @@ pub fn parts(limit: Span, piece: Span) -> List<Part> {
         == any part in found { part.has(u) }
     }
 
-    invariant every part in found { part.has(part.from.value()) }
-
     if part_in_turn(limit, piece, turns) is some(part) { found.push(part) }
   }
 
@@ -60,7 +58,12 @@ pub fn parts(limit: Span, piece: Span) -> List<Part> {
 pub fn covers_start(limit: Span, piece: Span) -> Bool {
   claim result == covers(limit, piece, rational.of(0))
 
-  parts(limit, piece).any(part => part.from.is_zero())
+  found = parts(limit, piece)
+
+  // No part begins before the piece does, so one that has its start begins there.
+  prove every part in found { covers(limit, piece, part.from.value()) }
+  prove every part in found { part.has(rational.of(0)) == part.from.is_zero() }
+  found.any(part => part.from.is_zero())
 }
 
 fn part_in_turn(limit: Span, piece: Span, turns: Int) -> Part? {
@@ -114,7 +117,6 @@ fn u_at(piece: Span, angle: Fraction) -> Fraction {
       and result.value().is_at_most(u) == angle.value().is_at_most(angle_at(piece, u))
   } by {
     angles_rise_with_u(piece, u, result.value())
-    angles_rise_with_u(piece, result.value(), u)
   }
 
   distance = angle.sub(piece.start)
@@ -185,7 +187,6 @@ pub proof fn both_sides_are_covered(limit: Span, piece: Span, angle: Rational, u
   prove u == piece.u_of(on_piece)
   prove on_piece.is_between(piece.start.value(), piece.stop())
   prove on_limit.is_between(limit.start.value(), limit.stop())
-  prove on_piece.equals(on_limit.plus(rational.of(360 * (piece_laps - limit_laps))))
   statement.u_runs_from_0_to_1(piece, on_piece)
   turned_angle_is_covered(limit, piece, on_limit, on_piece, piece_laps - limit_laps)
 }
@@ -207,5 +208,4 @@ proof fn turned_angle_is_covered(
   quotient_leads_back(piece, on_piece, on_piece.minus(piece.start.value()), piece.u_of(on_piece))
   rational.adding_keeps_order(limit.start.value(), on_limit, shift)
   rational.adding_keeps_order(on_limit, limit.stop(), shift)
-  prove limit.stop().plus(shift).equals(limit.start.value().plus(shift).plus(limit.length.value()))
 }

@@ -117,10 +117,7 @@ pub proof fn powers_keep_order(a: Rational, b: Rational, exponent: Size) {
   claim a.to_the(exponent).top >= 0 and a.to_the(exponent).is_at_most(b.to_the(exponent))
 
   powers_agree(a.bottom, exponent)
-  powers_agree(b.bottom, exponent)
   power_of_product(a.top, b.bottom, exponent)
-  power_of_product(b.top, a.bottom, exponent)
-  power_grows_with_base(0, a.top, exponent)
   power_grows_with_base(a.top * b.bottom, b.top * a.bottom, exponent)
 }
 
@@ -138,11 +135,8 @@ pub proof fn shrinking_stays_between(
 
   prove of(0).is_between(low, high)
 
-  if a.top >= 0 {
-    prove a.times(smaller).is_between(of(0), a.times(factor))
-  } else {
+  if a.top < 0 {
     scaling_keeps_order(smaller, factor, a.negated())
     prove a.times(factor).is_at_most(a.times(smaller))
-    prove a.times(smaller).is_at_most(of(0))
   }
 }

@@ -165,10 +165,8 @@ fn range_text(cam: Cam, piece: Size, quantity: Quantity, rpm: Rpm, places: Size)
   proof if numerals.value(first) is some(lower) and numerals.value(second) is some(higher) {
     rational.rounding_has_a_side(lower, low.value(), places, :floor)
     rational.rounding_has_a_side(higher, high.value(), places, :ceiling)
-    prove peaks.is_range(lower, higher, cam, piece, quantity, rpm)
     end = first.size
     prove text.bytes[..end] == first.bytes and text.bytes[end + 4..] == second.bytes
-    prove text.bytes[end..end + 4] == " to ".bytes
   }
 
   text

@@ -8,7 +8,7 @@ import ./limits
 import ./numerals
 import ./rational { Rational }
 import ./statement { Rpm }
-import ./stretch
+import ./stretch { Edge }
 
 // Whether the limits all hold at some rpm.
 pub fn can_pass(design: Design, lifts: [Curve]) -> Bool {
@@ -16,12 +16,15 @@ pub fn can_pass(design: Design, lifts: [Curve]) -> Bool {
 
   design.limits.all(limit => {
     stretches = limits.covered(design, lifts, limit, whole(1))
-    limits.forbidden_jolts(design, lifts, limit).is_empty()
-      and limits.ends(limit).all(((edge, end)) => {
-        is_mended_by_slowing = limit.range.quantity is not :position and not end.is_zero()
-        is_mended_by_slowing or not stretches.any(each => each.goes_past(edge, end))
-      })
+    limits.forbidden_jolts(design, lifts, limit).is_empty() and ends(limit).all(((edge, end)) => {
+      is_mended_by_slowing = limit.range.quantity is not :position and not end.is_zero()
+      is_mended_by_slowing or not stretches.any(each => each.goes_past(edge, end))
+    })
   })
+}
+
+fn ends(limit: Limit) -> [(Edge, Fraction); 2] {
+  [(:low, limit.range.low), (:high, limit.range.high)]
 }
 
 // Whether some rpm is too fast, for a design that passes at another.
@@ -65,15 +68,11 @@ pub fn passing_line(design: Design, lifts: [Curve]) -> Text {
   written = rpm.decimal(places, :floor)
   line = "it passes at up to {written} rpm"
   proof if numerals.value(written) is some(shown) {
-    rational.rounding_has_a_side(shown, rpm.value(), places, :floor)
-    prove shown.top > 0
     prove every slower: Rational {
       if slower.top > 0 and slower.is_at_most(shown) { limits.all_hold(design, lifts, slower) }
     } by {
       limits.slower_holds(design, lifts, rpm.value(), slower)
     }
-
-    prove line.bytes["it passes at up to ".size..line.size - " rpm".size] == written.bytes
   }
 
   line
@@ -122,7 +121,7 @@ fn propose(design: Design, lifts: [Curve], places: Size, tolerance: Fraction) ->
   for limit in design.limits {
     if limit.range.quantity is :position { continue }
     stretches = limits.covered(design, lifts, limit, whole(1))
-    for (edge, end) in limits.ends(limit) {
+    for (edge, end) in ends(limit) {
       at_1_rpm = stretch.farthest(stretches, edge, tolerance).value
       if at_1_rpm.sign() != edge.outward { continue }
       rpm = end.div(at_1_rpm).root(limit.range.quantity.order, places)

@@ -54,7 +54,6 @@ pub fn is_never_negative_between(given: Polynomial, from: Fraction, to: Fraction
     }
   } by {
     point = share_of(u, from.value(), to.value())
-    prove stretched.at(point) >= 0
     equal_points_share_sign(
       given,
       Point { top: top.at(point), bottom: bottom.at(point) },
