@@ -1,9 +1,9 @@
 # cam
 
-Solves a cam's piecewise polynomial motion from positions, speeds, accelerations and the smoothness
-of its joints, and checks that it never leaves its permitted travel. It prints exact coefficients,
-the turning points, guaranteed bounds on peak speed and acceleration, and a lift table. All its
-arithmetic is in exact fractions.
+Solves a cam's piecewise polynomial motion from positions, speeds, accelerations and the smoothness of
+its joints, and checks that it never leaves its permitted travel or breaks the machine's limits. It
+prints exact coefficients, the turning points, guaranteed bounds on peak speed and acceleration, their
+ranges at the running speed, and a lift table. All its arithmetic is in exact fractions.
 
     stet release -o out/cam
     out/cam examples/pusher.cam
@@ -37,10 +37,13 @@ was closed. A refused design prints only its reasons.
 | `joints C2` | The same, for every joint that has no line of its own. |
 | `at ANGLE position 20 speed 1/2 acceleration 0` | Any of these three, at any angle. On a joint, they hold on both sides. |
 | `before ANGLE …`, `after ANGLE …` | The same, for one side of a joint. |
+| `rpm 90` | The shaft's steady speed, above 0. |
+| `limit QUANTITY LOW HIGH` | The position, speed, acceleration or jerk may touch these, and never pass them. |
+| `limit QUANTITY LOW HIGH from A to B` | The same, on part of the turn. |
 
-Lines come in any order. Numbers look like `12`, `-0.375` or `100/3`. Angles are in degrees, speeds
-are per degree, and accelerations per degree squared. At N rpm, multiply by 6N or by (6N)² to get
-them per second.
+Lines come in any order. Numbers look like `12`, `-0.375` or `100/3`. Angles are in degrees. In a
+condition, speeds are per degree, and accelerations per degree squared. Limits are per second, second
+squared and second cubed.
 
 A move with no stated degree counts the values that its two joints keep continuous, and the others
 that are stated on it. Its degree is the lowest at which it could, taken alone, meet every choice of
@@ -88,11 +91,59 @@ Only the first five conflicts among conditions are printed. The rest are counted
 in `and 2 more conflicts`, and any missing conditions follow. Overlapping pieces and overshoots are
 all listed.
 
+## At the running speed
+
+These lines add a machine to the pusher's design, and keep it clear of a carton from 240 to 60:
+
+    rpm 90
+    limit speed -400 400
+    limit acceleration -5000 6000
+    limit position 0 25 from 240 to 60
+
+Limits only check the motion, and never change it. They may overlap, and all apply. Their angles may
+run through 360, and needn't be joints. Both ends are covered, and at a joint both sides count. A limit
+on speed, acceleration or jerk (the acceleration's rate of change) needs an rpm, and has to permit 0,
+since the machine starts from rest.
+
+With an rpm, this comes between the peaks and the lift table, which stay per degree:
+
+    At 90 rpm, per second
+      move from 0 to 120
+        speed: 0.000000 to 337.500000
+        acceleration: -4676.537181 to 4676.537181
+        jerk: -109350.000000 to 218700.000000
+      move from 180 to 300
+        speed: -337.500000 to 0.000000
+        acceleration: -4676.537181 to 4676.537181
+        jerk: -218700.000000 to 109350.000000
+      it passes at up to 93.060 rpm
+
+Each range is the narrowest with `--places` places that has all of that move's values. The last line
+has the highest passing rpm, rounded down to three places, or to more if that would be 0. If nothing
+limits the rpm, it's `it passes at any rpm`.
+
+A broken limit refuses the design, after any overshoots. It gives its worst place below, and then its
+worst above. The last line is there if a slower shaft would pass. With `rpm 100`:
+
+    cam: the design is refused
+    limit: line 14: the acceleration goes below -5000, and reaches -5773.502691 near 94.641 degrees
+    it passes at up to 93.060 rpm
+
+A jolt is a joint where the speed or the acceleration really jumps, whatever smoothness was asked for.
+Each is listed after the moves, as in `jolt at 180: the acceleration jumps`, and is passed unless a
+limit forbids it. A jump in speed breaks every limit on acceleration or jerk that covers the joint,
+and a jump in acceleration breaks those on jerk. With `joints C1` and `limit jerk -250000 250000` on
+line 13:
+
+    cam: the design is refused
+    limit: line 13: the jerk is unbounded at 0, 120, 180, 300
+
 ## How sure it is
 
 The proofs start from the design as it was read, and are about runs that finish. They cover every
-angle that's a fraction, and a polynomial can't pass a limit only between those. Speed and
-acceleration mean the lift's derivatives by the angle, as the power rule gives them.
+angle that's a fraction, and a polynomial can't pass a limit only between those. Speed, acceleration
+and jerk mean the lift's derivatives by the angle, as the power rule gives them. At N rpm, they're
+multiplied by 6N, its square and its cube to be per second.
 
 **Checked on every run,** exactly: every stated condition holds at its angle, on the sides that it
 names, and every joint is as smooth as it was asked to be, including the one at the wrap. It's proved
@@ -100,9 +151,14 @@ that no cam passes unless that's so, and that the check looks at the right piece
 on it. The solver itself is only tested. If its answer broke a condition or a joint, the program
 would crash and print no cam.
 
-So is each refusal for overshoot: it's given only once a place outside the travel has been found. So a
-cam that just touches a limit is never refused. That it passes is only tested, since a mistake there
-would leave the search running. What the refusal says is only tested too.
+So is each refusal for overshoot or a broken limit: it's given only once a place outside the travel, a
+covered place outside the limit's range or a forbidden jolt has been found. So a cam that just touches
+its travel or a limit is never refused. That it passes is only tested, since a mistake there would
+leave the search running. What the refusal says is only tested too.
+
+The rpm after "up to" is also checked exactly before it's printed. It's proved that the number, as it's
+written in that line, is above 0, and that the travel and every limit are kept at that rpm and at every
+slower one.
 
 **Proved:**
 - The pieces of an accepted design cover the turn, with no gap and no overlap.
@@ -111,6 +167,13 @@ would leave the search running. What the refusal says is only tested too.
   refused for it is only tested.
 - No piece of a cam that passes goes outside the travel. One step, which divides out repeated roots,
   is checked on every call.
+- A cam that passes keeps every limit at each angle that it covers, with both ends and both sides of a
+  joint, and has no jolt there that the limit forbids. That rests on the same checked step.
+- A move's speed, acceleration and jerk per second never leave the range between the two numbers that
+  are written for them. Putting those under the move's name is only tested.
+- "It passes at any rpm" is said only if every limit is kept at every rpm.
+- Whether a joint is a jolt, and whether it's the speed that jumps, is decided exactly. Listing the
+  jolts is only tested.
 - On every piece, speed and acceleration never exceed the number after "at most", as it's written in
   that line. Acceleration is called unbounded just when the speed jumps at a joint, and those joints
   are found exactly. Putting the lines in the report, and writing the joints' angles, are only tested.
@@ -124,19 +187,26 @@ would leave the search running. What the refusal says is only tested too.
 
 **Only tested:**
 - Reading the words and lines of a design, which includes giving each piece its angles and each joint
-  its smoothness, and keeping every condition. So is choosing the degrees that it doesn't state:
-  that each is high enough for its move's values, and no higher.
+  its smoothness, and keeping the rpm and every condition and limit. So is choosing the degrees that
+  it doesn't state: that each is high enough for its move's values, and no higher.
 - That a design with just one motion is solved, that any other is refused, and the naming of its
   missing and conflicting conditions, with the count of those left unnamed.
-- The turning points, each "reaches … near …", and that each bound is the lowest with that many places.
+- The turning points, each "reaches … near …", and that each bound is the lowest, and each range the
+  narrowest, with that many places.
+- That the rpm after "up to" is the highest, and that a refusal has it whenever a slower shaft would
+  pass.
 - Writing an exact number as a decimal, as in a piece's angles or a turning point's lift.
 - That every run finishes.
 
 test/reference.py runs the built program on 200 random designs, with random options, and checks all
 that it prints against a solver that works another way. That includes the pieces, values, angles and
-conditions that a refusal names. It also fills in the missing conditions, and checks the result.
+conditions that a refusal names. It also fills in the missing conditions, and checks the result. Each
+design that it can solve is run again with a random rpm and limits.
 
 A quintic spline through 360 points takes under a second, or about 8 seconds if they're unevenly
 spaced. High degrees are slow: C49 joints take about a second, and one move through 90 points from 20
 seconds to minutes. A design is refused for its degree at once, unless that depends on dozens of
 speeds or accelerations that have no position beside them, which takes seconds.
+
+At a high degree, an rpm makes a run take two or three times as long, and three limits on top of it up
+to eight times. With those, degree 100 and `--places 100` take about 20 seconds.
