@@ -63,7 +63,10 @@ pub fn covers_start(limit: Span, piece: Span) -> Bool {
   // No part begins before the piece does, so one that has its start begins there.
   prove every part in found { covers(limit, piece, part.from.value()) }
   prove every part in found { part.from.value().is_from_0_to_1() }
-  prove every part in found { part.from.is_zero() == part.from.value().equals(rational.of(0)) }
+  prove every part in found {
+    part.from.is_zero() == part.from.value().equals(rational.of(0))
+  }
+
   prove every part in found { part.has(rational.of(0)) == part.from.is_zero() }
   found.any(part => part.from.is_zero())
 }
