@@ -1,9 +1,10 @@
 # Notes
 
 ## Open questions about the spec
-- What should follow "up to" when the highest passing rpm is below 0.001? Three places would give
-  0.000, which isn't an rpm that a design can pass at (rule 10). For now, the places are doubled until
-  it's above 0, as in `it passes at up to 0.000266 rpm`.
+- Do the values on a mirror count toward its move's degree, where that isn't stated? For now they do,
+  at 1 - u: those that the mirror's joints keep continuous, and the others stated on it. A mirror has
+  its move's degree, so it could otherwise be too low for them (rule 7), and would be refused for a
+  degree that nobody chose. So a position stated on a return also shapes the rise.
 
 ## Rules that must always hold
 1. Every position, speed and acceleration that I state holds exactly.
@@ -20,6 +21,7 @@
    only touches it is.
 9. No move's speed, acceleration or jerk ever leaves its printed range.
 10. At the rpm after "up to", and at every slower one, the design passes.
+11. A mirror is exactly its move played backward, at every angle.
 
 ## Other rules
 - The travel is one range for the whole turn. A move that passes a neighboring position but stays
@@ -27,6 +29,7 @@
 - A condition that repeats another is accepted. So is one that follows from the others, but it still
   counts toward a degree that isn't stated, and so can leave a condition missing.
 - A move that takes the whole turn counts the values at its two ends separately toward its degree.
+- A value that's stated on a move and again on its mirror, at 1 - u, counts once toward the degree.
 - A second `travel`, `rpm`, `joints` or `joint` at the same angle is refused, even if it agrees.
 - Jerk can be limited, but can't be stated as a condition.
 - A line, and so a comment, ends at LF, CR LF or CR, and at no other character.
@@ -38,16 +41,21 @@
   limits that need an rpm, then each move that needs a degree above 100, in order of their starts, then
   conflicting and missing conditions, and then overshoots with broken limits. A piece that overlaps the
   next can hide a gap or another overlap, until it's mended.
+- Among the layout's problems, mirrors with no move come after the joints, and before the limits. If a
+  move and its mirrors need a degree above 100, only the move is named.
 - A broken limit names one worst place on each side, across all the pieces that it covers. Where
   several are equally bad, or within a thousandth of the last place, it may name any of them.
 - A refusal offers no slower rpm if there's an overshoot, a broken limit on position, a forbidden jolt,
   or a value beyond an end of a range that's 0, since no rpm mends those.
+- If the highest passing rpm is below 0.001, its three places are doubled until it's above 0, as in
+  `it passes at up to 0.000266 rpm`.
 - Each conflict is a set that can't hold together, but could with any one condition left out, given
-  the pieces' degrees. Each side of a joint, and each derivative that it keeps continuous, counts as one.
-  In a spline, one mistake can give a conflict at every later joint, and each is counted.
+  the pieces' degrees and mirrors. Each side of a joint, and each derivative that it keeps continuous,
+  counts as one. In a spline, one mistake can give a conflict at every later joint, and each is counted.
 - The missing conditions that are named are one choice among many, and take any values. At most 15
   positions are named inside one move, and the rest are counted. Once those are added, the next are
-  named.
+  named. None is named for a mirror. One that would fix a mirrored move is named for that move, before
+  any other piece's.
 - A pause in a rise or a fall isn't a turning point.
 - "At most" is rounded up, and "reaches" is rounded so that the cam really goes that far.
   The table rounds to the nearest, with ties to even. The angle after "near" has up to three places.
