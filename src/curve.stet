@@ -78,6 +78,20 @@ pub fn Curve.at(self, u: Fraction) -> Fraction {
   Fraction(@numerator.evaluate(u.top, u.bottom), @denominator.mul(scale))
 }
 
+// Whether the curve's value at every u is the original's at 1 - u.
+pub spec fn Curve.mirrors(self, original: Curve) -> Bool {
+  every u: Rational { @value(u) == original.value(rational.of(1).minus(u)) }
+}
+
+pub fn Curve.backward(self) -> Curve {
+  claim result.mirrors(self)
+
+  Curve {
+    numerator: @numerator.substitute(polynomial.line(1, -1), polynomial.one(1)),
+    denominator: @denominator,
+  }
+}
+
 // How fast the curve changes per degree, on a piece that's `length` degrees long.
 pub fn Curve.rate(self, length: Fraction) -> Curve {
   require length.sign() > 0

@@ -26,3 +26,12 @@ test "the 3-4-5 rise is fastest in its middle, at 15/8 of its mean speed" {
 }
 
 expect Curve([whole(7)]).rate(whole(90)).coefficients() == [whole(0)]
+
+test "played backward, a curve has at u the value that it had at 1 - u" (
+  given: Ratios,
+  u: (Small, Positive),
+) {
+  forward = Curve(given.map(((top, bottom)) => ratio(top, bottom)))
+  expect forward.backward().at(ratio(u.0, u.1)) == forward.at(ratio(u.1 - u.0, u.1))
+  expect forward.backward().backward() == forward
+}
