@@ -23,7 +23,8 @@ pub fn choose(design: Design) -> List<Degree> {
   var degrees = List<Degree>(), reasons = List<Text>()
   for index, piece in design.pieces {
     match piece.shape {
-      :hold => degrees.push(0)
+      // A mirror's move may come later, so its degree is filled in below.
+      :hold | :mirror(_) => degrees.push(0)
       :move(some(degree)) => degrees.push(degree)
       :move(none) => {
         next = design.pieces[(index + 1) % design.pieces.size]
@@ -37,7 +38,7 @@ pub fn choose(design: Design) -> List<Degree> {
   }
 
   if not reasons.is_empty() { fail Refusal { reasons } }
-  degrees
+  design.pieces.map(piece => degrees[piece.original])
 }
 
 // For each piece, the values that conditions name, apart from those that its joints keep

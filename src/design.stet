@@ -12,8 +12,9 @@ pub type Refusal { pub reasons: List<Text> }
 // The lift and this many of its derivatives are continuous at the joint.
 pub data Joint { line: Int, smoothness: u16 }
 
-// `joint` is the one at the piece's start.
-pub data Piece { line: Int, span: Span, shape: Shape, joint: Joint }
+// `joint` is the one at the piece's start. `original` is the index of the move that a mirror
+// copies, and any other piece's own.
+pub data Piece { line: Int, span: Span, shape: Shape, joint: Joint, original: Size }
 
 pub data Condition { line: Int, side: Side, angle: Fraction, target: Target }
 
@@ -102,6 +103,7 @@ fn repeated(what: Str, earlier_line: Int) -> statement.Unreadable {
 
 fn Draft.finish(self) -> Design {
   var problems = coverage_problems(@outlines), pieces = List<Piece>()
+  originals = find_originals(@outlines)
   for index, outline in @outlines {
     invariant if problems.is_empty() {
       covers_turn(@outlines.map(each => each.span))
@@ -110,7 +112,14 @@ fn Draft.finish(self) -> Design {
 
     start = outline.span.start
     if (@joints.get(start) else @other_joints) is some(joint) {
-      pieces.push(Piece { line: outline.line, span: outline.span, shape: outline.shape, joint })
+      original = originals[index] else continue
+      pieces.push(Piece {
+        line: outline.line,
+        span: outline.span,
+        shape: outline.shape,
+        joint,
+        original,
+      })
     } else {
       problems.push("missing: the smoothness of the joint at {start}, as in: joint {start} C2")
     }
@@ -120,6 +129,12 @@ fn Draft.finish(self) -> Design {
   for angle, joint in @joints {
     if not starts.has(angle) {
       problems.push("line {joint.line}: no piece starts at {angle}")
+    }
+  }
+
+  for index, outline in @outlines {
+    if outline.shape is :mirror(angle) and originals[index] is none {
+      problems.push("line {outline.line}: no move to mirror starts at {angle}")
     }
   }
 
@@ -140,6 +155,18 @@ fn Draft.finish(self) -> Design {
     rpm: @rpm.map(((_, rpm)) => rpm),
     limits: @limits,
   }
+}
+
+// Each piece's original, which is none for a mirror that has no move to copy.
+fn find_originals(outlines: [Outline]) -> List<Size?> {
+  var moves = Map<Fraction, Size>()
+  for index, outline in outlines {
+    if outline.shape is :move(_) { moves[outline.span.start] = index }
+  }
+
+  List.filled_by(outlines.size, index => {
+    if outlines[index].shape is :mirror(angle) { moves.get(angle) } else { index }
+  })
 }
 
 // Names the gaps and overlaps among pieces that are in order of their starts.
@@ -206,6 +233,8 @@ fn as_end(angle: Fraction) -> Fraction {
 }
 
 pub fn Piece.end(self) -> Fraction { as_end(wrapped(@span.end())) }
+
+pub fn Piece.is_mirror(self) -> Bool { @shape is :mirror(_) }
 
 pub fn Piece.name(self) -> Text {
   kind = if @shape is :hold { "hold" } else { "move" }

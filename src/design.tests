@@ -107,3 +107,16 @@ test "a condition on a joint is on the sides that it names" {
 test "every overlap is named, however many there are" {
   expect problems("travel 0 1\njoints C2\n{"hold 0 360\n".repeat(8)}").size == 7
 }
+
+test "mirrors with no move are named with the layout's problems, in order of their starts" {
+  pieces = "move 300 30 mirror 360\nmove 30 90 mirror 300\nmove 100 300\n"
+  expect problems("{pieces}limit speed 0 1\njoint 30 C1\njoint 100 C1\njoint 5 C1") == [
+    "missing: a move or a hold from 90 to 100",
+    "missing: the smoothness of the joint at 300, as in: joint 300 C2",
+    "line 7: no piece starts at 5",
+    "line 2: no move to mirror starts at 300",
+    "line 1: no move to mirror starts at 0",
+    "line 4: a limit on speed needs an rpm",
+    "missing: the permitted travel, as in: travel 0 40",
+  ]
+}

@@ -1,4 +1,4 @@
-// Turns a design into linear equations. The unknowns are all the pieces' coefficients.
+// Turns a design into linear equations. The unknowns are the coefficients of its moves and holds.
 import ./degrees
 import ./design { Design, Spot }
 import ./fraction { Fraction, whole }
@@ -9,8 +9,9 @@ pub type Source = condition(index: Size, spot: Spot) | joint(piece: Size, order:
 
 pub data Demand { source: Source, equation: Equation }
 
-// A piece's coefficients are the unknowns from `first` to `first + degree`.
-pub data Block { first: Size, degree: Size, length: Fraction }
+// A piece's coefficients are the unknowns from `first` to `first + degree`. A mirror shares its
+// move's, and reads them at 1 - u.
+pub data Block { first: Size, degree: Size, length: Fraction, is_mirror: Bool }
 
 pub fn Block.end(self) -> Size { @first + @degree + 1 }
 
@@ -27,25 +28,39 @@ pub fn blocks(design: Design) -> List<Block> {
     every block in result { block.degree <= 100 }
   }
 
-  var blocks = List<Block>()
-  for index, degree in degrees.choose(design) {
-    first = blocks.last()?.end() else 0
-    blocks.push(Block { first, degree, length: design.pieces[index].span.length })
+  chosen = degrees.choose(design)
+  var firsts = List<Size>.filled(chosen.size, 0), taken: Size = 0
+  for index, piece in design.pieces {
+    if piece.is_mirror() { continue }
+    firsts[index] = taken
+    taken += chosen[index] + 1
   }
 
-  blocks
+  List.filled_by(chosen.size, index => {
+    piece = design.pieces[index]
+    Block {
+      first: firsts[piece.original],
+      degree: chosen[index],
+      length: piece.span.length,
+      is_mirror: piece.is_mirror(),
+    }
+  })
 }
 
 // Says that the lift's derivative of this order, by the angle, has this value at u.
 pub fn Block.equation(self, u: Fraction, order: Size, value: Fraction) -> Equation {
-  // The term of u^power gets the factor power! / (power - order)! * u^(power - order) /
+  // A mirror runs through its move's polynomial from the other end, in the other direction.
+  place = if @is_mirror { whole(1).sub(u) } else { copy u }
+  length = if @is_mirror { @length.neg() } else { copy @length }
+
+  // The term of this power gets the factor power! / (power - order)! * place^(power - order) /
   // length^order.
   var factor = whole(1), terms = List<Term>()
-  for step in 1..=order { factor = factor.mul(whole(step)).div(@length) }
+  for step in 1..=order { factor = factor.mul(whole(step)).div(length) }
   for power in order..=@degree {
     if factor.is_zero() { break }
     terms.push(Term { unknown: @first + power, factor })
-    factor = factor.mul(u).mul(fraction.ratio(power + 1, power + 1 - order))
+    factor = factor.mul(place).mul(fraction.ratio(power + 1, power + 1 - order))
   }
 
   Equation { terms, total: value }

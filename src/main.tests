@@ -289,3 +289,280 @@ test "a refusal ends with the highest rpm that would pass" with scenarios {
         """)
   })
 }
+
+test "a return mirrors its rise" with scenarios {
+  with_tool(() => {
+    text = """
+      travel 0 40
+      move 0 120
+      hold 120 180
+      move 180 300 mirror 0
+      hold 300 360
+      joints C2
+      at 0 position 0
+      at 120 position 40
+      at 40 position 10 speed 0.55
+      """
+    expect run_command("--step 20", input: text) == CommandResult {
+      stdout: """
+        Pieces (u runs from 0 to 1 across each)
+          move from 0 to 120: lift = 4487/8 u^3 - 2253/2 u^4 + 3417/4 u^5 - 585/2 u^6 + 351/8 u^7
+          hold from 120 to 180: lift = 40
+          move from 180 to 300: lift = 40 - 283 u^3 + 2343/8 u^4 - 165/8 u^5 + 117/8 u^6 - 351/8 u^7
+          hold from 300 to 360: lift = 0
+
+        Turning points
+          top from 120 to 180: lift 40
+          bottom from 300 to 360: lift 0
+
+        Peaks, in either direction
+          speed per degree: at most 0.628848, and reaches 0.628847 near 54.776 degrees
+          acceleration per degree^2: at most 0.017958, and reaches 0.017957 near 21.241 degrees
+
+        Lift table
+            angle          lift         speed  acceleration
+                0      0.000000      0.000000      0.000000
+               20      1.831175      0.241292      0.017912
+               40     10.000000      0.550000      0.010540
+               60     22.170898      0.619287     -0.003618
+               80     33.049383      0.435648     -0.013399
+              100     38.913303      0.151955     -0.012999
+              120     40.000000      0.000000      0.000000
+              140     40.000000      0.000000      0.000000
+              160     40.000000      0.000000      0.000000
+              180     40.000000      0.000000      0.000000
+              200     38.913303     -0.151955     -0.012999
+              220     33.049383     -0.435648     -0.013399
+              240     22.170898     -0.619287     -0.003618
+              260     10.000000     -0.550000      0.010540
+              280      1.831175     -0.241292      0.017912
+              300      0.000000      0.000000      0.000000
+              320      0.000000      0.000000      0.000000
+              340      0.000000      0.000000      0.000000
+
+        """,
+    }
+  })
+}
+
+test "a shorter mirror is faster, and its limits are checked" with scenarios {
+  with_tool(() => {
+    text = """
+      travel 0 40
+      move 0 120
+      hold 120 180
+      move 180 270 mirror 0
+      hold 270 360
+      joints C2
+      at 0 position 0
+      at 120 position 40
+      at 40 position 10 speed 0.55
+      rpm 60
+      limit speed -400 300
+      """
+    expect run_command("--step 30 --places 3", input: text) == CommandResult {
+      stdout: """
+        Pieces (u runs from 0 to 1 across each)
+          move from 0 to 120: lift = 4487/8 u^3 - 2253/2 u^4 + 3417/4 u^5 - 585/2 u^6 + 351/8 u^7
+          hold from 120 to 180: lift = 40
+          move from 180 to 270: lift = 40 - 283 u^3 + 2343/8 u^4 - 165/8 u^5 + 117/8 u^6 - 351/8 u^7
+          hold from 270 to 360: lift = 0
+
+        Turning points
+          top from 120 to 180: lift 40
+          bottom from 270 to 360: lift 0
+
+        Peaks, in either direction
+          speed per degree: at most 0.839, and reaches 0.838 near 228.918 degrees
+          acceleration per degree^2: at most 0.032, and reaches 0.031 near 254.07 degrees
+
+        At 60 rpm, per second
+          move from 0 to 120
+            speed: 0.000 to 226.386
+            acceleration: -1902.893 to 2327.324
+            jerk: -34093.446 to 90861.750
+          move from 180 to 270
+            speed: -301.848 to 0.000
+            acceleration: -3382.921 to 4137.465
+            jerk: -215376.000 to 80814.093
+          it passes at up to 79.510 rpm
+
+        Lift table
+            angle          lift         speed  acceleration
+                0         0.000         0.000         0.000
+               30         5.129         0.415         0.016
+               60        22.171         0.619        -0.004
+               90        36.703         0.293        -0.015
+              120        40.000         0.000         0.000
+              150        40.000         0.000         0.000
+              180        40.000         0.000         0.000
+              210        33.049        -0.581        -0.024
+              240        10.000        -0.733         0.019
+              270         0.000         0.000         0.000
+              300         0.000         0.000         0.000
+              330         0.000         0.000         0.000
+
+        """,
+    }
+  })
+}
+
+test "a mirror may come first, and run through 360" with scenarios {
+  with_tool(() => {
+    text = """
+      travel 5 25
+      move 300 40 mirror 100
+      hold 40 100
+      move 100 250
+      hold 250 300
+      joints C1
+      at 100 position 5
+      at 175 position 17
+      at 250 position 25
+      """
+    expect run_command("--step 25", input: text) == CommandResult {
+      stdout: """
+        Pieces (u runs from 0 to 1 across each)
+          hold from 40 to 100: lift = 5
+          move from 100 to 250: lift = 5 + 92 u^2 - 104 u^3 + 32 u^4
+          hold from 250 to 300: lift = 25
+          move from 300 to 40: lift = 25 - 28 u^2 - 24 u^3 + 32 u^4
+
+        Turning points
+          top from 250 to 300: lift 25
+          bottom from 40 to 100: lift 5
+
+        Peaks, in either direction
+          speed per degree: at most 0.318991, and reaches 0.318990 near 1.293 degrees
+          acceleration per degree^2: at most 0.018400, and reaches 0.018400 near 40 degrees
+
+        Lift table
+            angle          lift         speed  acceleration
+                0     13.883200     -0.318720     -0.000416
+               25      6.735200     -0.210120      0.009904
+               50      5.000000      0.000000      0.000000
+               75      5.000000      0.000000      0.000000
+              100      5.000000      0.000000      0.008178
+              125      7.098765      0.150617      0.004030
+              150     11.765432      0.209383      0.000830
+              175     17.000000      0.200000     -0.001422
+              200     21.395062      0.146173     -0.002726
+              225     24.135802      0.071605     -0.003081
+              250     25.000000      0.000000      0.000000
+              275     25.000000      0.000000      0.000000
+              300     25.000000      0.000000     -0.005600
+              325     23.000000     -0.165000     -0.006800
+              350     17.000000     -0.300000     -0.003200
+
+        """,
+    }
+  })
+}
+
+test "several mirrors may copy one move" with scenarios {
+  with_tool(() => {
+    text = """
+      travel 0 10
+      move 0 60
+      move 60 120 mirror 360
+      hold 120 150
+      move 150 210
+      hold 210 240
+      move 240 330 mirror 0
+      hold 330 360
+      joints C2
+      at 0 position 0
+      at 30 position 6
+      at 60 position 10 speed 0 acceleration 0
+      at 210 position 10
+      """
+    expect run_command("--step 15 --places 4", input: text) == CommandResult {
+      stdout: """
+        Pieces (u runs from 0 to 1 across each)
+          move from 0 to 60: lift = 164 u^3 - 342 u^4 + 252 u^5 - 64 u^6
+          move from 60 to 120: lift = 10 - 36 u^3 - 42 u^4 + 132 u^5 - 64 u^6
+          hold from 120 to 150: lift = 0
+          move from 150 to 210: lift = 100 u^3 - 150 u^4 + 60 u^5
+          hold from 210 to 240: lift = 10
+          move from 240 to 330: lift = 10 - 36 u^3 - 42 u^4 + 132 u^5 - 64 u^6
+          hold from 330 to 360: lift = 0
+
+        Turning points
+          top at 60: lift 10
+          bottom from 120 to 150: lift 0
+          top from 210 to 240: lift 10
+          bottom from 330 to 360: lift 0
+
+        Peaks, in either direction
+          speed per degree: at most 0.3273, and reaches 0.3272 near 25.694 degrees
+          acceleration per degree^2: at most 0.0200, and reaches 0.0199 near 10.007 degrees
+
+        Lift table
+            angle          lift         speed  acceleration
+                0        0.0000        0.0000        0.0000
+               15        1.4570        0.2320        0.0169
+               30        6.0000        0.3125       -0.0067
+               45        9.3867        0.1195       -0.0144
+               60       10.0000        0.0000        0.0000
+               75        9.3867       -0.1195       -0.0144
+               90        6.0000       -0.3125       -0.0067
+              105        1.4570       -0.2320        0.0169
+              120        0.0000        0.0000        0.0000
+              135        0.0000        0.0000        0.0000
+              150        0.0000        0.0000        0.0000
+              165        1.0352        0.1758        0.0156
+              180        5.0000        0.3125        0.0000
+              195        8.9648        0.1758       -0.0156
+              210       10.0000        0.0000        0.0000
+              225       10.0000        0.0000        0.0000
+              240       10.0000        0.0000        0.0000
+              255        9.8165       -0.0369       -0.0048
+              270        8.6036       -0.1295       -0.0067
+              285        6.0000       -0.2083       -0.0030
+              300        2.8011       -0.1997        0.0043
+              315        0.5264       -0.0917        0.0089
+              330        0.0000        0.0000        0.0000
+              345        0.0000        0.0000        0.0000
+
+        """,
+    }
+  })
+}
+
+fn with_mirror(lines: Str) -> Text {
+  with_lines(lines).replace("move 180 300", "move 180 300 mirror 0")
+}
+
+test "a mirror can't copy itself, a hold, a mirror or the middle of a piece" with scenarios {
+  with_tool(() => {
+    text = """
+      travel 0 40
+      move 0 90 mirror 0
+      hold 90 120
+      move 120 180 mirror 90
+      move 180 270 mirror 45
+      move 270 360 mirror 120
+      joints C2
+      """
+    expect run_command("", input: text) == refused("""
+      line 2: no move to mirror starts at 0
+      line 4: no move to mirror starts at 90
+      line 5: no move to mirror starts at 45
+      line 6: no move to mirror starts at 120
+      """)
+  })
+}
+
+test "a mirror with a degree is unreadable" with scenarios {
+  with_tool(() => {
+    expect run_command("", input: with_mirror("").replace("mirror 0", "mirror 0 degree 5"))
+      == refused("line 6: expected move FROM TO mirror ANGLE, with no degree")
+  })
+}
+
+test "a highest rpm below 0.001 keeps its extra places" with scenarios {
+  with_tool(() => {
+    ended = run_command("", input: with_mirror("rpm 90\nlimit speed -0.001 0.001"))
+    expect ended.exit_code == 1 and ended.stderr.ends_with("\nit passes at up to 0.000266 rpm\n")
+  })
+}

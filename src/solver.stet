@@ -20,7 +20,7 @@ pub fn solve(design: Design) -> List<Curve> {
 
   blocks = equations.blocks(design)
   demands = equations.demands(design, blocks)
-  var system = System(blocks.sum(block => block.degree + 1))
+  var system = System(blocks.sum(block => if block.is_mirror { 0 } else { block.degree + 1 }))
   var reasons = List<Text>(), unnamed = 0
   for label, demand in demands {
     :conflict(labels) = system.add(demand.equation, label) else continue
@@ -38,5 +38,9 @@ pub fn solve(design: Design) -> List<Curve> {
     else fail Refusal { reasons: reasons + [missing.explain(design, blocks, system)] }
 
   if not reasons.is_empty() { fail Refusal { reasons } }
-  blocks.map(block => Curve(values[block.first..block.end()]))
+  forward = blocks.map(block => Curve(values[block.first..block.end()]))
+  design.pieces.map(piece => {
+    lift = forward[piece.original]
+    if piece.is_mirror() { lift.backward() } else { lift }
+  })
 }

@@ -203,3 +203,18 @@ test "the first five conflicts are named whole, the rest are counted, and what's
 
   expect refusal(text) == if expected.is_empty() { "solved" } else { expected.join("\n") }
 }
+
+test "a value that's stated on a mirror holds, at the mirror's own length" {
+  rise = "joints C2\nmove 0 120 degree 7\nhold 120 180\nhold 270 360\nat 0 position 0\nat 120 position 40\n"
+  on_rise = "at 40 position 10 speed 0.55\n"
+  on_return = "at 240 position 10 speed -11/15\n"
+  by_hand = solved("{rise}move 180 270\n{on_rise}{on_return}")
+  expect solved("{rise}move 180 270 mirror 0\n{each(on_rise, on_return, on_rise + on_return)}")
+    == by_hand
+}
+
+test "a move that meets its own mirror smoothly has to stop there" {
+  expect solved(
+    "joint 0 C0\njoint 90 C1\nmove 0 90\nmove 90 0 mirror 0\nat 0 position 0\nat 90 position 1"
+  ) == ["0 2 -1", "1 0 -1"]
+}

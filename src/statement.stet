@@ -118,7 +118,8 @@ pub fn Span.u_at(self, angle: Fraction) -> Fraction {
 // The angle this far along the span, which may be past 360.
 pub fn Span.angle_at(self, u: Fraction) -> Fraction { @start.add(@length.mul(u)) }
 
-pub type Shape = hold | move(degree: Degree?)
+// A mirror is the move that starts at its angle, played backward.
+pub type Shape = hold | move(degree: Degree?) | mirror(angle: Fraction)
 
 pub data Target { quantity: Quantity, value: Fraction }
 
@@ -189,6 +190,11 @@ pub fn read(line: Str) -> Statement? {
     ["move", from, to] => :piece(read_span(from, to, "piece"), :move(none))
     ["move", from, to, "degree", degree] =>
       :piece(read_span(from, to, "piece"), :move(read_degree(degree)))
+    ["move", from, to, "mirror", angle] =>
+      :piece(read_span(from, to, "piece"), :mirror(wrapped(read_angle(angle))))
+    ["move", ..] if words.has("mirror") => fail Unreadable {
+      reason: "expected move FROM TO mirror ANGLE, with no degree",
+    }
     ["joint", angle, smoothness] => :joint(wrapped(read_angle(angle)), read_smoothness(smoothness))
     ["joints", smoothness] => :other_joints(read_smoothness(smoothness))
     else => fail Unreadable { reason: "expected {usage(keyword)}" }

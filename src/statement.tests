@@ -74,3 +74,16 @@ test "only a range of position may leave out 0" {
   expect complaint("limit {quantity} {range}")
     == "a limit on {quantity} has to permit 0, since the machine starts from rest"
 }
+
+test "the angle after mirror is written like a joint's" {
+  expect read("move 180 270 mirror {each(0, 360)}") == :piece(span(180, 90), :mirror(whole(0)))
+  expect read("move 300 40 mirror 100/3") == :piece(span(300, 100), :mirror(fraction.ratio(100, 3)))
+  expect complaint("move 0 90 mirror 361") == `expected an angle from 0 to 360, but found "361"`
+}
+
+test "a mirror has an angle and no degree, and isn't a hold" {
+  expect complaint("move 0 90 {each("mirror", "mirror 90 degree 5", "degree 5 mirror 90")}")
+    == "expected move FROM TO mirror ANGLE, with no degree"
+  expect complaint("hold 0 90 mirror 90") == "expected hold FROM TO"
+  expect complaint("move 0") == "expected move FROM TO, or move FROM TO degree N"
+}
