@@ -27,12 +27,15 @@ pub fn explain(design: Design, blocks: [Block], sources: [Source]) -> Text {
     }
   }
 
+  // A mirror's degree is its move's, so that move is listed with it.
+  for index in pieces.keys() { pieces.add(design.pieces[index].original) }
+
   for index in pieces {
     piece = design.pieces[index]
-    property = if piece.shape is :hold {
-      "stays still"
-    } else {
-      "has degree {blocks[index].degree}"
+    property = match piece.shape {
+      :hold => "stays still"
+      :move(_) => "has degree {blocks[index].degree}"
+      :mirror(_) => "mirrors the {design.pieces[piece.original].name()}"
     }
 
     entries.push((piece.line, "the {piece.name()} {property}"))

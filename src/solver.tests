@@ -218,3 +218,42 @@ test "a move that meets its own mirror smoothly has to stop there" {
     "joint 0 C0\njoint 90 C1\nmove 0 90\nmove 90 0 mirror 0\nat 0 position 0\nat 90 position 1"
   ) == ["0 2 -1", "1 0 -1"]
 }
+
+fn with_mirror(lines: Str) -> Text {
+  pusher.replace("move 180 300", "move 180 300 mirror 0") + lines
+}
+
+test "a conflict on a mirror names the mirror and its move" {
+  expect refusal(with_mirror("joints C2\nat 30 position 5\nat 270 position 6")) == """
+    conflict: these can't all hold
+      line 2: the move from 0 to 120 has degree 6
+      line 4: the move from 180 to 300 mirrors the move from 0 to 120
+      line 9: position is 5 at 30
+      line 10: position is 6 at 270
+    """
+}
+
+test "the move is named even where all of the conflict is on its mirror" {
+  text = with_mirror("joints C0\nat 200 speed -1/3\nat 220 speed -1")
+  expect refusal(
+    text.replace("move 0 120", "move 0 120 degree 1").replace("at 120 position 40", "")
+  ) == """
+    conflict: these can't all hold
+      line 2: the move from 0 to 120 has degree 1
+      line 4: the move from 180 to 300 mirrors the move from 0 to 120
+      line 9: speed is -1/3 at 200
+      line 10: speed is -1 at 220
+    """
+}
+
+test "a mirror that can't meet the next piece is refused" {
+  pieces = "move 0 90 degree 1\nmove 90 180 mirror 0\nmove 180 360 mirror 0\n"
+  expect refusal("{pieces}joints C0\nafter 0 speed 1\nat 45 position 1") == """
+    conflict: these can't all hold
+      line 2: the move from 0 to 90 has degree 1
+      line 3: the move from 90 to 180 mirrors the move from 0 to 90
+      line 4: the move from 180 to 360 mirrors the move from 0 to 90
+      line 5: position is continuous at 180
+      line 6: speed is 1 after 0
+    """
+}
