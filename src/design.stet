@@ -241,6 +241,19 @@ pub fn Piece.name(self) -> Text {
   "{kind} from {@span.start} to {@end()}"
 }
 
+// The indexes of the moves that a mirror copies, and of the other moves and the holds, each in
+// order.
+pub fn Design.mirrored_and_others(self) -> (List<Size>, List<Size>) {
+  copied = Set.of(@pieces.filter(piece => piece.is_mirror()).map(piece => piece.original))
+  var mirrored = List<Size>(), others = List<Size>()
+  for index, piece in @pieces {
+    if piece.is_mirror() { continue }
+    if copied.has(index) { mirrored.push(index) } else { others.push(index) }
+  }
+
+  (mirrored, others)
+}
+
 // A place on a piece, where u runs from 0 at its start to 1 at its end.
 pub data Spot { piece: Size, u: Fraction }
 

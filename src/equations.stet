@@ -29,9 +29,11 @@ pub fn blocks(design: Design) -> List<Block> {
   }
 
   chosen = degrees.choose(design)
+
+  // Elimination leaves the last unknowns free, so what a mirrored move lacks shows among its own.
+  (mirrored, others) = design.mirrored_and_others()
   var firsts = List<Size>.filled(chosen.size, 0), taken: Size = 0
-  for index, piece in design.pieces {
-    if piece.is_mirror() { continue }
+  for index in others + mirrored {
     firsts[index] = taken
     taken += chosen[index] + 1
   }

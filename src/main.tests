@@ -553,6 +553,16 @@ test "a mirror can't copy itself, a hold, a mirror or the middle of a piece" wit
   })
 }
 
+test "a missing condition is counted once, and named for the original move" with scenarios {
+  with_tool(() => {
+    expect run_command("", input: with_mirror("").replace("move 0 120", "move 0 120 degree 6"))
+      == refused("""
+        missing: 1 condition, such as
+          at 60 position VALUE  # for the move from 0 to 120
+        """)
+  })
+}
+
 test "a mirror with a degree is unreadable" with scenarios {
   with_tool(() => {
     expect run_command("", input: with_mirror("").replace("mirror 0", "mirror 0 degree 5"))

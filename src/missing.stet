@@ -16,7 +16,11 @@ const most_positions = 15
 pub fn explain(design: Design, blocks: [Block], take system: System) -> Text {
   needed = system.free_count()
   var lines: List<Text> = ["missing: {needed.with_noun("condition", "conditions")}, such as"]
-  for index, block in blocks {
+
+  // A mirrored move comes first, or what it lacks might be named for a neighbor of its mirror.
+  (mirrored, others) = design.mirrored_and_others()
+  for index in mirrored + others {
+    block = blocks[index]
     var positions = 0
     for candidate in at_ends(design, index) + inside(index, block.degree + 1) {
       if positions == most_positions or not system.has_free(block.first, block.end()) { break }

@@ -257,3 +257,23 @@ test "a mirror that can't meet the next piece is refused" {
       line 6: speed is 1 after 0
     """
 }
+
+test "a height that a mirrored move lacks is named for it, and not for its mirror or a hold" {
+  angle = each(0, 120)
+  text = with_mirror("joints C2").replace("at {angle} position", "# at {angle} position")
+  expect refusal(text) == """
+    missing: 1 condition, such as
+      at {angle} position VALUE  # for the move from 0 to 120
+    """
+}
+
+test "what a move lacks is counted once, even if its mirrors come first, and before the others'" {
+  pieces =
+    "move 0 60\nmove 60 120 mirror 240\nmove 120 180\nmove 180 240 mirror 240\nmove 240 360\n"
+  expect refusal("joints C0\n{pieces}".replace("120 180", "120 180 degree 2")) == """
+    missing: 3 conditions, such as
+      at 240 position VALUE  # for the move from 240 to 360
+      at 0 position VALUE  # for the move from 240 to 360
+      after 120 speed VALUE  # for the move from 120 to 180
+    """
+}
