@@ -10,6 +10,10 @@ import ./statement { Degree, max_degree }
 // Stands for the lift's derivative of this order, at a place on a move.
 data Value { u: Fraction, order: Size }
 
+// What a move counts toward its degree: the values that are kept continuous at its two ends, and
+// the others that are stated.
+data Counted { start_smoothness: Size = 0, end_smoothness: Size = 0, stated: Set<Value> = Set() }
+
 // Each piece's degree. It refuses the design if a move would need one above the limit.
 pub fn choose(design: Design) -> List<Degree> {
   claim if succeeds { result.size == design.pieces.size }
@@ -19,7 +23,7 @@ pub fn choose(design: Design) -> List<Degree> {
     }
   }
 
-  stated = stated_values(design)
+  counted = counted_values(design)
   var degrees = List<Degree>(), reasons = List<Text>()
   for index, piece in design.pieces {
     match piece.shape {
@@ -27,8 +31,7 @@ pub fn choose(design: Design) -> List<Degree> {
       :hold | :mirror(_) => degrees.push(0)
       :move(some(degree)) => degrees.push(degree)
       :move(none) => {
-        next = design.pieces[(index + 1) % design.pieces.size]
-        if lowest(piece.joint.smoothness, next.joint.smoothness, stated[index]) is some(degree) {
+        if counted[index].lowest_degree() is some(degree) {
           degrees.push(degree)
         } else {
           reasons.push("line {piece.line}: the {piece.name()} needs a degree above {max_degree}")
@@ -41,34 +44,53 @@ pub fn choose(design: Design) -> List<Degree> {
   design.pieces.map(piece => degrees[piece.original])
 }
 
-// For each piece, the values that conditions name, apart from those that its joints keep
-// continuous.
-fn stated_values(design: Design) -> List<Set<Value>> {
-  var stated = List.filled(design.pieces.size, Set<Value>())
+// A mirror has its move's degree, so its values are counted on that move, from the other end.
+fn counted_values(design: Design) -> List<Counted> {
+  var counted = List.filled(design.pieces.size, Counted {})
+  for index, piece in design.pieces {
+    next = design.pieces[(index + 1) % design.pieces.size]
+    (start, end) = if piece.is_mirror() {
+      (next.joint, piece.joint)
+    } else {
+      (piece.joint, next.joint)
+    }
+
+    edit original = counted[piece.original]
+    original.start_smoothness = max(original.start_smoothness, start.smoothness)
+    original.end_smoothness = max(original.end_smoothness, end.smoothness)
+  }
+
   for condition in design.conditions {
-    quantity = condition.target.quantity
     for spot in design.spots(condition) {
-      if design.is_joined(spot, quantity) { continue }
-      stated[spot.piece].add(Value { u: spot.u, order: quantity.order })
+      piece = design.pieces[spot.piece]
+      u = if piece.is_mirror() { whole(1).sub(spot.u) } else { copy spot.u }
+      counted[piece.original].add(Value { u, order: condition.target.quantity.order })
     }
   }
 
-  stated
+  counted
 }
 
-// The lowest degree at which a move could meet every choice of the values that are stated on it,
-// and of those that its two joints keep continuous. It's none if that's above the limit.
-fn lowest(start_smoothness: Size, end_smoothness: Size, stated: Set<Value>) -> Degree? {
-  // Every value takes a coefficient. This comes first, so that a huge smoothness costs nothing.
-  least = try Degree.of(start_smoothness + end_smoothness + 1 + stated.size)
+// A value that's kept continuous is counted already.
+fn Counted.add(edit self, take value: Value) {
+  if value.u.is_zero() and value.order <= @start_smoothness { return }
+  if value.u == whole(1) and value.order <= @end_smoothness { return }
+  @stated.add(value)
+}
 
-  var values = copy stated
-  for order in 0..=start_smoothness { values.add(Value { u: whole(0), order }) }
-  for order in 0..=end_smoothness { values.add(Value { u: whole(1), order }) }
+// The lowest degree at which a move could meet every choice of these values. It's none if that's
+// above the limit.
+fn Counted.lowest_degree(self) -> Degree? {
+  // Every value takes a coefficient. This comes first, so that a huge smoothness costs nothing.
+  least = try Degree.of(@start_smoothness + @end_smoothness + 1 + @stated.size)
+
+  var values = copy @stated
+  for order in 0..=@start_smoothness { values.add(Value { u: whole(0), order }) }
+  for order in 0..=@end_smoothness { values.add(Value { u: whole(1), order }) }
 
   // One coefficient each is enough for values that come with all the lower derivatives at their
   // place (Hermite interpolation). It may not be for a loose one, such as a speed with no position.
-  loose = stated.keys().filter(value => {
+  loose = @stated.keys().filter(value => {
     any order in 0..value.order { not values.has(Value { u: copy value.u, order }) }
   })
 

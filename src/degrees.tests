@@ -59,3 +59,28 @@ test "moves that need too high a degree are named in the pieces' order" {
     "line 3: the move from 300 to 30 needs a degree above 100",
   ]
 }
+
+const mirrored = "joints C1\nmove 0 90 mirror 180\nhold 90 180\nmove 180 300\nhold 300 360\n"
+
+test "a mirror has its move's degree, which is high enough for the values on both" {
+  expect chosen(mirrored) == [3, 0, 3, 0]
+  expect chosen("{mirrored}at 210 position 1") == [4, 0, 4, 0]
+  expect chosen("{mirrored}at 30 position 1") == [4, 0, 4, 0]
+  expect chosen("{mirrored}at 30 position 1\nat 220 position 1") == [5, 0, 5, 0]
+  expect chosen("{mirrored}at 45 speed 1") == [5, 0, 5, 0]
+  expect chosen("{mirrored}joint 90 C3") == [5, 0, 5, 0]
+  expect chosen("{mirrored}joint 90 C2\njoint 300 C2") == [5, 0, 5, 0]
+}
+
+test "a value on both a move and its mirror counts once" {
+  expect chosen("{mirrored}at 30 position 1\nat 260 position 1") == [4, 0, 4, 0]
+  expect chosen("{mirrored}joint 90 C2\njoint 180 C2") == [4, 0, 4, 0]
+  expect chosen("{mirrored}joint 90 C2\nafter 180 acceleration 0") == [4, 0, 4, 0]
+  expect chosen("{mirrored}joint 180 C2\nbefore 90 acceleration 0") == [4, 0, 4, 0]
+}
+
+test "a mirror doesn't raise a stated degree, or take one above 100" {
+  text = "{mirrored}joint 90 C99"
+  expect chosen(text.replace("move 180 300", "move 180 300 degree 2")) == [2, 0, 2, 0]
+  expect problems(text) == ["line 5: the move from 180 to 300 needs a degree above 100"]
+}

@@ -277,3 +277,9 @@ test "what a move lacks is counted once, even if its mirrors come first, and bef
       after 120 speed VALUE  # for the move from 120 to 180
     """
 }
+
+test "a mirror's own position or smoother joint shapes its move too, and doesn't conflict" {
+  expect solved(with_mirror("joints C2\nat 270 position 5"))
+    == solved(with_mirror("joints C2\nat 30 position 5"))
+  expect solved(with_mirror("joints C1\njoint 180 C2\njoint 300 C2")) == solved("{pusher}joints C2")
+}
