@@ -86,11 +86,17 @@ def gets_to(p, level, direction, low=0, high=1):
     return value(part, 0) >= 0 or value(part, 1) >= 0 or bool(brackets(part))
 
 
+def remainder(row, pivots):
+    """What's left of a row, once reduced rows have cleared their first columns from it."""
+    for column, pivot in pivots.items():
+        row = [a - row[column] * b for a, b in zip(row, pivot)] if row[column] else row
+    return row
+
+
 def eliminate(rows, pivots={}):
     """Returns the reduced rows, by their first columns."""
     for row in rows:
-        for column, pivot in pivots.items():
-            row = [a - row[column] * b for a, b in zip(row, pivot)] if row[column] else row
+        row = remainder(row, pivots)
         first = next((i for i, a in enumerate(row) if a), None)
         if first is not None:
             row = [Fraction(a) / row[first] for a in row]

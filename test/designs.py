@@ -52,6 +52,7 @@ class Piece:
     kind: str
     stated_degree: int | None
     smoothness: int  # of the joint at its start
+    original: int | None = None  # the index of the move that it mirrors
 
     def angle_at(self, u):
         return (self.start + self.length * u) % 360
@@ -66,7 +67,7 @@ Condition = namedtuple("Condition", "side angle order target")
 class Design:
     """A random design. Most have just enough conditions, and some have too few or too many."""
 
-    def __init__(self, rng):
+    def __init__(self, rng, has_mirrors):
         self.rng = rng
         count = rng.choice([1, 2, 2, 3, 3, 4, 4, 5, 6])
         starts = sorted({self.draw_angle() for _ in range(count)})
@@ -78,6 +79,8 @@ class Design:
             degree = rng.choice([None, None, None, 0, 1, 2, 3, 3, 5, 6]) if kind == "move" else None
             smoothness = rng.choice([0, 0, 1, 1, 1, 2, 2, 2, 3, 4])
             self.pieces.append(Piece(start, end - start, kind, degree, smoothness))
+        if has_mirrors:
+            self.add_mirrors()
 
         # The first few conditions may raise the degrees that aren't stated. The rest may not.
         self.conditions = [self.draw_condition() for _ in range(rng.choice([0, 0, 1, 2]))]
@@ -116,6 +119,19 @@ class Design:
         target = Fraction(rng.randint(-20, 20), rng.choice([1, 1, 3]) * 50**order)
         return Condition(rng.choice(["at", "at", "before", "after"]), angle, order, target)
 
+    def add_mirrors(self):
+        """One piece becomes a mirror, if there are two, and others may."""
+        rng = self.rng
+        first, *rest = rng.sample(range(len(self.pieces)), len(self.pieces))
+        self.pieces[first].kind = "move"
+        moves = [first]
+        for i in rest:
+            piece = self.pieces[i]
+            if i == rest[-1] or rng.random() < 0.25:
+                piece.kind, piece.stated_degree, piece.original = "move", None, rng.choice(moves)
+            elif piece.kind == "move":
+                moves.append(i)
+
     def add_symmetric_move(self):
         """Its values mirror each other, so it often needs more coefficients than it has values."""
         rng = self.rng
@@ -143,8 +159,11 @@ class Design:
         usual_joints = []
         for i, piece in enumerate(self.pieces):
             span = f"{angle(piece.start)} {angle(piece.angle_at(1))}"
-            degree = "" if piece.stated_degree is None else f" degree {piece.stated_degree}"
-            text = f"{piece.kind} {span if piece.length < 360 else '0 360'}{degree}"
+            text = f"{piece.kind} {span if piece.length < 360 else '0 360'}"
+            if piece.stated_degree is not None:
+                text += f" degree {piece.stated_degree}"
+            if piece.original is not None:
+                text += f" mirror {angle(self.pieces[piece.original].start)}"
             lines.append((text, [("piece", i)]))
             if piece.smoothness != usual:
                 lines.append((f"joint {angle(piece.start)} C{piece.smoothness}", [("joint", i)]))
@@ -184,12 +203,21 @@ class Design:
         for condition in conditions:
             for i, u in self.spots(condition.side, condition.angle):
                 values[i].add((u, condition.order))
-        return [
+        for i, original in self.mirrors():
+            values[original] |= {(1 - u, order) for u, order in values[i]}
+        degrees = [
             0 if piece.kind == "hold"
             else lowest_degree(frozenset(named)) if piece.stated_degree is None
             else piece.stated_degree
             for piece, named in zip(self.pieces, values)
         ]
+        for i, original in self.mirrors():
+            degrees[i] = degrees[original]
+        return degrees
+
+    def mirrors(self):
+        """The index of each mirror, and of its move."""
+        return [(i, p.original) for i, p in enumerate(self.pieces) if p.original is not None]
 
     def row(self, piece, u, order):
         return [
@@ -202,13 +230,20 @@ class Design:
         arriving, leaving = self.row((i - 1) % len(self.pieces), 1, order), self.row(i, 0, order)
         return [a - b for a, b in zip(arriving, leaving)] + [0]
 
+    def mirror_rows(self):
+        """A mirror has coefficients of its own here, and agrees with its move at a u for each."""
+        return [
+            [a - b for a, b in zip(self.row(i, u, 0), self.row(original, 1 - u, 0))] + [0]
+            for i, original in self.mirrors() for u in range(self.degrees[i] + 1)
+        ]
+
     def condition_rows(self, condition):
         spots = self.spots(condition.side, condition.angle)
         return [self.row(i, u, condition.order) + [condition.target] for i, u in spots]
 
     def rows(self, left_out=()):
         """`left_out` has pairs of an angle and a derivative."""
-        rows = [
+        rows = self.mirror_rows() + [
             self.joint_row(i, order)
             for i, piece in enumerate(self.pieces) for order in range(piece.smoothness + 1)
             if (piece.start, order) not in left_out

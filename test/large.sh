@@ -63,3 +63,17 @@ grep -qF 'u^100' out
 # The highest smoothness on every move of the spline.
 { sed 's/C4/C65535/; s/ degree 5//' spline; echo "travel -1 1050"; } | expect_refusal '^line 2: '
 [ "$(grep -c 'needs a degree above 100$' err)" = 360 ]
+
+# The spline is symmetric, so it's the same with each move of its second half as a mirror.
+{
+  awk '$2 < 180 || $1 == "joints" || ($1 == "at" && $2 == 180)' spline
+  for angle in $(seq 180 359); do echo "move $angle $((angle + 1)) mirror $((359 - angle))"; done
+  echo "travel -1 1050"
+} > mirrored
+{ cat spline; echo "travel -1 1050"; } | "$PROGRAM" > by_hand
+"$PROGRAM" mirrored | diff by_hand -
+grep -v '^at 7 ' mirrored | expect_refusal '^missing: 1 condition'
+
+# A mirror of the highest degree.
+{ sed 's/C2/C49/; s/move 180 300/& mirror 0/' "$pusher"; echo "joint 120 C50"; } | "$PROGRAM" > out
+[ "$(grep -cF 'u^100' out)" = 2 ]

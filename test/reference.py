@@ -12,7 +12,7 @@ from itertools import chain, combinations, product
 from math import ceil
 
 from algebra import (
-    brackets, eliminate, gets_to, is_least_conflict, rate, signs, stays_within, value,
+    brackets, eliminate, gets_to, is_least_conflict, rate, remainder, signs, stays_within, value,
     without_end_roots,
 )
 from designs import QUANTITIES, Condition, Design, decimal, exactly
@@ -251,6 +251,8 @@ def check_conflict(design, reason):
             sides = [(design.joint_row(i, order), {(i - 1) % len(design.pieces), i})]
             stated[f"line {design.line_of['joint', i]}: {what}"] = (piece.start, order), sides
         shape = "stays still" if piece.kind == "hold" else f"has degree {design.degrees[i]}"
+        if piece.original is not None:
+            shape = f"mirrors the {design.pieces[piece.original].name()}"
         piece_names.append(f"line {design.line_of['piece', i]}: the {piece.name()} {shape}")
     for c in design.conditions:
         what = f"{QUANTITIES[c.order]} is {exactly(c.target)} {c.side} {exactly(c.angle)}"
@@ -261,10 +263,13 @@ def check_conflict(design, reason):
     # The message doesn't say which side of a joint an `at` line stands for, so try each.
     named = Counter(entry for entry in entries if entry not in piece_names)
     listed = sorted(entry for entry in entries if entry in piece_names)
+    mirroring = eliminate(design.mirror_rows())
     for choice in product(*(combinations(stated[entry][1], n) for entry, n in named.items())):
         rows, pieces = zip(*chain(*choice))
-        involved = sorted(piece_names[i] for i in set(chain(*pieces)))
-        if listed == involved and is_least_conflict(rows):
+        involved = set(chain(*pieces))
+        involved |= {original for i, original in design.mirrors() if i in involved}
+        rows = [remainder(row, mirroring) for row in rows]
+        if listed == sorted(piece_names[i] for i in involved) and is_least_conflict(rows):
             return {stated[entry][0] for entry in named}
     raise AssertionError(reason)
 
@@ -284,7 +289,8 @@ def follow_advice(design, free, reason):
     heading, *entries = reason.split("\n  ")
     assert heading == f"missing: {free} condition{'s' * (free > 1)}, such as", reason
     assert len(entries) == free, reason
-    needing_degrees = set()
+    needing_degrees, mirrored = set(), {original for _, original in design.mirrors()}
+    known = design.rows()  # with the conditions that are named for a mirrored move
     for entry in entries:
         side, angle, quantity = entry.split()[:3]
         target = Fraction(design.rng.randint(-20, 20))
@@ -300,9 +306,17 @@ def follow_advice(design, free, reason):
                 line = design.line_of["piece", i]
                 text += f', with "degree {design.degrees[i]}" added to line {line}'
             advice[text] = i
-        assert entry in advice, reason
+        assert entry in advice and design.pieces[advice[entry]].original is None, reason
+        if advice[entry] in mirrored:
+            known += design.condition_rows(condition)
         if "added to line" in entry:
             needing_degrees.add(advice[entry])
+
+    # Those leave nothing about such a move open.
+    pivots = eliminate(known)
+    for i in mirrored:
+        for u in range(design.degrees[i] + 1):
+            assert not any(remainder(design.row(i, u, 0) + [0], pivots)[:-1]), reason
 
     for i in needing_degrees:
         design.pieces[i].stated_degree = design.degrees[i]
@@ -352,13 +366,18 @@ def check(design):
     return outcomes
 
 
-tally = Counter()
-for seed in range(int(os.environ.get("DESIGNS", 200))):
-    design = Design(random.Random(seed))
-    try:
-        tally.update(check(design))
-    except Exception:
-        print(f"seed {seed}, with {design.options}:\n{design.text}")
-        raise
-print(dict(tally))
-assert len(tally) == 8, "some outcome was never tried"
+def check_designs(count, has_mirrors):
+    tally = Counter()
+    for seed in range(int(os.environ.get("DESIGNS", count))):
+        design = Design(random.Random(seed), has_mirrors)
+        try:
+            tally.update(check(design))
+        except Exception:
+            print(f"seed {seed}, with {design.options}:\n{design.text}")
+            raise
+    print(dict(tally))
+    assert len(tally) == 8, "some outcome was never tried"
+
+
+if __name__ == "__main__":
+    check_designs(200, has_mirrors=False)
