@@ -1,7 +1,8 @@
 // A cam that has passed. Only this module can make one, and only a Cam can be reported.
 import ./audit
 import ./curve { Curve }
-import ./design { Design, Limit, Refusal }
+import ./design { Design, Limit, Refusal, spans_of }
+import ./layout
 import ./limits
 import ./overlap
 import ./overshoot
@@ -17,6 +18,10 @@ pub type Cam { pub readonly design: Design, pub readonly lifts: List<Curve> }
   // A hold's lift is a constant.
   claim every index, piece in @design.pieces {
     if piece.shape is :hold { @lifts[index].numerator.degree() == 0 }
+  }
+  // A mirror's lift at u is its move's at 1 - u.
+  claim every index, piece in @design.pieces {
+    if piece.shape is :mirror(_) { @lifts[index].mirrors(@lifts[piece.original]) }
   }
   // No piece leaves the permitted travel, at any angle.
   claim every lift in @lifts {
@@ -87,6 +92,26 @@ pub proof fn travel_is_kept(cam: Cam) {
     curve.value_is_derivative_0(cam.lifts[piece], cam.design.pieces[piece].span.length.value(), u)
     curve.limits_hold_at(cam.lifts[piece], travel.low, travel.high, u)
   }
+}
+
+// Rule 11 again, as what the pusher does, on whichever piece starts at the angle that's named.
+pub proof fn mirrors_play_backward(cam: Cam, piece: Int, other: Int, u: Rational) {
+  spec pieces = cam.design.pieces
+
+  require 0 <= piece < pieces.size, 0 <= other < pieces.size
+  require pieces[piece].shape == :mirror(pieces[other].span.start)
+
+  claim cam.motion(piece, :position, u) == cam.motion(other, :position, rational.of(1).minus(u))
+
+  layout.spans_are_in_order(spans_of(pieces), other, pieces[piece].original)
+  layout.spans_are_in_order(spans_of(pieces), pieces[piece].original, other)
+  prove other == pieces[piece].original
+  curve.value_is_derivative_0(cam.lifts[piece], pieces[piece].span.length.value(), u)
+  curve.value_is_derivative_0(
+    cam.lifts[other],
+    pieces[other].span.length.value(),
+    rational.of(1).minus(u),
+  )
 }
 
 // Rule 8 again, as what the pusher does on either side of an angle that a limit covers.

@@ -29,6 +29,7 @@ pub type Design {
 }
   // The pieces are in order, and cover the turn with no gap and no overlap.
   claim covers_turn(spans_of(@pieces))
+  claim every index, piece in @pieces { piece.has_right_original(index, @pieces) }
   claim every condition in @conditions { is_in_turn(condition.angle.value()) }
   claim @rpm is not none or every limit in @limits { limit.range.quantity is :position }
 
@@ -40,6 +41,12 @@ pub fn Design.checked_rpm(self) -> Rpm {
 }
 
 pub spec fn spans_of(pieces: [Piece]) -> [Span] { pieces.map(piece => piece.span) }
+
+// A mirror's original is a move that starts at the angle it names.
+pub spec fn Piece.has_right_original(self, index: Int, pieces: [Piece]) -> Bool {
+  :mirror(angle) = @shape else return @original == index
+  pieces.get(@original) is some(move) and move.shape is :move(_) and move.span.start == angle
+}
 
 data Outline { line: Int, span: Span, shape: Shape }
 
@@ -105,10 +112,14 @@ fn Draft.finish(self) -> Design {
   var problems = coverage_problems(@outlines), pieces = List<Piece>()
   originals = find_originals(@outlines)
   for index, outline in @outlines {
-    invariant if problems.is_empty() {
-      covers_turn(@outlines.map(each => each.span))
-        and spans_of(pieces) == @outlines[..index].map(each => each.span)
+    invariant if problems.is_empty() and every done in 0..index { originals[done] is not none } {
+      spans_of(pieces) == @outlines[..index].map(each => each.span)
+        and every done, piece in pieces {
+          piece.shape == @outlines[done].shape and originals[done] == piece.original
+        }
     }
+
+    invariant if problems.is_empty() { covers_turn(@outlines.map(each => each.span)) }
 
     start = outline.span.start
     if (@joints.get(start) else @other_joints) is some(joint) {
@@ -133,6 +144,10 @@ fn Draft.finish(self) -> Design {
   }
 
   for index, outline in @outlines {
+    invariant if problems.is_empty() {
+      every done in 0..index { originals[done] is not none }
+    }
+
     if outline.shape is :mirror(angle) and originals[index] is none {
       problems.push("line {outline.line}: no move to mirror starts at {angle}")
     }
@@ -157,8 +172,24 @@ fn Draft.finish(self) -> Design {
   }
 }
 
+spec fn Outline.is_move_from(self, angle: Fraction) -> Bool {
+  @shape is :move(_) and @span.start == angle
+}
+
 // Each piece's original, which is none for a mirror that has no move to copy.
 fn find_originals(outlines: [Outline]) -> List<Size?> {
+  claim result.size == outlines.size
+  claim every index, outline in outlines {
+    if outline.shape is :mirror(angle) {
+      match result[index] {
+        some(found) => found < outlines.size and outlines[found].is_move_from(angle)
+        none => not any other in outlines { other.is_move_from(angle) }
+      }
+    } else {
+      result[index] == index
+    }
+  }
+
   var moves = Map<Fraction, Size>()
   for index, outline in outlines {
     if outline.shape is :move(_) { moves[outline.span.start] = index }

@@ -18,6 +18,12 @@ pub fn solve(design: Design) -> List<Curve> {
     }
   }
 
+  claim if succeeds {
+    every index, piece in design.pieces {
+      if piece.shape is :mirror(_) { result[index].mirrors(result[piece.original]) }
+    }
+  }
+
   blocks = equations.blocks(design)
   demands = equations.demands(design, blocks)
   var system = System(blocks.sum(block => if block.is_mirror { 0 } else { block.degree + 1 }))
