@@ -26,6 +26,12 @@ pub fn choose(design: Design) -> List<Degree> {
   counted = counted_values(design)
   var degrees = List<Degree>(), reasons = List<Text>()
   for index, piece in design.pieces {
+    invariant if reasons.is_empty() {
+      degrees.size == index and every done in 0..index {
+        if design.pieces[done].shape is :hold { degrees[done] == 0 }
+      }
+    }
+
     match piece.shape {
       // A mirror's move may come later, so its degree is filled in below.
       :hold | :mirror(_) => degrees.push(0)
