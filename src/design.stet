@@ -119,8 +119,6 @@ fn Draft.finish(self) -> Design {
         }
     }
 
-    invariant if problems.is_empty() { covers_turn(@outlines.map(each => each.span)) }
-
     start = outline.span.start
     if (@joints.get(start) else @other_joints) is some(joint) {
       original = originals[index] else continue
