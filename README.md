@@ -32,6 +32,7 @@ was closed. A refused design prints only its reasons.
 |-|-|
 | `travel LOW HIGH` | The lift may touch these, and never pass them. |
 | `move FROM TO`, `move FROM TO degree N` | One polynomial piece. The pieces cover the turn once, and one may run through 360, as in `move 300 30`. |
+| `move FROM TO mirror ANGLE` | The move that starts at ANGLE, played backward and fitted to this length. |
 | `hold FROM TO` | A piece on which the pusher stands still. |
 | `joint ANGLE C2` | How smooth a joint is. C0 keeps position continuous, C1 speed too, C2 acceleration too, and so on. |
 | `joints C2` | The same, for every joint that has no line of its own. |
@@ -90,6 +91,39 @@ With `at 150 speed 1` added, and the line `at 120 position 40` taken out:
 Only the first five conflicts among conditions are printed. The rest are counted on the next line, as
 in `and 2 more conflicts`, and any missing conditions follow. Overlapping pieces and overshoots are
 all listed.
+
+## A return that mirrors its rise
+
+    travel 0 40
+    move 0 120
+    hold 120 180
+    move 180 270 mirror 0
+    hold 270 360
+    joints C2
+    at 0 position 0
+    at 120 position 40
+    at 40 position 10 speed 0.55
+
+The return's lift at u is the rise's at 1 - u, so nothing has to be stated for it. Here it passes 240
+at position 10 and speed -11/15. The report shows it like any other move:
+
+    move from 0 to 120: lift = 4487/8 u^3 - 2253/2 u^4 + 3417/4 u^5 - 585/2 u^6 + 351/8 u^7
+    hold from 120 to 180: lift = 40
+    move from 180 to 270: lift = 40 - 283 u^3 + 2343/8 u^4 - 165/8 u^5 + 117/8 u^6 - 351/8 u^7
+
+Either piece may come first or run through 360, and several mirrors may copy one move. A hold or another
+mirror can't be copied: `mirror 120` would give `line 4: no move to mirror starts at 120`.
+
+A mirror has its move's degree, and can't state one. Its joints, and any values that are stated on it,
+still hold. So they shape its move too, and count toward that move's degree if it isn't stated. A
+missing condition is counted once, and named for the original move. With `at 240 position 12` added:
+
+    cam: the design is refused
+    conflict: these can't all hold
+      line 2: the move from 0 to 120 has degree 7
+      line 4: the move from 180 to 270 mirrors the move from 0 to 120
+      line 9: position is 10 at 40
+      line 10: position is 12 at 240
 
 ## At the running speed
 
@@ -163,6 +197,9 @@ slower one.
 **Proved:**
 - The pieces of an accepted design cover the turn, with no gap and no overlap.
 - A hold's lift is a constant, with no speed or acceleration.
+- In a cam that passes, a mirror's lift at every u is exactly the lift at 1 - u of the piece that starts
+  at the angle it names, and that piece is a move and not a mirror. That a mirror with such a move isn't
+  refused for lack of one is only tested.
 - The solver is never given a piece with a degree above 100. That a design within the limit isn't
   refused for it is only tested.
 - No piece of a cam that passes goes outside the travel. One step, which divides out repeated roots,
@@ -188,7 +225,8 @@ slower one.
 **Only tested:**
 - Reading the words and lines of a design, which includes giving each piece its angles and each joint
   its smoothness, and keeping the rpm and every condition and limit. So is choosing the degrees that
-  it doesn't state: that each is high enough for its move's values, and no higher.
+  it doesn't state: that each is high enough for the values on its move and that move's mirrors, and
+  no higher.
 - That a design with just one motion is solved, that any other is refused, and the naming of its
   missing and conflicting conditions, with the count of those left unnamed.
 - The turning points, each "reaches … near …", and that each bound is the lowest, and each range the
@@ -201,7 +239,8 @@ slower one.
 test/reference.py runs the built program on 200 random designs, with random options, and checks all
 that it prints against a solver that works another way. That includes the pieces, values, angles and
 conditions that a refusal names. It also fills in the missing conditions, and checks the result. Each
-design that it can solve is run again with a random rpm and limits.
+design that it can solve is run again with a random rpm and limits. test/mirrors.py does the same for
+120 designs that are drawn with mirrors.
 
 A quintic spline through 360 points takes under a second, or about 8 seconds if they're unevenly
 spaced. High degrees are slow: C49 joints take about a second, and one move through 90 points from 20
