@@ -174,67 +174,63 @@ line 13:
 
 ## How sure it is
 
-The proofs start from the design as it was read, and are about runs that finish. They cover every
-angle that's a fraction, and a polynomial can't pass a limit only between those. Speed, acceleration
-and jerk mean the lift's derivatives by the angle, as the power rule gives them. At N rpm, they're
-multiplied by 6N, its square and its cube to be per second.
+The proofs start from the design as it was read, and stop at the numbers and lines that go into the
+report. Reading the design and putting the report together are only tested. So is that a run finishes.
 
-**Checked on every run,** exactly: every stated condition holds at its angle, on the sides that it
-names, and every joint is as smooth as it was asked to be, including the one at the wrap. It's proved
-that no cam passes unless that's so, and that the check looks at the right piece and the right place
-on it. The solver itself is only tested. If its answer broke a condition or a joint, the program
-would crash and print no cam.
+The proofs cover every angle that's a fraction. That's enough, since a polynomial that passes a limit
+anywhere also passes it at such an angle. Speed, acceleration and jerk mean the lift's derivatives by
+the angle. At N rpm, they're multiplied by 6N, its square and its cube to be per second.
 
-So is each refusal for overshoot or a broken limit: it's given only once a place outside the travel, a
-covered place outside the limit's range or a forbidden jolt has been found. So a cam that just touches
-its travel or a limit is never refused. That it passes is only tested, since a mistake there would
-leave the search running. What the refusal says is only tested too.
-
-The rpm after "up to" is also checked exactly before it's printed. It's proved that the number, as it's
-written in that line, is above 0, and that the travel and every limit are kept at that rpm and at every
-slower one.
+**Checked on every run.** Each of these checks is exact, and it's proved that it can't be skipped.
+- Every stated condition holds at its angle, on the sides that it names. Every joint is as smooth as
+  it was asked to be, including the one at the wrap. The solver itself is only tested. If its answer
+  failed this check, the program would crash and print no cam.
+- A cam is refused for overshoot or a broken limit only once a place outside the range, or a forbidden
+  jolt, has been found. So a cam that just touches its travel or a limit is never refused for that.
+- The rpm after "up to", as it's written, is above 0. The travel and every limit are kept at that rpm
+  and at every slower one.
+- One step, which divides out a polynomial's repeated roots, checks its own answer and crashes if it's
+  wrong. The proofs about the travel, limits, ranges and bounds all rest on that check.
 
 **Proved:**
 - The pieces of an accepted design cover the turn, with no gap and no overlap.
 - A hold's lift is a constant, with no speed or acceleration.
-- In a cam that passes, a mirror's lift at every u is exactly the lift at 1 - u of the piece that starts
-  at the angle it names, and that piece is a move and not a mirror. That a mirror with such a move isn't
-  refused for lack of one is only tested.
-- The solver is never given a piece with a degree above 100. That a design within the limit isn't
-  refused for it is only tested.
-- No piece of a cam that passes goes outside the travel. One step, which divides out repeated roots,
-  is checked on every call.
-- A cam that passes keeps every limit at each angle that it covers, with both ends and both sides of a
-  joint, and has no jolt there that the limit forbids. That rests on the same checked step.
-- A move's speed, acceleration and jerk per second never leave the range between the two numbers that
-  are written for them. Putting those under the move's name is only tested.
+- In a cam that passes, a mirror is exactly the move that it names, played backward: its lift at every
+  u is that move's at 1 - u. It never copies a hold or another mirror.
+- The solver is never given a piece with a degree above 100.
+- No piece of a cam that passes goes outside the travel.
+- A cam that passes keeps every limit wherever that limit applies, including its two ends and both
+  sides of a joint. It has no jolt that a limit forbids.
+- A move's speed, acceleration and jerk per second never leave the ranges that are written for them.
 - "It passes at any rpm" is said only if every limit is kept at every rpm.
-- Whether a joint is a jolt, and whether it's the speed that jumps, is decided exactly. Listing the
-  jolts is only tested.
-- On every piece, speed and acceleration never exceed the number after "at most", as it's written in
-  that line. Acceleration is called unbounded just when the speed jumps at a joint, and those joints
-  are found exactly. Putting the lines in the report, and writing the joints' angles, are only tested.
-- The coefficients that go into a piece's formula add up to the very curve that was checked, and a
-  ratio is written exactly. Joining them with their signs and powers is only tested.
-- For any angle of the turn, the three values that are worked out for its row in the lift table are
-  the lift, speed and acceleration just after that angle, rounded to the nearest. Stepping through the
-  angles and laying out the rows are only tested.
-- A number such as `-0.375` or `100/3` is read exactly, and one that's written to so many places is
-  correctly rounded.
+- Whether a joint is a jolt, and whether it's the speed that jumps, is decided exactly.
+- On every piece, speed and acceleration never exceed the number that's written after "at most".
+  Acceleration is called unbounded just when the speed jumps at a joint.
+- The coefficients that are worked out for a curve are exact. That the formula printed for a piece is
+  that piece's curve, with the right signs and powers, is only tested.
+- The three values that are worked out for a row of the lift table are the lift, speed and
+  acceleration just after its angle, rounded to the nearest.
+- A number such as `-0.375` or `100/3` is read exactly. A ratio is written exactly, and a number that's
+  written to so many places is correctly rounded.
 
 **Only tested:**
-- Reading the words and lines of a design, which includes giving each piece its angles and each joint
-  its smoothness, and keeping the rpm and every condition and limit. So is choosing the degrees that
-  it doesn't state: that each is high enough for the values on its move and that move's mirrors, and
-  no higher.
-- That a design with just one motion is solved, that any other is refused, and the naming of its
-  missing and conflicting conditions, with the count of those left unnamed.
+- Reading the words and lines of a design. That includes giving each piece its angles, each mirror the
+  angle that it names and each joint its smoothness, and keeping the travel, the rpm and every
+  condition and limit.
+- Choosing the degrees that aren't stated: that each is high enough for the values on its move and
+  that move's mirrors, and no higher.
+- That a sound design passes, and isn't refused for its layout, a mirror, a degree or its conditions.
+- That a design with more than one motion is refused.
+- What a refusal says: its conflicts, missing conditions, overshoots and broken limits, and the count
+  of those left unnamed.
+- Putting the report together: that each formula, range and bound is there under the right name, that
+  every jolt is listed, and that the table has a row for each step.
 - The turning points, each "reaches … near …", and that each bound is the lowest, and each range the
   narrowest, with that many places.
 - That the rpm after "up to" is the highest, and that a refusal has it whenever a slower shaft would
   pass.
-- Writing an exact number as a decimal, as in a piece's angles or a turning point's lift.
-- That every run finishes.
+- Writing an exact number as a decimal, as in the angle of a piece or a joint, or a turning point's
+  lift.
 
 test/reference.py runs the built program on 200 random designs, with random options, and checks all
 that it prints against a solver that works another way. That includes the pieces, values, angles and
