@@ -13,7 +13,7 @@ pub fn without_squares(given: Polynomial) -> Polynomial {
 
   root = root_of_largest_square(trimmed(given))
   square = root.times(root)
-  rest = quotient(given, square)
+  rest = quotient(given, square) else panic("the square is a factor")
 
   // The claim rests on this check, and not on the search for the square.
   if square.times(rest) != given { panic("the square is a factor") }
@@ -25,41 +25,53 @@ pub fn without_squares(given: Polynomial) -> Polynomial {
 fn root_of_largest_square(given: Polynomial) -> Polynomial {
   if given.degree() < 2 { return polynomial.of([1]) }
   repeated = common_factor(given, given.derivative())
-  quotient(repeated, root_of_largest_square(repeated))
+  quotient(repeated, root_of_largest_square(repeated)) else panic("that's a factor")
 }
 
-// Euclid's algorithm. Neither argument's last coefficient is zero.
+// The greatest common factor of two polynomials that aren't zero.
+//
+// Euclid's algorithm would make long coefficients longer at every step. So this takes the greatest
+// common divisor of their values at a large base, and reads its digits as coefficients. If those
+// make a common factor, it's the greatest, so long as the base is over twice the size of any root.
+// And with a large enough base, they do (the heuristic GCD of Char, Geddes and Gonnet).
 fn common_factor(first: Polynomial, second: Polynomial) -> Polynomial {
-  var larger = primitive(first), smaller = primitive(second)
+  (a, b) = (primitive(trimmed(first)), primitive(trimmed(second)))
+  one = Integer.from_int(1)
+
+  // A root's size is at most 1 more than the largest coefficient's over the last one's (Cauchy).
+  longest = a.coefficients.map(each => each.magnitude.bit_length()).max() else panic("there's one")
+  var base = one.shl(longest - leading(a).magnitude.bit_length() + 3)
   loop {
-    rest = scaled_remainder(larger, smaller)
-    if rest.is_zero() { return smaller }
-    larger = replace(edit smaller, primitive(rest))
+    divisor = a.evaluate(base, one).magnitude.gcd(b.evaluate(base, one).magnitude)
+    factor = primitive(from_digits(divisor.to_integer(), base))
+    if quotient(a, factor) is not none and quotient(b, factor) is not none { return factor }
+    base = base.mul(base)
   }
 }
 
-// A multiple of the remainder, chosen so that no step needs a fraction.
-fn scaled_remainder(dividend: Polynomial, divisor: Polynomial) -> Polynomial {
-  var rest = copy dividend
-  while rest.degree() >= divisor.degree() and not rest.is_zero() {
-    (factor, offset) = (leading(rest), rest.degree() - divisor.degree())
-    var coefficients = rest.scaled(leading(divisor)).coefficients
-    subtract(edit coefficients[offset..], divisor, factor)
-    rest = trimmed(Polynomial { coefficients })
+// The polynomial that has this value at `base`, with no coefficient larger than half of that.
+fn from_digits(take value: Integer, base: Integer) -> Polynomial {
+  var coefficients = List<Integer>()
+  while not value.is_zero() {
+    higher = value.div_rounded(base, :half_even) else panic("a base is never zero")
+    coefficients.push(value.sub(higher.mul(base)))
+    value = higher
   }
 
-  rest
+  Polynomial { coefficients }
 }
 
-// Divides by a factor whose coefficients have no common divisor, which leaves whole numbers.
-fn quotient(dividend: Polynomial, factor: Polynomial) -> Polynomial {
+// It's none unless the divisor goes in exactly, with whole coefficients.
+fn quotient(dividend: Polynomial, divisor: Polynomial) -> Polynomial? {
   var rest = copy dividend.coefficients, digits = List<Integer>()
-  for offset in reverse 0..=dividend.degree() - factor.degree() {
-    digit = exact_quotient(rest[offset + factor.degree()], leading(factor))
-    subtract(edit rest[offset..], factor, digit)
-    digits.push(digit)
+  for offset in reverse 0..=dividend.degree() - divisor.degree() {
+    division = rest[offset + divisor.degree()].div_rem_truncated(leading(divisor))
+      else panic("a divisor's last coefficient isn't zero")
+    subtract(edit rest[offset..], divisor, division.quotient)
+    digits.push(division.quotient)
   }
 
+  if rest.any(each => not each.is_zero()) { return none }
   Polynomial { coefficients: digits.reversed() }
 }
 
