@@ -1,0 +1,49 @@
+#!/usr/bin/env python3
+"""A table of limits has the report of one limit that says the same, in at most twice its time."""
+from math import cos
+
+from speed import PUSHER, cycloid_points, run
+
+MIRRORED = PUSHER.replace("move 180 300", "move 180 300 mirror 0") + "rpm 90\n"
+
+
+def check_table(design, limit, angles):
+    """Cuts the limit at the angles, which go once around the turn. Returns the report."""
+    expected, seconds = run(f"{design}{limit}\n", 120)
+    table = "".join(f"{limit} from {start} to {end}\n" for start, end in zip(angles, angles[1:]))
+    report, _ = run(design + table, max(2 * seconds, 5))
+    assert report == expected, report[-2000:]
+    return report
+
+
+def spline(angles, degree):
+    text = f"travel -1 41\njoints C{degree - 1}\nrpm 90\n"
+    for start, end in zip(angles, angles[1:]):
+        text += f"move {start} {end} degree {degree}\n"
+        text += f"at {start} position {20 - 20 * cos(start * 3.141592654 / 180):.6f}\n"
+    return text
+
+
+def check_reported_tables():
+    limit, tenths = "limit acceleration -9000 9000", [i / 10 for i in range(3601)]
+    report = check_table(MIRRORED + cycloid_points(19), limit, range(361))
+    assert "  it passes at up to 119.682 rpm\n" in report
+    assert "  it passes at up to 197.849 rpm\n" in check_table(spline(tenths, 3), limit, tenths)
+
+
+def check_broken_table():
+    table = [f"limit acceleration -9000 9000 from {angle} to {angle + 1}" for angle in range(360)]
+    for angle, high in [(30, "5050"), (269, "5000"), (270, "5000")]:
+        table[angle] = table[angle].replace(" 9000", f" {high}")
+    refusal, _ = run(MIRRORED + cycloid_points(15) + "\n".join(table), 5)
+    assert refusal.splitlines() == [
+        "cam: the design is refused",
+        "limit: line 58: the acceleration goes above 5050, and reaches 5089.382418 near 30 degrees",
+        "limit: line 297: the acceleration goes above 5000, and reaches 5089.382418 near 270 degrees",
+        "limit: line 298: the acceleration goes above 5000, and reaches 5089.382418 near 270 degrees",
+        "it passes at up to 89.206 rpm",
+    ], refusal
+
+
+check_reported_tables()
+check_broken_table()
