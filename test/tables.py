@@ -1,5 +1,6 @@
 #!/usr/bin/env python3
 """A table of limits has the report of one limit that says the same, in at most twice its time."""
+import random
 from math import cos
 
 from speed import PUSHER, cycloid_points, run
@@ -45,5 +46,23 @@ def check_broken_table():
     ], refusal
 
 
+def check_drawn_table(rng):
+    """Hundreds of limits on a few hard pieces, or thousands on many easy ones, cut anywhere."""
+    def draw_angles(count):
+        hundredths = sorted(rng.sample(range(36000), count))
+        return [each / 100 for each in hundredths + hundredths[:1]]
+
+    if rng.random() < 0.5:
+        design, angles = MIRRORED + cycloid_points(rng.randint(24, 27)), draw_angles(360)
+        limit = f"limit {rng.choice(['speed', 'acceleration', 'jerk'])} -9000000 9000000"
+    else:
+        joints = draw_angles(3000)
+        design, angles = spline(joints, 1), rng.choice([joints, draw_angles(3000)])
+        limit = rng.choice(["limit position 0 40", "limit speed -200 200"])
+    assert "\nLift table\n" in check_table(design, limit, angles)
+
+
 check_reported_tables()
 check_broken_table()
+for seed in range(6):
+    check_drawn_table(random.Random(seed))
