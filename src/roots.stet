@@ -16,9 +16,14 @@ pub type Crossing {
 
 spec fn is_inside(u: Fraction) -> Bool { u.value().is_from_0_to_1() }
 
-// Every change of sign strictly between 0 and 1, in order.
-pub fn crossings(original: Polynomial) -> List<Crossing> {
-  if variations(original) == 0 { return [] }
+// Every change of sign strictly between `from` and `to`, in order. It may also have one that's just
+// outside, if its bracket reaches in. Each is bracketed as it would be from 0 to 1.
+pub fn crossings(
+  original: Polynomial,
+  from: Fraction = whole(0),
+  to: Fraction = whole(1),
+) -> List<Crossing> {
+  if variations(signs.between(original, from, to)) == 0 { return [] }
 
   simple = Frozen.of(squares.without_squares(original))
   var found = List<Crossing>()
@@ -26,6 +31,7 @@ pub fn crossings(original: Polynomial) -> List<Crossing> {
   while pending.pop() is some((part, low, high)) {
     invariant every each in pending { is_inside(each.1) and is_inside(each.2) }
 
+    if not (from.is_below(high) and low.is_below(to)) { continue }
     count = variations(part)
     if count == 1 {
       found.push(Crossing { simple, low, high, sign_before: first_sign(part) })
@@ -35,7 +41,7 @@ pub fn crossings(original: Polynomial) -> List<Crossing> {
 
     middle = halfway(low, high)
     (left, right) = signs.halves(part)
-    if right.coefficients[0].is_zero() {
+    if right.coefficients[0].is_zero() and from.is_below(middle) and middle.is_below(to) {
       found.push(Crossing { simple, low: middle, high: middle, sign_before: -first_sign(right) })
     }
 

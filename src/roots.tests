@@ -25,6 +25,28 @@ test "the crossings are the inner roots that occur an odd number of times" (root
   }
 }
 
+type Sixteenth = Int where 0 <= it <= 16
+
+test "part of the way has the same brackets, for each crossing inside it" (
+  roots: Roots,
+  ends: (Sixteenth, Sixteenth),
+) {
+  var product = of([1, 0, 1])
+  for root in roots { product = product.times(of([-root, 12])) }
+  (from, to) = (ratio(min(ends.0, ends.1), 16), ratio(max(ends.0, ends.1), 16))
+
+  (found, all) = (crossings(product, from, to), crossings(product))
+  expect found.all(each => all.any(other => each.low == other.low and each.high == other.high))
+  for twelfth in 1..12 {
+    root = ratio(twelfth, 12)
+    if roots.count(each => each == twelfth) % 2 == 1 and from.is_below(root) and root.is_below(to) {
+      expect found.any(each => not root.is_below(each.low) and not each.high.is_below(root))
+    }
+  }
+
+  expect found.all(each => from.is_below(each.high) and each.low.is_below(to))
+}
+
 test "an irrational root is narrowed as far as it's asked to be" {
   var found = crossings(of([-1, 0, 2]))
   found[0].narrow_to(fraction.last_place(30))

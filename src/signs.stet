@@ -45,23 +45,31 @@ pub fn is_never_negative_between(given: Polynomial, from: Fraction, to: Fraction
     }
   }
 
-  // As the new variable runs from 0 to 1, the ratio of these runs from `from` to `to`.
-  (top, bottom) = (line_through(from.top, to.top), line_through(from.bottom, to.bottom))
-  stretched = given.substitute(top, bottom)
+  stretched = between(given, from, to)
   prove every u: Rational {
     if never_negative(stretched) and u.is_between(from.value(), to.value()) {
       given.at(Point { top: u.top, bottom: u.bottom }) >= 0
     }
   } by {
-    point = share_of(u, from.value(), to.value())
-    equal_points_share_sign(
-      given,
-      Point { top: top.at(point), bottom: bottom.at(point) },
-      Point { top: u.top, bottom: u.bottom },
-    )
+    place = place_of(share_of(u, from.value(), to.value()), from.value(), to.value())
+    equal_points_share_sign(given, place, Point { top: u.top, bottom: u.bottom })
   }
 
   is_never_negative(stretched)
+}
+
+// Has the same signs from 0 to 1 as the given polynomial has from `from` to `to`.
+pub fn between(given: Polynomial, from: Fraction, to: Fraction) -> Polynomial {
+  claim every point: Point {
+    result.at(point) == given.at(place_of(point, from.value(), to.value()))
+  }
+
+  given.substitute(line_through(from.top, to.top), line_through(from.bottom, to.bottom))
+}
+
+// As the new variable runs from 0 to 1, this runs from `from` to `to`.
+pub spec fn place_of(point: Point, from: Rational, to: Rational) -> Point {
+  Point { top: blend(from.top, to.top, point), bottom: blend(from.bottom, to.bottom, point) }
 }
 
 // The value of that new variable which stands for u.

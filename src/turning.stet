@@ -21,7 +21,7 @@ pub fn points(design: Design, lifts: [Curve], places: Size) -> List<TurningPoint
   for position, index in moving {
     (piece, lift) = (design.pieces[index], lifts[index])
     var direction = first_direction(lift)
-    for crossing in take turns(lift, last_place(places + 3)) {
+    for crossing in take turns(lift, last_place(places + 3), whole(0), whole(1)) {
       points.push(inner_point(piece.span, lift, crossing, places))
       direction = -direction
     }
@@ -63,7 +63,7 @@ pub fn extreme(
   claim result.is_on(curve, from, to)
 
   var best = Sample { u: from, value: curve.at(from) }
-  for u in turns(curve, tolerance).map(crossing => crossing.middle()) + [to] {
+  for u in turns(curve, tolerance, from, to).map(crossing => crossing.middle()) + [to] {
     invariant best.is_on(curve, from, to)
 
     // If that leaves out a turn which is just inside, its bracket has the end, which does as well.
@@ -76,8 +76,8 @@ pub fn extreme(
 }
 
 // Where a curve turns. Anywhere in each bracket, it's within `tolerance` of its value at the turn.
-fn turns(curve: Curve, tolerance: Fraction) -> List<Crossing> {
-  var crossings = roots.crossings(curve.numerator.derivative())
+fn turns(curve: Curve, tolerance: Fraction, from: Fraction, to: Fraction) -> List<Crossing> {
+  var crossings = roots.crossings(curve.numerator.derivative(), from, to)
   if crossings.is_empty() { return crossings }
 
   // From 0 to 1, no power of u is above 1, so the slope is never more than this.
