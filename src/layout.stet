@@ -44,6 +44,16 @@ pub proof fn spans_are_in_order(spans: [Span], earlier: Int, later: Int) {
   if earlier + 1 < later { spans_are_in_order(spans, earlier, later - 1) }
 }
 
+pub proof fn angle_is_in_order(spans: [Span], index: Int, angle: Rational, other: Int) {
+  require has_no_overlap(spans), 0 <= index < spans.size, 0 <= other < spans.size
+  require angle.is_between(spans[index].start.value(), spans[index].stop())
+  claim if index < other { angle.is_at_most(spans[other].start.value()) }
+  claim if other <= index { spans[other].start.value().is_at_most(angle) }
+
+  spans_are_in_order(spans, index, other)
+  spans_are_in_order(spans, other, index)
+}
+
 pub proof fn spans_are_within_a_turn(spans: [Span], index: Int) {
   require has_no_overlap(spans), 0 <= index < spans.size
   claim spans[0].start.value().is_at_most(spans[index].start.value())

@@ -18,12 +18,14 @@ pub spec fn all_hold(design: Design, lifts: [Curve], rpm: Rational) -> Bool {
 pub spec fn has_no_jolt(design: Design, lifts: [Curve], limit: Limit) -> Bool {
   require lifts.size == design.pieces.size
 
-  every index, piece in design.pieces {
-    if overlap.covers(limit.span, piece.span, rational.of(0)) {
-      every order in 1..limit.range.quantity.order {
-        audit.sides_agree(design, lifts, index, order)
-      }
-    }
+  every index in 0..lifts.size { allows_joint(design, lifts, limit, index) }
+}
+
+spec fn allows_joint(design: Design, lifts: [Curve], limit: Limit, piece: Int) -> Bool {
+  require lifts.size == design.pieces.size, 0 <= piece < lifts.size
+
+  if overlap.covers(limit.span, design.pieces[piece].span, rational.of(0)) {
+    every order in 1..limit.range.quantity.order { audit.sides_agree(design, lifts, piece, order) }
   }
 }
 
@@ -121,7 +123,12 @@ pub fn forbidden_jolts(design: Design, lifts: [Curve], limit: Limit) -> List<Fra
   claim result.is_empty() == has_no_jolt(design, lifts, limit)
 
   var angles = List<Fraction>()
-  for index, piece in design.pieces {
+  near = overlap.pieces_near(design, limit.span)
+  for position, index in near {
+    invariant angles.is_empty()
+      == every done in near[..position] { allows_joint(design, lifts, limit, done) }
+
+    piece = design.pieces[index]
     if not overlap.covers_start(limit.span, piece.span) { continue }
     jumping = audit.jolt(design, lifts, index) else continue
     if jumping.order < limit.range.quantity.order { angles.push(piece.span.start) }
@@ -140,9 +147,10 @@ pub fn covered(design: Design, lifts: [Curve], limit: Limit, rpm: Rpm) -> List<S
   }
 
   var stretches = List<Stretch>()
-  for index in 0..lifts.size {
+  near = overlap.pieces_near(design, limit.span)
+  for position, index in near {
     invariant every edge: Edge, end: Fraction {
-      (any each in stretches { each.passes(edge, end) }) == any done in 0..index {
+      (any each in stretches { each.passes(edge, end) }) == any done in near[..position] {
         passes_on(design, lifts, limit, rpm.value(), done, edge, end)
       }
     }

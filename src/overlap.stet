@@ -1,5 +1,7 @@
 // Which parts of a piece a limit covers. Either may run through 360.
+import ./design { Design, spans_of }
 import ./fraction { Fraction, whole }
+import ./layout
 import ./rational { Rational }
 import ./statement { Span, a_turn_after, full_turn, is_in_turn }
 
@@ -25,6 +27,83 @@ spec fn angle_at(piece: Span, u: Rational) -> Rational {
 pub data Part { from: Fraction, to: Fraction }
 
 pub spec fn Part.has(self, u: Rational) -> Bool { u.is_between(@from.value(), @to.value()) }
+
+// The indexes of the pieces that a limit covers any part of, in order, and of at most three more.
+pub fn pieces_near(design: Design, limit: Span) -> List<Size> {
+  claim every index in result { index < design.pieces.size }
+  claim every index, piece in design.pieces {
+    result.has(index) or every u: Rational { not covers(limit, piece.span, u) }
+  }
+
+  var found = List<Size>()
+  for turns in -1..2 {
+    invariant every index in found { index < design.pieces.size }
+    invariant every index, piece in design.pieces {
+      found.has(index) or every done in -1..turns { misses_in_turn(limit, piece.span, done) }
+    }
+
+    (first, end) = pieces_near_in_turn(design, limit, turns)
+    for index in first..end { found.push(index) }
+  }
+
+  prove every index, piece in design.pieces {
+    every u: Rational {
+      every turns: Int {
+        if u.is_from_0_to_1() and covers_in_turn(limit, piece.span, u, turns) { found.has(index) }
+      }
+    }
+  } by {
+    three_turns_are_enough(limit, piece.span, u, turns)
+  }
+
+  found.sort()
+  found.dedup()
+  found
+}
+
+spec fn misses_in_turn(limit: Span, piece: Span, turns: Int) -> Bool {
+  every u: Rational {
+    if u.is_from_0_to_1() { not covers_in_turn(limit, piece, u, turns) }
+  }
+}
+
+// The indexes run from the last piece that starts before the limit, up to the first that starts
+// after it.
+fn pieces_near_in_turn(design: Design, limit: Span, turns: Int) -> (Size, Size) {
+  claim result.1 <= design.pieces.size
+  claim every index, piece in design.pieces {
+    result.0 <= index < result.1 or misses_in_turn(limit, piece.span, turns)
+  }
+
+  (start, end) = angles_in_turn(limit, turns)
+  earlier = design.pieces.partition_point(piece => piece.span.start.is_below(start))
+  started = design.pieces.partition_point(piece => not end.is_below(piece.span.start))
+  prove earlier == 0 or design.pieces[earlier - 1].span.start.value().is_below(start.value())
+  prove started == design.pieces.size
+    or end.value().is_below(design.pieces[started].span.start.value())
+  prove every index, piece in design.pieces {
+    every u: Rational {
+      if u.is_from_0_to_1() and covers_in_turn(limit, piece.span, u, turns) {
+        earlier - 1 <= index < started
+      }
+    }
+  } by {
+    (spans, angle) = (spans_of(design.pieces), angle_at(piece.span, u))
+    angle_is_on_piece(piece.span, u)
+    prove angle.is_between(start.value(), end.value())
+    if index < earlier - 1 {
+      layout.angle_is_in_order(spans, index, angle, earlier - 1)
+      prove angle.is_at_most(design.pieces[earlier - 1].span.start.value())
+    }
+
+    if started <= index {
+      layout.angle_is_in_order(spans, index, angle, started)
+      prove design.pieces[started].span.start.value().is_at_most(angle)
+    }
+  }
+
+  (max(earlier - 1, 0), started)
+}
 
 // In order along the piece.
 pub fn parts(limit: Span, piece: Span) -> List<Part> {
@@ -94,6 +173,20 @@ fn ends_in_turn(limit: Span, piece: Span, turns: Int) -> (Fraction, Fraction) {
     covers_in_turn(limit, piece, u, turns) == u.is_between(result.0.value(), result.1.value())
   }
 
+  (start, end) = angles_in_turn(limit, turns)
+  (u_at(piece, start), u_at(piece, end))
+}
+
+// The angle at each end of the limit, once it's moved on by so many turns.
+fn angles_in_turn(limit: Span, turns: Int) -> (Fraction, Fraction) {
+  claim result.0.value().is_at_most(result.1.value())
+  claim every piece: Span, u: Rational {
+    covers_in_turn(limit, piece, u, turns)
+      == angle_at(piece, u).is_between(result.0.value(), result.1.value())
+  } by {
+    unfold covers_in_turn(limit, piece, u, turns)
+  }
+
   start = limit.start.add(whole(full_turn * turns))
   end = start.add(limit.length)
   proof {
@@ -103,15 +196,9 @@ fn ends_in_turn(limit: Span, piece: Span, turns: Int) -> (Fraction, Fraction) {
     prove end.value().equals(first.plus(limit.length.value()))
     prove first.is_at_most(first.plus(limit.length.value()))
     prove start.value().is_at_most(end.value())
-    prove every u: Rational {
-      covers_in_turn(limit, piece, u, turns)
-        == angle_at(piece, u).is_between(start.value(), end.value())
-    } by {
-      unfold covers_in_turn(limit, piece, u, turns)
-    }
   }
 
-  (u_at(piece, start), u_at(piece, end))
+  (start, end)
 }
 
 // Unlike `Span.u_at`, this doesn't wrap, so it's below 0 before the piece, and above 1 after it.
@@ -148,6 +235,16 @@ proof fn angles_rise_with_u(piece: Span, a: Rational, b: Rational) {
   length = piece.length.value()
   rational.scaling_keeps_order(a, b, length)
   rational.adding_keeps_order(length.times(a), length.times(b), piece.start.value())
+}
+
+proof fn angle_is_on_piece(piece: Span, u: Rational) {
+  require u.is_from_0_to_1()
+  claim angle_at(piece, u).is_between(piece.start.value(), piece.stop())
+
+  angles_rise_with_u(piece, rational.of(0), u)
+  angles_rise_with_u(piece, u, rational.of(1))
+  prove angle_at(piece, rational.of(0)).equals(piece.start.value())
+  prove angle_at(piece, rational.of(1)).equals(piece.stop())
 }
 
 proof fn three_turns_are_enough(limit: Span, piece: Span, u: Rational, turns: Int) {

@@ -24,3 +24,24 @@ test "the parts have each place whose angle the limit covers, and no other" (
     if half_hours == 0 { expect covers_start(limit_span, piece_span) == is_covered }
   }
 }
+
+type Hours = Set<Hour> where 2 <= it.size
+
+test "the pieces near a limit are in order, have all that it covers, and are few" (
+  limit: (Hour, Hour),
+  joints: Hours,
+) {
+  starts = joints.keys()
+  var text = "travel 0 1\njoints C0\n"
+  for start in starts {
+    end = starts.filter(other => other > start).min() else starts.min() else panic("there are two")
+    text.add("hold {30 * start} {30 * end}\n")
+  }
+
+  (holds, limit_span) = (design.read(text), span(limit.0, limit.1))
+  near = pieces_near(holds, limit_span)
+  is_covered = holds.pieces.map(piece => not parts(limit_span, piece.span).is_empty())
+  expect near.filter(index => is_covered[index])
+    == List.filled_by(is_covered.size, index => index).filter(index => is_covered[index])
+  expect near.count(index => not is_covered[index]) <= 3
+}
