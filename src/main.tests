@@ -576,3 +576,35 @@ test "a highest rpm below 0.001 keeps its extra places" with scenarios {
     expect ended.exit_code == 1 and ended.stderr.ends_with("\nit passes at up to 0.000266 rpm\n")
   })
 }
+
+test "a comment with a line separator in it can't hide a limit" with scenarios {
+  with_tool(() => {
+    expect run_command("", input: with_lines("# carton\u{2028}limit position 0 1"))
+      == refused("line 12: a comment has a hidden line break")
+
+    // The separator is found after a byte that isn't UTF-8, too.
+    expect run_command("", input: concat([pusher, "# 120", [each(0xb0, 0xe2)], "\u{2028}rpm 90"]))
+      == refused("line 12: a comment has a hidden line break")
+  })
+}
+
+test "a hidden line break is its line's only message, in order among the others" with scenarios {
+  with_tool(() => {
+    text = with_lines("# a\u{c}rpm 90\nrpm\nrpm 90 # b\u{b}\n# c\u{85}d\nnonsense # e\u{2029}f")
+    expect run_command("", input: text) == refused("""
+      line 12: a comment has a hidden line break
+      line 13: expected rpm N, as in rpm 90
+      line 14: a comment has a hidden line break
+      line 15: a comment has a hidden line break
+      line 16: a comment has a hidden line break
+      """)
+  })
+}
+
+test "other text in a comment is only text, and a form feed outside one is a space" with scenarios {
+  with_tool(() => {
+    text = with_lines("# – Å, µm, … and °\n\u{c}\n\u{c}limit position 0 40\u{c}# fine")
+    expect run_command("", input: concat([text, "# 120", [0x85]]))
+      == CommandResult { stdout: pusher_report.utf8_lossy() }
+  })
+}
