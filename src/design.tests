@@ -18,18 +18,35 @@ table Ending | text: Str {
   cr         | "\r"
 }
 
+// Besides LF and CR, Unicode ends a line at these.
+fn is_line_break(character: Char) -> Bool { Int(character) is 0xb | 0xc | 0x85 | 0x2028 | 0x2029 }
+
 type Remark = Text where not it.has('\n') and not it.has('\r')
 
-test "each condition is read, with its line's number, whatever the comments and line endings" (
-  lines: List<(Remark?, Ending)>,
+// A line break, or a character whose code or last byte is close to one's.
+type Letter = Int where it is 0x9 | 0xb | 0xc | 0xe | 0x84..=0x86 | 0xc5 | 0x2027..=0x202a | 0x3028
+
+test "each condition is read, with its line's number, unless a comment could hide a line" (
+  lines: List<(Remark?, Letter?, Ending)>,
 ) {
-  var text = ""
-  for index, (remark, ending) in lines {
-    comment = if remark is some(words) { "#{words}" } else { "" }
+  var text = "", hiding = List<Text>()
+  for index, (remark, letter, ending) in lines {
+    var comment = if remark is some(words) { "#{words}" } else { "" }
+    if letter is some(code) {
+      comment.add("#{Char.of(u32(code)) else panic("it's a character")}rpm 90")
+    }
+
     text.add("at 0 position {index + 1}{comment}{ending.text}")
+    if comment.char_list().any(character => is_line_break(character)) {
+      hiding.push("line {index + 1}: a comment has a hidden line break")
+    }
   }
 
-  conditions = read("{text}travel 0 1\njoints C2\nhold 0 360").conditions
+  text.add("travel 0 1\njoints C2\nhold 0 360")
+  expect problems(text) == hiding
+  if not hiding.is_empty() { return }
+
+  conditions = read(text).conditions
   expect conditions.map(condition => (condition.line, condition.target.value))
     == List.filled_by(lines.size, index => (index + 1, whole(index + 1)))
 }

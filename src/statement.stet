@@ -176,6 +176,13 @@ fn subtract_turn(angle: Fraction) -> Fraction {
 pub fn read(line: Str) -> Statement? {
   claim if succeeds and result is some(:conditions(_, angle, _)) { is_in_turn(angle.value()) }
 
+  // Wherever an editor breaks the line, nothing that it shows as live is skipped as a comment.
+  claim if succeeds and line.cut('#').1 is some(skipped) {
+    every line_break in ["\u{b}", "\u{c}", "\u{85}", "\u{2028}", "\u{2029}"] {
+      not skipped.contains(line_break)
+    }
+  }
+
   words = line.cut('#').0.words().list()
   keyword = try words.first()
   if Side.from_name(keyword) is some(side) { return read_conditions(side, words[1..]) }
