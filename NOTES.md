@@ -22,6 +22,7 @@
 9. No move's speed, acceleration or jerk ever leaves its printed range.
 10. At the rpm after "up to", and at every slower one, the design passes.
 11. A mirror is exactly its move played backward, at every angle.
+12. No vertical tab, form feed, U+0085, U+2028 or U+2029 can hide a line in a comment.
 
 ## Other rules
 - The travel is one range for the whole turn. A move that passes a neighboring position but stays
@@ -32,7 +33,9 @@
 - A value that's stated on a move and again on its mirror, at 1 - u, counts once toward the degree.
 - A second `travel`, `rpm`, `joints` or `joint` at the same angle is refused, even if it agrees.
 - Jerk can be limited, but can't be stated as a condition.
-- A line, and so a comment, ends at LF, CR LF or CR, and at no other character.
+- A line, and so a comment, ends at LF, CR LF or CR, and at no other character. A comment with a
+  hidden line break is its line's only message, and the rest of that line isn't read. A byte that
+  isn't UTF-8, even 0x85, is never a line break.
 - 360 is the same angle as 0. A piece that takes the whole turn is written `0 360`. A limit
   `from 90 to 90` has no length, and is unreadable, as such a piece is.
 - Position is continuous at every joint. A jump in speed that a C0 joint allows is passed, unless a

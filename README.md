@@ -46,6 +46,10 @@ Lines come in any order. Numbers look like `12`, `-0.375` or `100/3`. Angles are
 condition, speeds are per degree, and accelerations per degree squared. Limits are per second, second
 squared and second cubed.
 
+A comment runs from `#` to the end of its line. Some editors also break a line at a vertical tab, a
+form feed, U+0085, U+2028 or U+2029, so a comment with one of those is refused, as in
+`line 12: a comment has a hidden line break`.
+
 A move with no stated degree counts the values that its two joints keep continuous, and the others
 that are stated on it. Its degree is the lowest at which it could, taken alone, meet every choice of
 those values. That's nearly always one coefficient for each, so between C2 joints it's a quintic.
@@ -210,6 +214,7 @@ the angle. At N rpm, they're multiplied by 6N, its square and its cube to be per
   that piece's curve, with the right signs and powers, is only tested.
 - The three values that are worked out for a row of the lift table are the lift, speed and
   acceleration just after its angle, rounded to the nearest.
+- A line whose comment has one of the five hidden line breaks is never read or skipped as blank.
 - A number such as `-0.375` or `100/3` is read exactly. A ratio is written exactly, and a number that's
   written to so many places is correctly rounded.
 

@@ -35,7 +35,7 @@ fn main() -> u8 {
   options = cli.read<Options>("cam") catch e { return cli.report(reworded(e)) }
   input = read_input(options.file) catch e { return io.report(2, "cam: {e}") }
 
-  // Only comments can hold more than ASCII, so their encoding doesn't matter.
+  // Only comments can hold more than ASCII, so bytes that aren't UTF-8 do no harm.
   cam = Cam(design.read(input.utf8_lossy())) catch refusal {
     io.print_error("cam: the design is refused\n{refusal.reasons.join("\n")}")
     return 1

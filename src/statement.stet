@@ -172,6 +172,9 @@ fn subtract_turn(angle: Fraction) -> Fraction {
   angle.sub(whole(full_turn))
 }
 
+// Some editors break a line at these, and would show the rest of a comment as a live line.
+const hidden_line_breaks = ["\u{b}", "\u{c}", "\u{85}", "\u{2028}", "\u{2029}"]
+
 // Returns none for a line that's blank or only a comment.
 pub fn read(line: Str) -> Statement? {
   claim if succeeds and result is some(:conditions(_, angle, _)) { is_in_turn(angle.value()) }
@@ -183,7 +186,12 @@ pub fn read(line: Str) -> Statement? {
     }
   }
 
-  words = line.cut('#').0.words().list()
+  (live, comment) = line.cut('#')
+  if comment is some(text) and hidden_line_breaks.any(each => text.contains(each)) {
+    fail Unreadable { reason: "a comment has a hidden line break" }
+  }
+
+  words = live.words().list()
   keyword = try words.first()
   if Side.from_name(keyword) is some(side) { return read_conditions(side, words[1..]) }
 
