@@ -608,3 +608,93 @@ test "other text in a comment is only text, and a form feed outside one is a spa
       == CommandResult { stdout: pusher_report.utf8_lossy() }
   })
 }
+
+test "the pusher's peak is at the same angle, whatever the lift's unit and the places"
+    with scenarios {
+  with_tool(() => {
+    text = pusher.utf8_lossy().replace(" 40", " {each("40", "0.04", "0.00000000004")}")
+    report = run_command("--places {each(0, 2, 6)}", input: text).stdout
+    expect report.contains(" near 60 degrees\n") and report.contains(" near 25.359 degrees\n")
+  })
+}
+
+test "so is a refusal's worst place" with scenarios {
+  with_tool(() => {
+    unit = each("", "/1000", "/1000000000000")
+    text = with_lines("at 60 position 39{unit}\nlimit position -2 -1 from 10 to 100")
+    reasons = run_command("", input: text.replace(" 40\n", " 40{unit}\n")).stderr.lines()[1..]
+    expect reasons.map(reason => reason.ends_with(" near 79.737 degrees")) == [true, true]
+  })
+}
+
+const in_metres = """
+  travel 0 0.04
+  move 0 120
+  hold 120 180
+  move 180 340
+  hold 340 360
+  joints C2
+  at 0 position 0
+  at 120 position 0.04
+
+  """
+
+test "a small lift's peaks have their own angles" with scenarios {
+  with_tool(() => {
+    text = "{in_metres}at 60 position 0.025"
+    expect run_command("--step 90 --places 2", input: text) == CommandResult {
+      stdout: """
+        Pieces (u runs from 0 to 1 across each)
+          move from 0 to 120: lift = 18/25 u^3 - 39/25 u^4 + 6/5 u^5 - 8/25 u^6
+          hold from 120 to 180: lift = 1/25
+          move from 180 to 340: lift = 1/25 - 2/5 u^3 + 3/5 u^4 - 6/25 u^5
+          hold from 340 to 360: lift = 0
+
+        Turning points
+          top from 120 to 180: lift 0.04
+          bottom from 340 to 360: lift 0
+
+        Peaks, in either direction
+          speed per degree: at most 0.01, and reaches 0.00 near 49.751 degrees
+          acceleration per degree^2: at most 0.01, and reaches 0.00 near 19.308 degrees
+
+        Lift table
+            angle          lift         speed  acceleration
+                0          0.00          0.00          0.00
+               90          0.04          0.00          0.00
+              180          0.04          0.00          0.00
+              270          0.02          0.00          0.00
+
+        """,
+    }
+  })
+}
+
+test "with no places, the higher of two small peaks is still the one that's named" with scenarios {
+  with_tool(() => {
+    text = "{in_metres}at 60 position 0.017"
+    expect run_command("--step 180 --places 0", input: text) == CommandResult {
+      stdout: """
+        Pieces (u runs from 0 to 1 across each)
+          move from 0 to 120: lift = 26/125 u^3 - 3/125 u^4 - 42/125 u^5 + 24/125 u^6
+          hold from 120 to 180: lift = 1/25
+          move from 180 to 340: lift = 1/25 - 2/5 u^3 + 3/5 u^4 - 6/25 u^5
+          hold from 340 to 360: lift = 0
+
+        Turning points
+          top from 120 to 180: lift 0.04
+          bottom from 340 to 360: lift 0
+
+        Peaks, in either direction
+          speed per degree: at most 1, and reaches 0 near 66.745 degrees
+          acceleration per degree^2: at most 1, and reaches 0 near 99.102 degrees
+
+        Lift table
+            angle          lift         speed  acceleration
+                0             0             0             0
+              180             0             0             0
+
+        """,
+    }
+  })
+}
