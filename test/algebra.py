@@ -86,6 +86,17 @@ def gets_to(p, level, direction, low=0, high=1):
     return value(part, 0) >= 0 or value(part, 1) >= 0 or bool(brackets(part))
 
 
+def tops(p, width):
+    """Each u where p stops rising and starts to fall, to within this width."""
+    slope = without_end_roots(rate(p))
+    for low, high in brackets(slope) if slope else []:
+        if value(slope, low) > 0 > value(slope, high):
+            while high - low > width:
+                middle = (low + high) / 2
+                low, high = (middle, high) if value(slope, middle) > 0 else (low, middle)
+            yield low
+
+
 def remainder(row, pivots):
     """What's left of a row, once reduced rows have cleared their first columns from it."""
     for column, pivot in pivots.items():

@@ -67,8 +67,8 @@ Condition = namedtuple("Condition", "side angle order target")
 class Design:
     """A random design. Most have just enough conditions, and some have too few or too many."""
 
-    def __init__(self, rng, has_mirrors):
-        self.rng = rng
+    def __init__(self, rng, has_mirrors, unit):
+        self.rng, self.unit = rng, unit
         count = rng.choice([1, 2, 2, 3, 3, 4, 4, 5, 6])
         starts = sorted({self.draw_angle() for _ in range(count)})
         if len(starts) == 1:
@@ -116,7 +116,7 @@ class Design:
         rng = self.rng
         angle = rng.choice([self.draw_angle(), rng.choice(self.pieces).start])
         order = rng.choice([0, 0, 0, 1, 1, 2])
-        target = Fraction(rng.randint(-20, 20), rng.choice([1, 1, 3]) * 50**order)
+        target = Fraction(rng.randint(-20, 20), rng.choice([1, 1, 3]) * 50**order) * self.unit
         return Condition(rng.choice(["at", "at", "before", "after"]), angle, order, target)
 
     def add_mirrors(self):

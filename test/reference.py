@@ -12,8 +12,8 @@ from itertools import chain, combinations, product
 from math import ceil
 
 from algebra import (
-    brackets, eliminate, gets_to, is_least_conflict, rate, remainder, signs, stays_within, value,
-    without_end_roots,
+    brackets, eliminate, gets_to, is_least_conflict, rate, remainder, signs, stays_within, tops,
+    value, without_end_roots,
 )
 from designs import QUANTITIES, Condition, Design, decimal, exactly
 from machine import NAMES, Machine
@@ -34,6 +34,26 @@ def gets_to_near(piece, p, level, direction, angle):
         if low <= 1 and high >= 0 and gets_to(p, level, direction, max(low, 0), min(high, 1)):
             return True
     return False
+
+
+def check_own_angle(parts, directions, places, angle, line):
+    """The angle is that of the farthest peak, or of one that's too close to it to matter."""
+    turns, ends = [], []  # Each has a height, and the angle and length of the flat that has it.
+    for (part, p), direction in product(parts, directions):
+        p = [direction * c for c in p]
+        for u in tops(p, Fraction(1, 10**30)):
+            turns += [(value(p, u), part.start + part.length * u, 0)]
+        ends += [(value(p, 0), part.start, 0 if any(p[1:]) else part.length)]
+        ends += [(value(p, 1), part.start + part.length, 0)]
+    top = max(height for height, _, _ in turns + ends)
+    tie = min(Fraction(1, 10 ** (places + 3)), abs(top) / 10**9)
+    error = max(abs(c) for _, p in parts for c in p) / Fraction(10**55)  # in a turn's height
+
+    # An end that's any lower than the top may only be on the way up to it.
+    peaks = [each for each in turns if each[0] + tie + error >= top]
+    peaks += [each for each in ends if each[0] == top]
+    slack = NEAR + Fraction(1, 10**6)
+    assert any((angle + slack - start) % 360 <= flat + 2 * slack for _, start, flat in peaks), line
 
 
 def check_pieces(design, lifts, lines):
@@ -105,6 +125,7 @@ def check_peak(design, curves, places, label, line):
         gets_to_near(piece, curve, direction * reached, direction, angle)
         for piece, curve in zip(design.pieces, curves) for direction in [-1, 1]
     ), line
+    check_own_angle(list(zip(design.pieces, curves)), [-1, 1], places, angle, line)
 
 
 def check_peaks(design, speeds, accelerations, places, lines):
@@ -160,6 +181,7 @@ def check_overshoots(design, lifts, travel, reasons):
         assert gets_to_near(piece, lift, reached, direction, angle), reason
         slack = Fraction(1, 10**6) + Fraction(1, 10**9)  # for the rounding, and for the search
         assert not gets_to(lift, reached + direction * slack, direction), reason
+        check_own_angle([(piece, lift)], [direction], 6, angle, reason)
 
 
 def check_highest_rpm(machine, line):
@@ -212,6 +234,7 @@ def check_broken_limits(machine, reasons):
             assert any(gets_to_near(part, p, reached, direction, angle) for part, p in parts), reason
             beyond = reached + direction * (Fraction(1, 10**6) + Fraction(1, 10**9))
             assert not any(gets_to(p, beyond, direction) for _, p in parts), reason
+            check_own_angle(parts, [direction], 6, angle, reason)
     return list(reasons)
 
 
@@ -293,7 +316,7 @@ def follow_advice(design, free, reason):
     known = design.rows()  # with the conditions that are named for a mirrored move
     for entry in entries:
         side, angle, quantity = entry.split()[:3]
-        target = Fraction(design.rng.randint(-20, 20))
+        target = Fraction(design.rng.randint(-20, 20)) * design.unit
         condition = Condition(side, Fraction(angle), QUANTITIES.index(quantity), target)
         assert 0 <= condition.angle < 360, reason
         design.conditions.append(condition)
@@ -366,10 +389,10 @@ def check(design):
     return outcomes
 
 
-def check_designs(count, has_mirrors):
+def check_designs(count, has_mirrors, unit=1):
     tally = Counter()
     for seed in range(int(os.environ.get("DESIGNS", count))):
-        design = Design(random.Random(seed), has_mirrors)
+        design = Design(random.Random(seed), has_mirrors, unit)
         try:
             tally.update(check(design))
         except Exception:
