@@ -46,8 +46,7 @@
   next can hide a gap or another overlap, until it's mended.
 - Among the layout's problems, mirrors with no move come after the joints, and before the limits. If a
   move and its mirrors need a degree above 100, only the move is named.
-- A broken limit names one worst place on each side, across all the pieces that it covers. Where
-  several are equally bad, or within a thousandth of the last place, it may name any of them.
+- A broken limit names one worst place on each side, across all the pieces that it covers.
 - A refusal offers no slower rpm if there's an overshoot, a broken limit on position, a forbidden jolt,
   or a value beyond an end of a range that's 0, since no rpm mends those.
 - If the highest passing rpm is below 0.001, its three places are doubled until it's above 0, as in
@@ -61,5 +60,8 @@
   any other piece's.
 - A pause in a rise or a fall isn't a turning point.
 - "At most" is rounded up, and "reaches" is rounded so that the cam really goes that far.
-  The table rounds to the nearest, with ties to even. The angle after "near" has up to three places.
+  The table rounds to the nearest, with ties to even.
+- The angle after "near" is the peak's own, or the worst place's, rounded to three places. Within a
+  millionth of a degree of halfway, it may round either way. Where several peaks are equal, or differ
+  by less than both a thousandth of the last place and a billionth of their size, any may be named.
 - The table runs from 0 to just short of 360. Where a value jumps, its row has the value after the joint.

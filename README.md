@@ -77,6 +77,8 @@ unless it states a lower one.
       speed per degree: at most 0.625000, and reaches 0.625000 near 60 degrees
       acceleration per degree^2: at most 0.016038, and reaches 0.016037 near 25.359 degrees
 
+The angle after "near" is the peak's own, rounded to three places, whatever `--places` is.
+
 The lift table follows, as in [examples/pusher.out](examples/pusher.out). With `at 60 position 39`
 added, every stated position is inside the travel, but the motion between them isn't:
 
@@ -241,7 +243,7 @@ test/reference.py runs the built program on 200 random designs, with random opti
 that it prints against a solver that works another way. That includes the pieces, values, angles and
 conditions that a refusal names. It also fills in the missing conditions, and checks the result. Each
 design that it can solve is run again with a random rpm and limits. test/mirrors.py does the same for
-120 designs that are drawn with mirrors.
+120 designs that are drawn with mirrors, and test/small.py for 80 whose lifts are tiny.
 
 A quintic spline through 360 points takes under a second, or about 8 seconds if they're unevenly
 spaced. High degrees are slow: C49 joints take about a second, and one move through 90 points from 20

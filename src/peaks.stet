@@ -5,9 +5,11 @@ import ./curve { Curve, per_second }
 import ./fraction { Fraction, last_place, whole }
 import ./rational { Rational }
 import ./statement { Quantity, Rpm }
+import ./stretch { Edge }
+import ./summit
 import ./turning
 
-// The peak is at least `reached`, which is the size at `angle`, and at most `bound`.
+// The peak is at least `reached`, and at most `bound`. Its angle is rounded to three places.
 pub data Peak { bound: Fraction, reached: Fraction, angle: Fraction }
 
 // The bound is the lowest number with this many decimal places that holds on every piece.
@@ -15,13 +17,14 @@ pub fn peak(cam: Cam, quantity: Quantity, places: Size) -> Peak {
   claim is_bound(result.bound.value(), cam, quantity)
 
   curves = List.filled_by(cam.lifts.size, index => cam.curve(index, quantity))
-  var reached = whole(0), angle = whole(0)
+  tolerance = last_place(places + 3)
+  var reached = whole(0), sample_angle = whole(0)
   for index, curve in curves {
     for direction in [1, -1] {
-      sample = turning.extreme(curve, direction, last_place(places + 3))
+      sample = turning.extreme(curve, direction, tolerance)
       if reached.is_below(sample.value.abs()) {
         reached = sample.value.abs()
-        angle = cam.design.pieces[index].span.angle_at(sample.u)
+        sample_angle = cam.design.pieces[index].span.angle_at(sample.u)
       }
     }
   }
@@ -29,6 +32,12 @@ pub fn peak(cam: Cam, quantity: Quantity, places: Size) -> Peak {
   // The samples only propose a bound. They're close enough that it's raised once at most.
   var bound = reached.rounded(places, :ceiling)
   while curves.any(curve => exceeds(curve, bound)) { bound = bound.add(last_place(places)) }
+
+  stretches = List.filled_by(
+    curves.size,
+    index => stretch.whole_piece(cam.design.pieces[index].span, curves[index]),
+  )
+  angle = summit.angle(stretches, Edge.all, reached, sample_angle, tolerance)
   Peak { bound, reached, angle }
 }
 

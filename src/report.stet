@@ -10,7 +10,7 @@ import ./numerals
 import ./peaks
 import ./rational { Rational }
 import ./shaft
-import ./statement { Quantity, Rpm, full_turn, is_in_turn, rates, statable, wrapped }
+import ./statement { Quantity, Rpm, full_turn, is_in_turn, rates, statable }
 import ./turning
 
 pub type Places = Int where 0 <= it <= 100
@@ -97,8 +97,7 @@ fn peak_line(label: Str, cam: Cam, quantity: Quantity, places: Size) -> Text {
   peak = peaks.peak(cam, quantity, places)
   bound = peak.bound.decimal(places, :ceiling)
   reached = peak.reached.decimal(places, :floor)
-  angle = wrapped(peak.angle.rounded(3, :half_even))
-  line = "{label}{bound}, and reaches {reached} near {angle} degrees\n"
+  line = "{label}{bound}, and reaches {reached} near {peak.angle} degrees\n"
   proof if numerals.value(bound) is some(shown) {
     peaks.higher_is_bound(shown, peak.bound.value(), cam, quantity)
     end = label.size + bound.size

@@ -92,6 +92,14 @@ pub fn Crossing.middle(self) -> Fraction {
 
 pub fn Crossing.is_exact(self) -> Bool { @low == @high }
 
+// Whether another polynomial, which isn't zero everywhere, is zero just at the crossing. It may
+// miss that while the bracket ends on a neighboring root.
+pub fn Crossing.is_root_of(self, other: Polynomial) -> Bool {
+  shared = squares.common_factor(@simple, other)
+  signs_at_ends = [@low, @high].map(u => shared.evaluate(u.top, u.bottom).sign())
+  signs_at_ends[0] == -signs_at_ends[1] and (@is_exact() or signs_at_ends[0] != 0)
+}
+
 // Keeps the side of u that has the crossing.
 pub fn Crossing.split_at(edit self, u: Fraction) {
   require @low.is_below(u), u.is_below(@high)

@@ -34,7 +34,7 @@ fn root_of_largest_square(given: Polynomial) -> Polynomial {
 // common divisor of their values at a large base, and reads its digits as coefficients. If those
 // make a common factor, it's the greatest, so long as the base is over twice the size of any root.
 // And with a large enough base, they do (the heuristic GCD of Char, Geddes and Gonnet).
-fn common_factor(first: Polynomial, second: Polynomial) -> Polynomial {
+pub fn common_factor(first: Polynomial, second: Polynomial) -> Polynomial {
   (a, b) = (primitive(trimmed(first)), primitive(trimmed(second)))
   one = Integer.from_int(1)
 

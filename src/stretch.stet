@@ -2,7 +2,8 @@
 import ./curve { Curve }
 import ./fraction { Fraction, last_place, whole }
 import ./rational { Rational }
-import ./statement { Span, wrapped }
+import ./statement { Span }
+import ./summit
 import ./turning
 
 // One end of a permitted range.
@@ -72,10 +73,12 @@ pub fn describe_excess(stretches: [Stretch], edge: Edge, limit: Fraction) -> Tex
 
   var places: Size = 6
   loop {
-    worst = farthest(stretches, edge, last_place(places + 3))
+    tolerance = last_place(places + 3)
+    worst = farthest(stretches, edge, tolerance)
     reached = worst.value.rounded(places, edge.inward)
     if reached.compare(limit) == edge.outward {
-      angle = wrapped(worst.angle.rounded(3, :half_even))
+      angle =
+        summit.angle(stretches, [edge], summit.toward(edge, worst.value), worst.angle, tolerance)
       return "goes {edge.passing} {limit}, and reaches {reached} near {angle} degrees"
     }
 

@@ -1,4 +1,5 @@
 // Finds where the pusher changes direction: inside a move, at a joint or across a hold.
+import big { Integer }
 import ./curve { Curve }
 import ./design { Design }
 import ./fraction { Fraction, last_place, whole }
@@ -80,12 +81,16 @@ fn turns(curve: Curve, tolerance: Fraction, from: Fraction, to: Fraction) -> Lis
   var crossings = roots.crossings(curve.numerator.derivative(), from, to)
   if crossings.is_empty() { return crossings }
 
-  // From 0 to 1, no power of u is above 1, so the slope is never more than this.
-  var steepest = whole(0)
-  for term in curve.rate(whole(1)).coefficients() { steepest = steepest.add(term.abs()) }
-
-  for edit crossing in crossings { crossing.narrow_to(tolerance.div(steepest)) }
+  width = tolerance.div(steepest(curve))
+  for edit crossing in crossings { crossing.narrow_to(width) }
   crossings
+}
+
+// From 0 to 1, no power of u is above 1, so the slope is never more than this.
+pub fn steepest(curve: Curve) -> Fraction {
+  var total = Integer.from_int(0)
+  for term in curve.numerator.derivative().coefficients { total = total.add(term.abs()) }
+  Fraction(total, curve.denominator)
 }
 
 fn inner_point(span: Span, lift: Curve, take crossing: Crossing, places: Size) -> TurningPoint {
