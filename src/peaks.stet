@@ -20,8 +20,8 @@ pub fn peak(cam: Cam, quantity: Quantity, places: Size) -> Peak {
   tolerance = last_place(places + 3)
   var reached = whole(0), sample_angle = whole(0)
   for index, curve in curves {
-    for direction in [1, -1] {
-      sample = turning.extreme(curve, direction, tolerance)
+    (lowest, highest) = turning.extremes(curve, tolerance)
+    for sample in [highest, lowest] {
       if reached.is_below(sample.value.abs()) {
         reached = sample.value.abs()
         sample_angle = cam.design.pieces[index].span.angle_at(sample.u)
@@ -69,8 +69,8 @@ pub fn range(
 
   // As for a peak, the samples only propose each end.
   curve = cam.curve(piece, quantity).per_second(quantity.order, rpm)
-  var low = turning.extreme(curve, -1, last_place(places + 3)).value.rounded(places, :floor)
-  var high = turning.extreme(curve, 1, last_place(places + 3)).value.rounded(places, :ceiling)
+  (lowest, highest) = turning.extremes(curve, last_place(places + 3))
+  var low = lowest.value.rounded(places, :floor), high = highest.value.rounded(places, :ceiling)
   while curve.goes_below(low) { low = low.sub(last_place(places)) }
   while curve.goes_above(high) { high = high.add(last_place(places)) }
   (low, high)

@@ -62,7 +62,8 @@ spec fn Stretch.takes(self, value: Fraction) -> Bool {
 fn Stretch.farthest(self, edge: Edge, tolerance: Fraction) -> Reach {
   claim @takes(result.value)
 
-  sample = turning.extreme(@curve, edge.outward, tolerance, @from, @to)
+  (lowest, highest) = turning.extremes(@curve, tolerance, @from, @to)
+  sample = if edge is :low { lowest } else { highest }
   Reach { value: sample.value, angle: @span.angle_at(sample.u) }
 }
 

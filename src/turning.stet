@@ -51,29 +51,32 @@ pub spec fn Sample.is_on(self, curve: Curve, from: Fraction, to: Fraction) -> Bo
   @u.value().is_between(from.value(), to.value()) and @value.value().equals(curve.value(@u.value()))
 }
 
-// The curve's exact value at some u between `from` and `to`, where it's within `tolerance` of its
-// highest there, or of its lowest if `direction` is -1.
-pub fn extreme(
+// The curve's exact values at two places between `from` and `to`, where it's within `tolerance` of
+// its lowest there, and of its highest.
+pub fn extremes(
   curve: Curve,
-  direction: Int,
   tolerance: Fraction,
   from: Fraction = whole(0),
   to: Fraction = whole(1),
-) -> Sample {
+) -> (Sample, Sample) {
   require not to.is_below(from)
-  claim result.is_on(curve, from, to)
+  claim result.0.is_on(curve, from, to) and result.1.is_on(curve, from, to)
 
-  var best = Sample { u: from, value: curve.at(from) }
+  var lowest = Sample { u: from, value: curve.at(from) }, highest = copy lowest
   for u in turns(curve, tolerance, from, to).map(crossing => crossing.middle()) + [to] {
-    invariant best.is_on(curve, from, to)
+    invariant lowest.is_on(curve, from, to) and highest.is_on(curve, from, to)
 
     // If that leaves out a turn which is just inside, its bracket has the end, which does as well.
     if u.is_below(from) or to.is_below(u) { continue }
     value = curve.at(u)
-    if value.sub(best.value).sign() == direction { best = Sample { u, value } }
+    if value.is_below(lowest.value) {
+      lowest = Sample { u, value }
+    } else if highest.value.is_below(value) {
+      highest = Sample { u, value }
+    }
   }
 
-  best
+  (lowest, highest)
 }
 
 // Where a curve turns. Anywhere in each bracket, it's within `tolerance` of its value at the turn.
