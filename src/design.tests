@@ -94,6 +94,18 @@ test "an overlap is named, and isn't taken for a gap too" {
     == ["conflict: the pieces on lines 4 and 3 overlap"]
 }
 
+test "each of two holds inside a move is named, also through 360" {
+  expect problems("travel 0 40\nmove 0 200\nhold 50 60\nhold 100 120\nmove 200 360\njoints C2") == [
+    "conflict: the pieces on lines 2 and 3 overlap",
+    "conflict: the pieces on lines 2 and 4 overlap",
+  ]
+  expect problems("travel 0 40\nmove 300 200\nmove 200 300\nhold 10 20\nhold 100 120\njoints C2")
+    == [
+      "conflict: the pieces on lines 2 and 5 overlap",
+      "conflict: the pieces on lines 2 and 4 overlap",
+    ]
+}
+
 type Quarter = Int where 0 <= it <= 3
 
 test "pieces are accepted just if they cover each quarter once" (a: Quarter, lengths: [Quarter]) {
