@@ -124,6 +124,55 @@ test "pieces are accepted just if they cover each quarter once" (a: Quarter, len
   expect problems(text).is_empty() == (covers == [1; 4])
 }
 
+type Hour = Int where 0 <= it < 12
+
+// A piece from one hour to another, of 30 degrees each. If they're the same, it's the whole turn.
+data Hours { from: Hour, to: Hour }
+type Layout = List<Hours> where it.size <= 6
+
+fn Hours.start(self) -> Int {
+  if @from == @to { 0 } else { @from }
+}
+
+fn Hours.has(self, hour: Int) -> Bool {
+  @from == @to or (hour - @from).floor_mod(12) < (@to - @from).floor_mod(12)
+}
+
+// The indexes of the two pieces that each line about an overlap names.
+fn named_overlaps(pieces: Layout) -> List<(Int, Int)> {
+  lines = pieces.map(each => {
+    if each.from == each.to { "hold 0 360" } else { "hold {30 * each.from} {30 * each.to}" }
+  })
+
+  problems(lines.join("\n")).filter_map(problem => {
+    ["conflict:", "the", "pieces", "on", "lines", first, "and", second, "overlap"] =
+      problem.words().list() else return none
+    (try first.to_int() - 1, try second.to_int() - 1)
+  })
+}
+
+test "just the pieces that overlap another are named, after one that they start in" (
+  drawn: Layout,
+) {
+  // Pieces that are drawn at random seldom fit inside another, so some are cut to an hour.
+  var pieces = copy drawn
+  for edit piece in pieces[min(each(1, 2, 6), pieces.size)..] { piece.to = (piece.from + 1) % 12 }
+
+  named = named_overlaps(pieces)
+  for index, piece in pieces {
+    overlaps = any other in 0..pieces.size {
+      other != index and any hour in 0..12 { piece.has(hour) and pieces[other].has(hour) }
+    }
+
+    expect named.any(((first, second)) => first == index or second == index) == overlaps
+    expect named.count(((_, second)) => second == index) <= 1
+  }
+
+  expect named.all(
+    ((first, second)) => first != second and pieces[first].has(pieces[second].start())
+  )
+}
+
 const wrapping = "travel 0 1\njoints C1\nmove 30 300\nhold 300 30\n"
 
 test "a condition on a joint is on the sides that it names" {
