@@ -42,8 +42,11 @@
   limit forbids it. A jump in jerk alone isn't a jolt.
 - Problems are reported in stages: unreadable lines, then the layout of pieces and joints with any
   limits that need an rpm, then each move that needs a degree above 100, in order of their starts, then
-  conflicting and missing conditions, and then overshoots with broken limits. A piece that overlaps the
-  next can hide a gap or another overlap, until it's mended.
+  conflicting and missing conditions, and then overshoots with broken limits. A gap may go unnamed
+  until the overlaps are mended.
+- Every piece that overlaps another is named at least once, though not every such pair is. Each line
+  names first a piece that the second starts in, and no piece is second twice. A piece that doesn't
+  overlap the one before it in order of their starts is second only if no other line would name it.
 - Among the layout's problems, mirrors with no move come after the joints, and before the limits. If a
   move and its mirrors need a degree above 100, only the move is named.
 - A broken limit names one worst place on each side, across all the pieces that it covers.

@@ -95,8 +95,8 @@ With `at 150 speed 1` added, and the line `at 120 position 40` taken out:
       at 180 position VALUE  # for the move from 180 to 300
 
 Only the first five conflicts among conditions are printed. The rest are counted on the next line, as
-in `and 2 more conflicts`, and any missing conditions follow. Overlapping pieces and overshoots are
-all listed.
+in `and 2 more conflicts`, and any missing conditions follow. Every overshoot is listed, and every
+piece that overlaps another is named at least once.
 
 ## A return that mirrors its rise
 

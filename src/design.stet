@@ -205,6 +205,7 @@ fn coverage_problems(outlines: [Outline]) -> List<Text> {
 
   if outlines.is_empty() { return ["missing: a move or a hold from 0 to 360"] }
 
+  enclosers = find_enclosers(outlines)
   var problems = List<Text>()
   for index in 0..outlines.size {
     invariant if problems.is_empty() {
@@ -212,6 +213,9 @@ fn coverage_problems(outlines: [Outline]) -> List<Text> {
     }
 
     if problem_after(outlines, index) is some(problem) { problems.push(problem) }
+    if enclosers[index] is some(outer) {
+      problems.push(overlap_of(outlines[outer], outlines[(index + 1) % outlines.size]))
+    }
   }
 
   // With no overlap anywhere, no gap was let off as covered.
@@ -219,20 +223,58 @@ fn coverage_problems(outlines: [Outline]) -> List<Text> {
   problems
 }
 
+fn overlap_of(first: Outline, second: Outline) -> Text {
+  "conflict: the pieces on lines {first.line} and {second.line} overlap"
+}
+
+// Where the next piece starts, which is a turn later if that's the first.
+fn start_after(outlines: [Outline], index: Size) -> Fraction {
+  proved require index < outlines.size
+  claim result.value().equals(layout.next_start(outlines.map(outline => outline.span), index))
+
+  if index + 1 == outlines.size {
+    add_turn(outlines[0].span.start)
+  } else {
+    outlines[index + 1].span.start
+  }
+}
+
+// An overlap between neighbors names every piece that another starts in. That leaves those that are
+// only inside an earlier, longer one. For each index, this has that one, if the next piece is such.
+fn find_enclosers(outlines: [Outline]) -> List<Size?> {
+  ends = outlines.map(outline => outline.span.end())
+  runs_into_next =
+    List.filled_by(ends.size, index => start_after(outlines, index).is_below(ends[index]))
+
+  // The piece that reaches farthest so far. At first, it's one that may run on through 360.
+  var outer: Size = 0
+  for index, end in ends {
+    if ends[outer].is_below(end) { outer = index }
+  }
+
+  var reach = ends[outer].sub(whole(full_turn)), enclosers = List<Size?>()
+  for index, end in ends {
+    if reach.is_below(end) {
+      outer = index
+      reach = end
+    }
+
+    is_named = runs_into_next[index] or runs_into_next[(index + 1) % ends.size]
+    is_enclosed = start_after(outlines, index).is_below(reach)
+    enclosers.push(if is_enclosed and not is_named { outer } else { none })
+  }
+
+  enclosers
+}
+
 fn problem_after(outlines: [Outline], index: Size) -> Text? {
   spec spans = outlines.map(outline => outline.span)
   proved require index < outlines.size
   claim if result is none { meets_next(spans, index) }
 
-  is_last = index + 1 == outlines.size
-  (outline, next) = (outlines[index], outlines[if is_last { 0 } else { index + 1 }])
-  next_start = if is_last { add_turn(next.span.start) } else { next.span.start }
-  end = outline.span.end()
-  prove next_start.value().equals(layout.next_start(spans, index))
-  if next_start.is_below(end) {
-    return "conflict: the pieces on lines {outline.line} and {next.line} overlap"
-  }
-
+  (outline, next) = (outlines[index], outlines[(index + 1) % outlines.size])
+  (end, next_start) = (outline.span.end(), start_after(outlines, index))
+  if next_start.is_below(end) { return overlap_of(outline, next) }
   if not end.is_below(next_start) { return none }
 
   gap = wrapped(end)

@@ -106,6 +106,13 @@ test "each of two holds inside a move is named, also through 360" {
     ]
 }
 
+test "pieces that overlap each other inside a move get no second line" {
+  expect problems("travel 0 1\nmove 0 360\nhold 50 60\nhold 100 120\nhold 110 130\njoints C2") == [
+    "conflict: the pieces on lines 2 and 3 overlap",
+    "conflict: the pieces on lines 4 and 5 overlap",
+  ]
+}
+
 type Quarter = Int where 0 <= it <= 3
 
 test "pieces are accepted just if they cover each quarter once" (a: Quarter, lengths: [Quarter]) {
