@@ -1,10 +1,7 @@
 # Notes
 
 ## Open questions about the spec
-- Do the values on a mirror count toward its move's degree, where that isn't stated? For now they do,
-  at 1 - u: those that the mirror's joints keep continuous, and the others stated on it. A mirror has
-  its move's degree, so it could otherwise be too low for them (rule 7), and would be refused for a
-  degree that nobody chose. So a position stated on a return also shapes the rise.
+None.
 
 ## Rules that must always hold
 1. Every position, speed and acceleration that I state holds exactly.
@@ -30,7 +27,8 @@
 - A condition that repeats another is accepted. So is one that follows from the others, but it still
   counts toward a degree that isn't stated, and so can leave a condition missing.
 - A move that takes the whole turn counts the values at its two ends separately toward its degree.
-- A value that's stated on a move and again on its mirror, at 1 - u, counts once toward the degree.
+- A mirror's joints, and the values that are stated on it, count toward its move's unstated degree, at
+  1 - u. A value that's stated on both counts once.
 - A second `travel`, `rpm`, `joints` or `joint` at the same angle is refused, even if it agrees.
 - Jerk can be limited, but can't be stated as a condition.
 - A line, and so a comment, ends at LF, CR LF or CR, and at no other character. A comment with a

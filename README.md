@@ -181,7 +181,8 @@ line 13:
 ## How sure it is
 
 The proofs start from the design as it was read, and stop at the numbers and lines that go into the
-report. Reading the design and putting the report together are only tested. So is that a run finishes.
+report. Except as listed below, reading the design and putting the report together are only tested. So
+is that a run finishes.
 
 The proofs cover every angle that's a fraction. That's enough, since a polynomial that passes a limit
 anywhere also passes it at such an angle. Speed, acceleration and jerk mean the lift's derivatives by
@@ -216,7 +217,8 @@ the angle. At N rpm, they're multiplied by 6N, its square and its cube to be per
   that piece's curve, with the right signs and powers, is only tested.
 - The three values that are worked out for a row of the lift table are the lift, speed and
   acceleration just after its angle, rounded to the nearest.
-- A line whose comment has one of the five hidden line breaks is never read or skipped as blank.
+- A line is unreadable if its comment has one of the five hidden line breaks. Splitting the design into
+  lines, and refusing it for that line, are only tested.
 - A number such as `-0.375` or `100/3` is read exactly. A ratio is written exactly, and a number that's
   written to so many places is correctly rounded.
 
@@ -228,8 +230,8 @@ the angle. At N rpm, they're multiplied by 6N, its square and its cube to be per
   that move's mirrors, and no higher.
 - That a sound design passes, and isn't refused for its layout, a mirror, a degree or its conditions.
 - That a design with more than one motion is refused.
-- What a refusal says: its conflicts, missing conditions, overshoots and broken limits, and the count
-  of those left unnamed.
+- What a refusal says: its overlaps, conflicts, missing conditions, overshoots and broken limits, and
+  the count of those left unnamed.
 - Putting the report together: that each formula, range and bound is there under the right name, that
   every jolt is listed, and that the table has a row for each step.
 - The turning points, each "reaches … near …", and that each bound is the lowest, and each range the
@@ -245,10 +247,26 @@ conditions that a refusal names. It also fills in the missing conditions, and ch
 design that it can solve is run again with a random rpm and limits. test/mirrors.py does the same for
 120 designs that are drawn with mirrors, and test/small.py for 80 whose lifts are tiny.
 
-A quintic spline through 360 points takes under a second, or about 8 seconds if they're unevenly
-spaced. High degrees are slow: C49 joints take about a second, and one move through 90 points from 20
-seconds to minutes. A design is refused for its degree at once, unless that depends on dozens of
-speeds or accelerations that have no position beside them, which takes seconds.
+## How long it takes
 
-At a high degree, an rpm makes a run take two or three times as long, and three limits on top of it up
-to eight times. With those, degree 100 and `--places 100` take about 20 seconds.
+| Design | Seconds |
+|-|-:|
+| A move through 35 unevenly spaced points, whose angles have three places | under 1 |
+| The same through 59 points | 11 |
+| The same through 89 points | 95 |
+| A quintic spline through 360 evenly spaced points | under 1 |
+| The same through uneven angles with one place | 2 |
+| The same with three places | 12 |
+| The same with six places, which has 29 MB of coefficients | 42 |
+| A mirrored move through 19 uneven points, with one limit or one for each degree | under 1 |
+| A cubic spline of 3,600 pieces, with an rpm and one limit | 6 |
+| The same with a limit on each piece | 8 |
+| Moves of degree 100 | under 1 |
+| The same with an rpm and three limits | 1.5 |
+| The same with `--places 100` too | 16 |
+
+A design is refused for its degree at once, unless that depends on dozens of speeds or accelerations
+that have no position beside them, which takes seconds.
+
+test/speed.py checks that moves through up to 35 points take at most 10 seconds. test/tables.py checks
+that its tables of limits take at most twice as long as one limit that says the same, or 5 seconds.
