@@ -90,7 +90,6 @@ fn pieces_near_in_turn(design: Design, limit: Span, turns: Int) -> (Size, Size) 
   } by {
     (spans, angle) = (spans_of(design.pieces), angle_at(piece.span, u))
     angle_is_on_piece(piece.span, u)
-    prove angle.is_between(start.value(), end.value())
     if index < earlier - 1 {
       layout.angle_is_in_order(spans, index, angle, earlier - 1)
       prove angle.is_at_most(design.pieces[earlier - 1].span.start.value())
@@ -183,8 +182,6 @@ fn angles_in_turn(limit: Span, turns: Int) -> (Fraction, Fraction) {
   claim every piece: Span, u: Rational {
     covers_in_turn(limit, piece, u, turns)
       == angle_at(piece, u).is_between(result.0.value(), result.1.value())
-  } by {
-    unfold covers_in_turn(limit, piece, u, turns)
   }
 
   start = limit.start.add(whole(full_turn * turns))
@@ -192,10 +189,7 @@ fn angles_in_turn(limit: Span, turns: Int) -> (Fraction, Fraction) {
   proof {
     first = limit.start.value().plus(rational.of(360 * turns))
     rational.sums_agree(start.value(), limit.length.value(), first, limit.length.value())
-    prove start.value().equals(first)
-    prove end.value().equals(first.plus(limit.length.value()))
     prove first.is_at_most(first.plus(limit.length.value()))
-    prove start.value().is_at_most(end.value())
   }
 
   (start, end)
