@@ -71,13 +71,17 @@ pub spec fn Cam.stays_within(self, quantity: Quantity, low: Rational, high: Rati
   }
 }
 
-// Rules 3 and 4 again, as what the pusher does.
+// The lemmas from here on restate the claims on Cam as what the pusher does. Each cites its rule in
+// NOTES.md.
+
+// Rule 3: a hold stays perfectly still.
 pub proof fn holds_are_still(cam: Cam, piece: Int, u: Rational) {
   require 0 <= piece < cam.lifts.size, cam.design.pieces[piece].shape is :hold
   claim cam.motion(piece, :position, u) == cam.motion(piece, :position, rational.of(0))
   claim cam.motion(piece, :speed, u).top == 0 and cam.motion(piece, :acceleration, u).top == 0
 }
 
+// Rule 4: the pusher never leaves its travel.
 pub proof fn travel_is_kept(cam: Cam) {
   spec travel = cam.design.travel
   claim cam.stays_within(:position, travel.low.value(), travel.high.value())
@@ -94,7 +98,7 @@ pub proof fn travel_is_kept(cam: Cam) {
   }
 }
 
-// Rule 11 again, as what the pusher does, on whichever piece starts at the angle that's named.
+// Rule 9: a mirror plays backward whichever piece starts at the angle that it names.
 pub proof fn mirrors_play_backward(cam: Cam, piece: Int, other: Int, u: Rational) {
   spec pieces = cam.design.pieces
 
@@ -114,7 +118,7 @@ pub proof fn mirrors_play_backward(cam: Cam, piece: Int, other: Int, u: Rational
   )
 }
 
-// Rule 8 again, as what the pusher does on either side of an angle that a limit covers.
+// Rule 4: a limit is kept on either side of each angle that it covers.
 pub proof fn limit_is_kept(cam: Cam, limit: Limit, angle: Rational, piece: Int, u: Rational) {
   require cam.design.limits.has(limit), 0 <= piece < cam.lifts.size, is_in_turn(angle)
   require limit.span.u_after(angle) is not none or limit.span.u_before(angle) is not none
