@@ -113,6 +113,15 @@ test "pieces that overlap each other inside a move get no second line" {
   ]
 }
 
+test "a piece that's only inside a long one is named after those that overlap each other" {
+  holds = "hold 50 60\nhold 100 120\nhold 110 130\nhold 200 210\n"
+  expect problems("travel 0 40\nmove 0 360\n{holds}joints C2\n") == [
+    "conflict: the pieces on lines 2 and 3 overlap",
+    "conflict: the pieces on lines 4 and 5 overlap",
+    "conflict: the pieces on lines 2 and 6 overlap",
+  ]
+}
+
 type Quarter = Int where 0 <= it <= 3
 
 test "pieces are accepted just if they cover each quarter once" (a: Quarter, lengths: [Quarter]) {
@@ -202,6 +211,19 @@ test "mirrors with no move are named with the layout's problems, in order of the
     "line 2: no move to mirror starts at 300",
     "line 1: no move to mirror starts at 0",
     "line 4: a limit on speed needs an rpm",
+    "missing: the permitted travel, as in: travel 0 40",
+  ]
+}
+
+test "gaps come first, then joints, mirrors, limits and the travel" {
+  pieces = "move 200 350 mirror 100\nhold 100 200\nmove 0 90\n"
+  expect problems("limit speed -1 1\n{pieces}joint 0 C2\njoint 100 C2\njoint 45 C1\n") == [
+    "missing: a move or a hold from 90 to 100",
+    "missing: a move or a hold from 350 to 360",
+    "missing: the smoothness of the joint at 200, as in: joint 200 C2",
+    "line 7: no piece starts at 45",
+    "line 2: no move to mirror starts at 100",
+    "line 1: a limit on speed needs an rpm",
     "missing: the permitted travel, as in: travel 0 40",
   ]
 }

@@ -1,15 +1,12 @@
 // These tests run the real main on a simulated machine.
 import server/scenarios { CommandResult, run_command, start_command }
+import ./helpers { refused, run, whole_report }
 
 const pusher: [u8] = embed "../examples/pusher.cam"
 const pusher_report: [u8] = embed "../examples/pusher.out"
 
 fn with_tool(scene: fn()) {
   scenarios.run(main, autostart: false, files: [("pusher.cam", pusher.utf8_lossy())], scene)
-}
-
-fn refused(reasons: Str) -> CommandResult {
-  CommandResult { exit_code: 1, stderr: "cam: the design is refused\n{reasons}\n" }
 }
 
 test "the pusher passes, from a file or from standard input" with scenarios {
@@ -21,6 +18,23 @@ test "the pusher passes, from a file or from standard input" with scenarios {
   })
 }
 
+test "a file may start with a byte-order mark, and end its lines with CR LF" with scenarios {
+  spline = """
+    travel -5 30
+    move 0 90 degree 3
+    move 90 200 degree 3
+    move 200 360 degree 3
+    joints C2
+    at 0 position 0
+    at 90 position 20
+    at 200 position 12
+
+    """
+  saved = "\u{feff}{spline.replace("\n", "\r\n")}"
+  expect run("", "spline.cam --step 45 --places 3", [("spline.cam", saved)])
+    == whole_report("spline")
+}
+
 test "a refused design prints only the reasons" with scenarios {
   with_tool(() => {
     expect run_command("", input: "hold\nmove 0 400") == refused(
@@ -30,10 +44,9 @@ test "a refused design prints only the reasons" with scenarios {
 }
 
 test "a file that can't be read exits with 2" with scenarios {
-  with_tool(() => {
-    expect run_command("x")
-      == CommandResult { exit_code: 2, stderr: "cam: \"x\": no such file or folder\n" }
-  })
+  name = each("x", "absent.cam")
+  expect run("", name)
+    == CommandResult { exit_code: 2, stderr: "cam: \"{name}\": no such file or folder\n" }
 }
 
 test "a damaged design is passed or refused" (position: u16, new_byte: u8?) with scenarios {

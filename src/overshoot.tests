@@ -1,3 +1,5 @@
+import server/scenarios
+import ./helpers { pusher_with, refused, run }
 import ./solver
 
 fn overshoots(text: Str) -> List<Text> {
@@ -42,4 +44,10 @@ test "on a piece that runs through 360, the angle starts again from 0" {
   expect overshoots("{moves}at 30 position 27/8\ntravel 0 3.5") == [
     "overshoot: line 1: the move from 345 to 75 goes above 3.5, and reaches 3.999999 near 15 degrees",
   ]
+}
+
+test "a refusal has six places, whatever --places is" with scenarios {
+  expect run(pusher_with("at 60 position 39"), "--places {each(2, 20)}") == refused(
+    "overshoot: line 4: the move from 0 to 120 goes above 40, and reaches 44.950113 near 79.737 degrees"
+  )
 }

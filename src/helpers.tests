@@ -1,0 +1,48 @@
+// What the tests of several modules share.
+import server/scenarios { CommandResult, run_command }
+import ./main
+
+// Eleven lines. Its pieces are on lines 4 to 7, `joints C2` is on line 8, and its two positions are
+// on lines 10 and 11.
+pub const pusher: Str = embed "../examples/pusher.cam"
+
+// The pusher with more lines, which start on line 12.
+pub fn pusher_with(lines: Str, joints: Str = "C2") -> Text {
+  "{pusher.replace("C2", joints)}{lines}\n"
+}
+
+// A 3-4-5 rise, and a return that's twice as fast.
+pub const quick_return = """
+  travel 0 40
+  move 0 120
+  hold 120 240
+  move 240 300
+  hold 300 360
+  joints C2
+  at 0 position 0
+  at 120 position 40
+
+  """
+
+// Runs the real main on a simulated machine that has these files. A test that calls this has to
+// say `with scenarios`.
+pub fn run(input: [u8], arguments: Str = "", files: [(Str, [u8])] = []) -> CommandResult {
+  var ended = CommandResult {}
+  scenarios.run(main.main, autostart: false, files: files, () => {
+    ended = run_command(arguments, input: input)
+  })
+
+  ended
+}
+
+pub fn refused(reasons: Str) -> CommandResult {
+  CommandResult { exit_code: 1, stderr: "cam: the design is refused\n{reasons}\n" }
+}
+
+const reports = embed "../test/reports/"
+
+// A run that passes, and prints just what's in test/reports/NAME.out.
+pub fn whole_report(name: Str) -> CommandResult {
+  (_, report) = reports.first_where(file => file.0 == "{name}.out") else panic("no such report")
+  CommandResult { stdout: report.utf8_lossy() }
+}
