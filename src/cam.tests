@@ -1,6 +1,7 @@
 // Solves generated designs, and measures the answers with a model that's written from the README.
 import ./design
 import ./fraction { Fraction, ratio, whole }
+import ./helpers { reasons_from }
 import ./statement { Quantity, Side }
 
 type Small = Int where 0 <= it <= 3
@@ -40,6 +41,11 @@ fn design_lines(angles: [Int], stretches: Stretches, wishes: [Wish]) -> List<Tex
   }
 
   lines + wishes.map(wish => "{wish.side} {15 * wish.step} {wish.quantity} {wish.value}")
+}
+
+// Why the solver refuses the design, if it does.
+fn first_reason(lines: [Text]) -> Text? {
+  reasons_from(() => solver.solve(design.read(lines.join("\n")))).first()
 }
 
 // Does what the reasons say: fills in each missing line, and states a degree where one is asked
@@ -88,9 +94,9 @@ test "with the missing conditions added, a design solves, and all that it states
 ) {
   angles = joint_angles(if stretches.size == 1 { 0 } else { offset }, stretches)
   var lines = design_lines(angles, stretches, wishes)
-  _ = solver.solve(design.read(lines.join("\n"))) catch refusal {
-    if refusal.reasons[0].starts_with("conflict: these can't all hold") { return }
-    follow_advice(edit lines, refusal.reasons[0])
+  if first_reason(lines) is some(reason) {
+    if reason.starts_with("conflict: these can't all hold") { return }
+    follow_advice(edit lines, reason)
   }
 
   cam = Cam(design.read(lines.join("\n")))
@@ -134,11 +140,7 @@ fn lone_move(start: Small, end: Small, values: [(Quarter, Statable)], chosen: In
 }
 
 fn has_conflict(lines: [Text]) -> Bool {
-  _ = solver.solve(design.read(lines.join("\n"))) catch refusal {
-    return refusal.reasons[0].starts_with("conflict:")
-  }
-
-  false
+  first_reason(lines) is some(reason) and reason.starts_with("conflict:")
 }
 
 test "a degree that's left to the program is the lowest that takes any values on the move" (
@@ -156,9 +158,7 @@ test "a degree that's left to the program is the lowest that takes any values on
   expect not choices.any(choice => has_conflict(choice))
 
   var lines = copy choices.first() else return
-  _ = solver.solve(design.read(lines.join("\n"))) catch refusal {
-    follow_advice(edit lines, refusal.reasons[0])
-  }
+  if first_reason(lines) is some(reason) { follow_advice(edit lines, reason) }
 
   degree = solver.solve(design.read(lines.join("\n")))[0].numerator.degree()
   lower: List<Text> = ["move 0 120 degree {degree - 1}"]

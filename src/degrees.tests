@@ -1,6 +1,10 @@
+import ./helpers { reasons_from, with_travel }
+
 const wrapping = "joints C1\nmove 30 300\nhold 300 30\n"
 
-fn chosen(text: Str) -> List<Degree> { choose(design.read("travel 0 1\n{text}")) }
+fn chosen(text: Str) -> List<Degree> { choose(design.read(with_travel(text))) }
+
+fn problems(text: Str) -> List<Text> { reasons_from(() => chosen(text)) }
 
 test "a move's degree follows from its joints and conditions" {
   expect chosen(wrapping) == [3, 0]
@@ -25,11 +29,6 @@ test "it's higher only where one coefficient for each value can't meet them all"
 
 test "a stated degree is never raised" {
   expect chosen("joints C1\nmove 0 360 degree 4\nat 180 speed 1") == [4]
-}
-
-fn problems(text: Str) -> List<Text> {
-  _ = chosen(text) catch e { return e.reasons }
-  []
 }
 
 test "a degree may be 100, and no more, whatever it comes from" {

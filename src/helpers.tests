@@ -1,5 +1,6 @@
 // What the tests of several modules share.
 import server/scenarios { CommandResult, run_command }
+import ./design { Refusal }
 import ./main
 
 // Eleven lines. Its pieces are on lines 4 to 7, `joints C2` is on line 8, and its two positions are
@@ -9,6 +10,11 @@ pub const pusher: Str = embed "../examples/pusher.cam"
 // The pusher with more lines, which start on line 12.
 pub fn pusher_with(lines: Str, joints: Str = "C2") -> Text {
   "{pusher.replace("C2", joints)}{lines}\n"
+}
+
+// The same, with its return as a mirror of its rise.
+pub fn mirrored_pusher_with(lines: Str, joints: Str = "C2") -> Text {
+  pusher_with(lines, joints).replace("move 180 300", "move 180 300 mirror 0")
 }
 
 // A 3-4-5 rise, and a return that's twice as fast.
@@ -23,6 +29,17 @@ pub const quick_return = """
   at 120 position 40
 
   """
+
+// For a test that isn't about the travel. If the design has none, a wide one becomes its line 1.
+pub fn with_travel(text: Str) -> Text {
+  if text.contains("travel") { text } else { "travel -100 100\n{text}" }
+}
+
+// It's empty if the attempt isn't refused.
+pub fn reasons_from<T>(attempt: fn() -> T fails Refusal) -> List<Text> {
+  _ = attempt() catch refusal { return refusal.reasons }
+  []
+}
 
 // Runs the real main on a simulated machine that has these files. A test that calls this has to
 // say `with scenarios`.

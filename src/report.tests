@@ -1,6 +1,7 @@
 import ./design
+import ./helpers { quick_return, with_travel }
 
-fn cam(text: Str) -> Cam { Cam(design.read("travel -100 100\n{text}")) }
+fn cam(text: Str) -> Cam { Cam(design.read(with_travel(text))) }
 
 fn turns(text: Str) -> List<Text> {
   turning_points(cam(text), 3).lines()[1..].map(line => "{line.trim()}")
@@ -48,16 +49,6 @@ expect turns("{corners}hold 0 360") == ["none, since the pusher never moves"]
 fn bounds(text: Str, places: Size) -> List<Text> {
   peak_bounds(cam(text), places).lines()[1..].map(line => "{line.trim()}")
 }
-
-const quick_return = """
-  joints C2
-  move 0 120
-  hold 120 240
-  move 240 300
-  hold 300 360
-  at 0 position 0
-  at 120 position 40
-  """
 
 test "the peaks of a 3-4-5 return are 15/8 h/L and 10/sqrt(3) h/L^2" {
   // Its two peaks of acceleration tie, and the upward one is the one that's shown.

@@ -1,23 +1,10 @@
 import ./cam { Cam }
 import ./fraction { ratio }
+import ./helpers { pusher_with, reasons_from }
 import ./report
 import ./statement { Quantity }
 
-const pusher = """
-  travel 0 40
-  move 0 120
-  hold 120 180
-  move 180 300
-  hold 300 360
-  at 0 position 0
-  at 120 position 40
-
-  """
-
-fn reasons(text: Str) -> List<Text> {
-  _ = Cam(design.read(text)) catch refusal { return refusal.reasons }
-  []
-}
+fn reasons(text: Str) -> List<Text> { reasons_from(() => Cam(design.read(text))) }
 
 // The rpm after "up to", from the report or the refusal.
 fn offered(text: Str) -> Text? {
@@ -33,7 +20,7 @@ fn rpm_in(text: Str) -> Text? {
   (try text.cut_text("it passes at up to ").1).trim_suffix(" rpm")
 }
 
-fn smooth(lines: Str) -> Text? { offered("{pusher}joints C2\nrpm {each(1, 1000)}\n{lines}") }
+fn smooth(lines: Str) -> Text? { offered(pusher_with("rpm {each(1, 1000)}\n{lines}")) }
 
 test "the tightest limit decides, whatever the design's own rpm is" {
   expect smooth("limit speed -400 400\nlimit acceleration -5000 6000") == "93.060"
@@ -74,7 +61,7 @@ test "no rpm is offered for what a slower shaft wouldn't mend" {
     "limit acceleration -9000 0",
     "joint 0 C1\nlimit jerk -1 1",
   )
-  expect offered("{pusher}joints C2\nrpm 90\nlimit speed -300 300\n{fault}") is none
+  expect offered(pusher_with("rpm 90\nlimit speed -300 300\n{fault}")) is none
 }
 
 fn passes(text: Str, rpm: Fraction) -> Bool { reasons("{text}rpm {rpm}").is_empty() }
@@ -88,7 +75,7 @@ test "the design passes at the rpm that's offered and at slower ones, and not at
   smoothness: Smoothness,
   drawn: Few,
 ) {
-  var text = "{pusher}joints C{smoothness}\n"
+  var text = pusher_with("", joints: "C{smoothness}")
   for limit in drawn {
     angles = if limit.from == limit.to { "" } else { "from {30 * limit.from} to {30 * limit.to}" }
     text.add("limit {limit.quantity} -{limit.below} {limit.above} {angles}\n")

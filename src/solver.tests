@@ -1,24 +1,18 @@
+import ./helpers { mirrored_pusher_with, pusher, pusher_with, reasons_from, with_travel }
+
 // Each piece's coefficients, with the constant first.
 fn solved(text: Str) -> List<Text> {
-  lifts = solve(design.read("travel 0 40\n{text}"))
+  lifts = solve(design.read(with_travel(text)))
   lifts.map(lift => lift.coefficients().map(number => number.as_ratio()).join(" "))
 }
 
-const pusher = """
-  move 0 120
-  hold 120 180
-  move 180 300
-  hold 300 360
-  at 0 position 0
-  at 120 position 40
-
-  """
+fn refusal(text: Str) -> Text { reasons_from(() => solved(text)).join("\n") }
 
 test "between holds, the moves are the textbook's 2-3, 3-4-5 and 4-5-6-7 polynomials" {
-  expect solved("{pusher}joints C0") == ["0 40", "40", "40 -40", "0"]
-  expect solved("{pusher}joints C1") == ["0 0 120 -80", "40", "40 0 -120 80", "0"]
-  expect solved("{pusher}joints C2") == ["0 0 0 400 -600 240", "40", "40 0 0 -400 600 -240", "0"]
-  expect solved("{pusher}joints C3")[0] == "0 0 0 0 1400 -3360 2800 -800"
+  expect solved(pusher_with("", joints: "C0")) == ["0 40", "40", "40 -40", "0"]
+  expect solved(pusher_with("", joints: "C1")) == ["0 0 120 -80", "40", "40 0 -120 80", "0"]
+  expect solved(pusher) == ["0 0 0 400 -600 240", "40", "40 0 0 -400 600 -240", "0"]
+  expect solved(pusher_with("", joints: "C3"))[0] == "0 0 0 0 1400 -3360 2800 -800"
 }
 
 test "a rise and fall in one move is the textbook's 3-4-5-6 polynomial" {
@@ -44,66 +38,61 @@ test "speeds and accelerations are per degree, and may differ across a joint" {
 }
 
 test "a condition that the others imply is accepted" {
-  expect solved("{pusher}joints C2\nat 60 position 20\nat 150 position 40 speed 0")[0]
+  expect solved(pusher_with("at 60 position 20\nat 150 position 40 speed 0"))[0]
     == "0 0 0 400 -600 240 0"
 }
 
-fn refusal(text: Str) -> Text {
-  _ = solved(text) catch e { return e.reasons.join("\n") }
-  "solved"
-}
-
 test "a speed that a move has anyway still raises its degree, unless that's stated" {
-  text = "{pusher}joints C2\nat 60 speed 5/8"
+  text = pusher_with("at 60 speed 5/8")
   expect refusal(text).starts_with("missing: 1 condition")
   expect solved(text.replace("move 0 120", "move 0 120 degree 5"))[0] == "0 0 0 400 -600 240"
 }
 
 test "a hold can't be given a speed, or two positions" {
-  expect refusal("{pusher}joints C2\nat 150 speed 1") == """
+  expect refusal(pusher_with("at 150 speed 1")) == """
     conflict: these can't all hold
-      line 3: the hold from 120 to 180 stays still
-      line 9: speed is 1 at 150
+      line 5: the hold from 120 to 180 stays still
+      line 12: speed is 1 at 150
     """
-  expect refusal("{pusher}joints C2\nat 150 position 40.000000000000000000001") == """
+  expect refusal(pusher_with("at 150 position 40.000000000000000000001")) == """
     conflict: these can't all hold
-      line 3: the hold from 120 to 180 stays still
-      line 7: position is 40 at 120
-      line 9: position is 40.000000000000000000001 at 150
+      line 5: the hold from 120 to 180 stays still
+      line 11: position is 40 at 120
+      line 12: position is 40.000000000000000000001 at 150
     """
 }
 
 test "a conflict across the wrap names that joint, once" {
-  expect refusal("{pusher}joints C2\nat 330 position 1") == """
+  expect refusal(pusher_with("at 330 position 1")) == """
     conflict: these can't all hold
-      line 2: the move from 0 to 120 has degree 5
-      line 5: the hold from 300 to 360 stays still
-      line 6: position is 0 at 0
+      line 4: the move from 0 to 120 has degree 5
+      line 7: the hold from 300 to 360 stays still
       line 8: position is continuous at 0
-      line 9: position is 1 at 330
+      line 10: position is 0 at 0
+      line 12: position is 1 at 330
     """
 }
 
 test "a degree that's too low is named" {
-  expect refusal("{pusher.replace("move 0 120", "move 0 120 degree 2")}joints C1") == """
+  expect refusal(pusher_with("", joints: "C1").replace("move 0 120", "move 0 120 degree 2")) == """
     conflict: these can't all hold
-      line 2: the move from 0 to 120 has degree 2
-      line 3: the hold from 120 to 180 stays still
-      line 5: the hold from 300 to 360 stays still
-      line 6: position is 0 at 0
-      line 7: position is 40 at 120
+      line 4: the move from 0 to 120 has degree 2
+      line 5: the hold from 120 to 180 stays still
+      line 7: the hold from 300 to 360 stays still
       line 8: position is continuous at 120
       line 8: speed is continuous at 120
       line 8: speed is continuous at 0
+      line 10: position is 0 at 0
+      line 11: position is 40 at 120
     """
 }
 
 test "separate conflicts are all named" {
-  expect refusal("{pusher}joints C2\nat 150 speed 1\nat 330 acceleration 1").count("conflict:") == 2
+  expect refusal(pusher_with("at 150 speed 1\nat 330 acceleration 1")).count("conflict:") == 2
 }
 
 test "a hold with no height is named" {
-  expect refusal("{pusher.replace("at 120 position 40", "")}joints C2") == """
+  expect refusal(pusher.replace("at 120 position 40", "")) == """
     missing: 1 condition, such as
       at 180 position VALUE  # for the move from 180 to 300
     """
@@ -120,13 +109,13 @@ test "two moves that meet need the values that they share" {
 
 test "a conflict doesn't hide what's missing, even when the counts match" {
   // The seventh coefficient adds a symmetric bump, which has no speed in the middle.
-  text = refusal("{pusher.replace("move 0 120", "move 0 120 degree 6")}joints C2\nat 60 speed 1")
+  text = refusal(pusher_with("at 60 speed 1").replace("move 0 120", "move 0 120 degree 6"))
   expect text.starts_with("conflict:") and text.contains("the move from 0 to 120 has degree 6")
   expect text.ends_with("at 60 position VALUE  # for the move from 0 to 120")
 }
 
 test "the highest degree is answered at once" {
-  text = refusal("{pusher.replace("move 0 120", "move 0 120 degree 100")}joints C2")
+  text = refusal(pusher.replace("move 0 120", "move 0 120 degree 100"))
   expect text.starts_with("missing: 95 conditions") and text.ends_with("\n  and 80 more")
 }
 
@@ -160,7 +149,7 @@ test "whichever positions a move has, what it lacks is named, 15 at a time, unti
     for index, line in advice { text.add("{line.replace("VALUE", "{index}")}\n") }
   }
 
-  expect refusal(text) == "solved"
+  expect refusal(text) == ""
 }
 
 test "one mistake in a spline doesn't bury the designer in conflicts" {
@@ -182,14 +171,14 @@ test "the first five conflicts are named whole, the rest are counted, and what's
   is_open: Bool,
 ) {
   // Each speed on the hold is a conflict by itself.
-  var text = "{pusher}joints C2\n", expected = List<Text>()
+  var text = "{pusher}", expected = List<Text>()
   if is_open { text = text.replace("at 120 position 40", "") }
   for index, angle in mistakes.keys() {
     text.add("at {angle} speed 1\n")
     expected.push("""
       conflict: these can't all hold
-        line 3: the hold from 120 to 180 stays still
-        line {9 + index}: speed is 1 at {angle}
+        line 5: the hold from 120 to 180 stays still
+        line {12 + index}: speed is 1 at {angle}
       """)
   }
 
@@ -201,7 +190,7 @@ test "the first five conflicts are named whole, the rest are counted, and what's
     expected.push("  at 180 position VALUE  # for the move from 180 to 300")
   }
 
-  expect refusal(text) == if expected.is_empty() { "solved" } else { expected.join("\n") }
+  expect refusal(text) == expected.join("\n")
 }
 
 test "a value that's stated on a mirror holds, at the mirror's own length" {
@@ -219,30 +208,26 @@ test "a move that meets its own mirror smoothly has to stop there" {
   ) == ["0 2 -1", "1 0 -1"]
 }
 
-fn with_mirror(lines: Str) -> Text {
-  pusher.replace("move 180 300", "move 180 300 mirror 0") + lines
-}
-
 test "a conflict on a mirror names the mirror and its move" {
-  expect refusal(with_mirror("joints C2\nat 30 position 5\nat 270 position 6")) == """
+  expect refusal(mirrored_pusher_with("at 30 position 5\nat 270 position 6")) == """
     conflict: these can't all hold
-      line 2: the move from 0 to 120 has degree 6
-      line 4: the move from 180 to 300 mirrors the move from 0 to 120
-      line 9: position is 5 at 30
-      line 10: position is 6 at 270
+      line 4: the move from 0 to 120 has degree 6
+      line 6: the move from 180 to 300 mirrors the move from 0 to 120
+      line 12: position is 5 at 30
+      line 13: position is 6 at 270
     """
 }
 
 test "the move is named even where all of the conflict is on its mirror" {
-  text = with_mirror("joints C0\nat 200 speed -1/3\nat 220 speed -1")
+  text = mirrored_pusher_with("at 200 speed -1/3\nat 220 speed -1", joints: "C0")
   expect refusal(
     text.replace("move 0 120", "move 0 120 degree 1").replace("at 120 position 40", "")
   ) == """
     conflict: these can't all hold
-      line 2: the move from 0 to 120 has degree 1
-      line 4: the move from 180 to 300 mirrors the move from 0 to 120
-      line 9: speed is -1/3 at 200
-      line 10: speed is -1 at 220
+      line 4: the move from 0 to 120 has degree 1
+      line 6: the move from 180 to 300 mirrors the move from 0 to 120
+      line 12: speed is -1/3 at 200
+      line 13: speed is -1 at 220
     """
 }
 
@@ -260,7 +245,7 @@ test "a mirror that can't meet the next piece is refused" {
 
 test "a height that a mirrored move lacks is named for it, and not for its mirror or a hold" {
   angle = each(0, 120)
-  text = with_mirror("joints C2").replace("at {angle} position", "# at {angle} position")
+  text = mirrored_pusher_with("").replace("at {angle} position", "# at {angle} position")
   expect refusal(text) == """
     missing: 1 condition, such as
       at {angle} position VALUE  # for the move from 0 to 120
@@ -279,7 +264,7 @@ test "what a move lacks is counted once, even if its mirrors come first, and bef
 }
 
 test "a mirror's own position or smoother joint shapes its move too, and doesn't conflict" {
-  expect solved(with_mirror("joints C2\nat 270 position 5"))
-    == solved(with_mirror("joints C2\nat 30 position 5"))
-  expect solved(with_mirror("joints C1\njoint 180 C2\njoint 300 C2")) == solved("{pusher}joints C2")
+  expect solved(mirrored_pusher_with("at 270 position 5"))
+    == solved(mirrored_pusher_with("at 30 position 5"))
+  expect solved(mirrored_pusher_with("joint 180 C2\njoint 300 C2", joints: "C1")) == solved(pusher)
 }
