@@ -63,3 +63,8 @@ pub fn whole_report(name: Str) -> CommandResult {
   (_, report) = reports.first_where(file => file.0 == "{name}.out") else panic("no such report")
   CommandResult { stdout: report.utf8_lossy() }
 }
+
+const pusher_out: Str = embed "../examples/pusher.out"
+
+// The same for the pusher, with no options.
+pub fn pusher_report() -> CommandResult { CommandResult { stdout: pusher_out } }
