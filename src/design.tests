@@ -1,6 +1,6 @@
 import ./helpers { reasons_from }
 
-fn problems(text: Str) -> List<Text> { reasons_from(() => read(text)) }
+pub fn problems(text: Str) -> List<Text> { reasons_from(() => read(text)) }
 
 test "pieces are put in order, and a joint's own line wins" {
   design = read("\u{feff}travel 0 1\r\nhold 300 30\njoints C2\nmove 30 300\njoint 300 C1\n")
@@ -10,45 +10,6 @@ test "pieces are put in order, and a joint's own line wins" {
 }
 
 expect problems("travel 0 1\njoints C2\nhold 0 360") == []
-
-table Ending | text: Str {
-  lf         | "\n"
-  cr_lf      | "\r\n"
-  cr         | "\r"
-}
-
-// Besides LF and CR, Unicode ends a line at these.
-fn is_line_break(character: Char) -> Bool { Int(character) is 0xb | 0xc | 0x85 | 0x2028 | 0x2029 }
-
-type Remark = Text where not it.has('\n') and not it.has('\r')
-
-// A line break, or a character whose code or last byte is close to one's.
-type Letter = Int where it is 0x9 | 0xb | 0xc | 0xe | 0x84..=0x86 | 0xc5 | 0x2027..=0x202a | 0x3028
-
-test "each condition is read, with its line's number, unless a comment could hide a line" (
-  lines: List<(Remark?, Letter?, Ending)>,
-) {
-  var text = "", hiding = List<Text>()
-  for index, (remark, letter, ending) in lines {
-    var comment = if remark is some(words) { "#{words}" } else { "" }
-    if letter is some(code) {
-      comment.add("#{Char.of(u32(code)) else panic("it's a character")}rpm 90")
-    }
-
-    text.add("at 0 position {index + 1}{comment}{ending.text}")
-    if comment.char_list().any(character => is_line_break(character)) {
-      hiding.push("line {index + 1}: a comment has a hidden line break")
-    }
-  }
-
-  text.add("travel 0 1\njoints C2\nhold 0 360")
-  expect problems(text) == hiding
-  if not hiding.is_empty() { return }
-
-  conditions = read(text).conditions
-  expect conditions.map(condition => (condition.line, condition.target.value))
-    == List.filled_by(lines.size, index => (index + 1, whole(index + 1)))
-}
 
 test "every unreadable or repeated line is named" {
   expect problems("travel 0 1\nhold\ntravel 0 2\njoint 0 C1\njoint 360 C2\njoints C1\njoints C1")

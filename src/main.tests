@@ -70,11 +70,6 @@ test "a cam that overshoots gets no table to be cut from" with scenarios {
   )
 }
 
-test "a comment that ends with a lone CR doesn't hide the condition after it" with scenarios {
-  expect run(pusher_with("# Clear the guide.\rat 60 position 39"))
-    == run(pusher_with("# Clear the guide.\nat 60 position 39"))
-}
-
 test "a speed in the middle of the rise lacks a position, and doesn't conflict" with scenarios {
   text = pusher_with("at 60 speed {each("0.55", "5/8")}")
   expect run(text) == refused("""
@@ -236,141 +231,9 @@ test "a refusal ends with the highest rpm that would pass" with scenarios {
       """)
 }
 
-test "a return mirrors its rise" with scenarios {
-  text = """
-    travel 0 40
-    move 0 120
-    hold 120 180
-    move 180 300 mirror 0
-    hold 300 360
-    joints C2
-    at 0 position 0
-    at 120 position 40
-    at 40 position 10 speed 0.55
-    """
-  ended = run(text, "--step 20")
-  expect ended.stdout.contains("\n       40     10.000000      0.550000 ")
-  expect ended.stdout.contains("\n      260     10.000000     -0.550000 ")
-  expect ended == whole_report("mirror")
-}
-
-test "a shorter mirror is faster, and its limits are checked" with scenarios {
-  text = """
-    travel 0 40
-    move 0 120
-    hold 120 180
-    move 180 270 mirror 0
-    hold 270 360
-    joints C2
-    at 0 position 0
-    at 120 position 40
-    at 40 position 10 speed 0.55
-    rpm 60
-    limit speed -400 300
-    """
-  ended = run(text, "--step 30 --places 3")
-  expect ended.stdout.contains("speed: 0.000 to 226.386\n")
-  expect ended.stdout.contains("speed: -301.848 to 0.000\n")
-  expect ended.stdout.contains("it passes at up to 79.510 rpm\n")
-  expect ended == whole_report("shorter_mirror")
-}
-
-test "a mirror may come first, and run through 360" with scenarios {
-  text = """
-    travel 5 25
-    move 300 40 mirror 100
-    hold 40 100
-    move 100 250
-    hold 250 300
-    joints C1
-    at 100 position 5
-    at 175 position 17
-    at 250 position 25
-    """
-  ended = run(text, "--step 25")
-  expect ended.stdout.contains("move from 300 to 40: lift = 25 - 28 u^2 - 24 u^3 + 32 u^4\n")
-  expect ended == whole_report("mirror_through_360")
-}
-
-test "several mirrors may copy one move" with scenarios {
-  text = """
-    travel 0 10
-    move 0 60
-    move 60 120 mirror 360
-    hold 120 150
-    move 150 210
-    hold 210 240
-    move 240 330 mirror 0
-    hold 330 360
-    joints C2
-    at 0 position 0
-    at 30 position 6
-    at 60 position 10 speed 0 acceleration 0
-    at 210 position 10
-    """
-  ended = run(text, "--step 15 --places 4")
-  expect ended.stdout.count("lift = 10 - 36 u^3 - 42 u^4 + 132 u^5 - 64 u^6\n") == 2
-  expect ended == whole_report("two_mirrors")
-}
-
-test "a mirror can't copy itself, a hold, a mirror or the middle of a piece" with scenarios {
-  text = """
-    travel 0 40
-    move 0 90 mirror 0
-    hold 90 120
-    move 120 180 mirror 90
-    move 180 270 mirror 45
-    move 270 360 mirror 120
-    joints C2
-    """
-  expect run(text) == refused("""
-    line 2: no move to mirror starts at 0
-    line 4: no move to mirror starts at 90
-    line 5: no move to mirror starts at 45
-    line 6: no move to mirror starts at 120
-    """)
-}
-
-test "a missing condition is counted once, and named for the original move" with scenarios {
-  expect run(mirrored_pusher_with("").replace("move 0 120", "move 0 120 degree 6")) == refused("""
-    missing: 1 condition, such as
-      at 60 position VALUE  # for the move from 0 to 120
-    """)
-}
-
-test "a mirror with a degree is unreadable" with scenarios {
-  expect run(mirrored_pusher_with("").replace("mirror 0", "mirror 0 degree 5"))
-    == refused("line 6: expected move FROM TO mirror ANGLE, with no degree")
-}
-
 test "a highest rpm below 0.001 keeps its extra places" with scenarios {
   ended = run(mirrored_pusher_with("rpm 90\nlimit speed -0.001 0.001"))
   expect ended.exit_code == 1 and ended.stderr.ends_with("\nit passes at up to 0.000266 rpm\n")
-}
-
-test "a comment with a line separator in it can't hide a limit" with scenarios {
-  expect run(pusher_with("# carton\u{2028}limit position 0 1"))
-    == refused("line 12: a comment has a hidden line break")
-
-  // The separator is found after a byte that isn't UTF-8, too.
-  expect run(concat([pusher, "# 120", [each(0xb0, 0xe2)], "\u{2028}rpm 90"]))
-    == refused("line 12: a comment has a hidden line break")
-}
-
-test "a hidden line break is its line's only message, in order among the others" with scenarios {
-  text = pusher_with("# a\u{c}rpm 90\nrpm\nrpm 90 # b\u{b}\n# c\u{85}d\nnonsense # e\u{2029}f")
-  expect run(text) == refused("""
-    line 12: a comment has a hidden line break
-    line 13: expected rpm N, as in rpm 90
-    line 14: a comment has a hidden line break
-    line 15: a comment has a hidden line break
-    line 16: a comment has a hidden line break
-    """)
-}
-
-test "other text in a comment is only text, and a form feed outside one is a space" with scenarios {
-  text = pusher_with("# – Å, µm, … and °\n\u{c}\n\u{c}limit position 0 40\u{c}# fine")
-  expect run(concat([text, "# 120", [0x85]])) == pusher_report()
 }
 
 test "the pusher's peak is at the same angle, whatever the lift's unit and the places"

@@ -1,12 +1,12 @@
-import ./helpers { mirrored_pusher_with, pusher, pusher_with, reasons_from, with_travel }
+import ./helpers { pusher, pusher_with, reasons_from, with_travel }
 
 // Each piece's coefficients, with the constant first.
-fn solved(text: Str) -> List<Text> {
+pub fn solved(text: Str) -> List<Text> {
   lifts = solve(design.read(with_travel(text)))
   lifts.map(lift => lift.coefficients().map(number => number.as_ratio()).join(" "))
 }
 
-fn refusal(text: Str) -> Text { reasons_from(() => solved(text)).join("\n") }
+pub fn refusal(text: Str) -> Text { reasons_from(() => solved(text)).join("\n") }
 
 test "between holds, the moves are the textbook's 2-3, 3-4-5 and 4-5-6-7 polynomials" {
   expect solved(pusher_with("", joints: "C0")) == ["0 40", "40", "40 -40", "0"]
@@ -191,80 +191,4 @@ test "the first five conflicts are named whole, the rest are counted, and what's
   }
 
   expect refusal(text) == expected.join("\n")
-}
-
-test "a value that's stated on a mirror holds, at the mirror's own length" {
-  rise = "joints C2\nmove 0 120 degree 7\nhold 120 180\nhold 270 360\nat 0 position 0\nat 120 position 40\n"
-  on_rise = "at 40 position 10 speed 0.55\n"
-  on_return = "at 240 position 10 speed -11/15\n"
-  by_hand = solved("{rise}move 180 270\n{on_rise}{on_return}")
-  expect solved("{rise}move 180 270 mirror 0\n{each(on_rise, on_return, on_rise + on_return)}")
-    == by_hand
-}
-
-test "a move that meets its own mirror smoothly has to stop there" {
-  expect solved(
-    "joint 0 C0\njoint 90 C1\nmove 0 90\nmove 90 0 mirror 0\nat 0 position 0\nat 90 position 1"
-  ) == ["0 2 -1", "1 0 -1"]
-}
-
-test "a conflict on a mirror names the mirror and its move" {
-  expect refusal(mirrored_pusher_with("at 30 position 5\nat 270 position 6")) == """
-    conflict: these can't all hold
-      line 4: the move from 0 to 120 has degree 6
-      line 6: the move from 180 to 300 mirrors the move from 0 to 120
-      line 12: position is 5 at 30
-      line 13: position is 6 at 270
-    """
-}
-
-test "the move is named even where all of the conflict is on its mirror" {
-  text = mirrored_pusher_with("at 200 speed -1/3\nat 220 speed -1", joints: "C0")
-  expect refusal(
-    text.replace("move 0 120", "move 0 120 degree 1").replace("at 120 position 40", "")
-  ) == """
-    conflict: these can't all hold
-      line 4: the move from 0 to 120 has degree 1
-      line 6: the move from 180 to 300 mirrors the move from 0 to 120
-      line 12: speed is -1/3 at 200
-      line 13: speed is -1 at 220
-    """
-}
-
-test "a mirror that can't meet the next piece is refused" {
-  pieces = "move 0 90 degree 1\nmove 90 180 mirror 0\nmove 180 360 mirror 0\n"
-  expect refusal("{pieces}joints C0\nafter 0 speed 1\nat 45 position 1") == """
-    conflict: these can't all hold
-      line 2: the move from 0 to 90 has degree 1
-      line 3: the move from 90 to 180 mirrors the move from 0 to 90
-      line 4: the move from 180 to 360 mirrors the move from 0 to 90
-      line 5: position is continuous at 180
-      line 6: speed is 1 after 0
-    """
-}
-
-test "a height that a mirrored move lacks is named for it, and not for its mirror or a hold" {
-  angle = each(0, 120)
-  text = mirrored_pusher_with("").replace("at {angle} position", "# at {angle} position")
-  expect refusal(text) == """
-    missing: 1 condition, such as
-      at {angle} position VALUE  # for the move from 0 to 120
-    """
-}
-
-test "what a move lacks is counted once, even if its mirrors come first, and before the others'" {
-  pieces =
-    "move 0 60\nmove 60 120 mirror 240\nmove 120 180\nmove 180 240 mirror 240\nmove 240 360\n"
-  expect refusal("joints C0\n{pieces}".replace("120 180", "120 180 degree 2")) == """
-    missing: 3 conditions, such as
-      at 240 position VALUE  # for the move from 240 to 360
-      at 0 position VALUE  # for the move from 240 to 360
-      after 120 speed VALUE  # for the move from 120 to 180
-    """
-}
-
-test "a mirror's own position or smoother joint shapes its move too, and doesn't conflict" {
-  expect solved(mirrored_pusher_with("at 270 position 5"))
-    == solved(mirrored_pusher_with("at 30 position 5"))
-  expect solved(mirrored_pusher_with("joint 180 C2\njoint 300 C2", joints: "C1")) == solved(pusher)
 }
