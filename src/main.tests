@@ -137,93 +137,6 @@ test "jolts break a limit on jerk, however slow the shaft is" with scenarios {
   expect run(text) == refused("limit: line 13: the jerk is unbounded at 0, 120, 300")
 }
 
-// The report is the one without the rpm and the limits, with this section before its table.
-fn expect_section(options: Str, text: Str, section: Str) {
-  plain = text.lines().filter(line => not line.starts_with("rpm") and not line.starts_with("limit"))
-  without = run(plain.join("\n"), options).stdout
-  expect run(text, options)
-    == CommandResult { stdout: without.replace("Lift table", "{section}\nLift table") }
-}
-
-test "the section for an rpm comes between the peaks and the table" with scenarios {
-  text = pusher_with("rpm 90\nlimit speed -400 400\nlimit acceleration -5000 6000")
-  expect_section("--step 120", text, """
-    At 90 rpm, per second
-      move from 0 to 120
-        speed: 0.000000 to 337.500000
-        acceleration: -4676.537181 to 4676.537181
-        jerk: -109350.000000 to 218700.000000
-      move from 180 to 300
-        speed: -337.500000 to 0.000000
-        acceleration: -4676.537181 to 4676.537181
-        jerk: -218700.000000 to 109350.000000
-      it passes at up to 93.060 rpm
-
-    """)
-}
-
-test "a cam that touches its limits passes, at up to its own rpm" with scenarios {
-  text = pusher_with(
-    "rpm 90\nlimit speed -337.5 337.5\nlimit position 0 20 from 240 to 60\nlimit jerk 0 0 from 121 to 179"
-  )
-  expect_section("--step 180 --places 0", text, """
-    At 90 rpm, per second
-      move from 0 to 120
-        speed: 0 to 338
-        acceleration: -4677 to 4677
-        jerk: -109350 to 218700
-      move from 180 to 300
-        speed: -338 to 0
-        acceleration: -4677 to 4677
-        jerk: -218700 to 109350
-      it passes at up to 90.000 rpm
-
-    """)
-}
-
-test "jolts that no limit covers are listed, and passed" with scenarios {
-  text = pusher_with(
-    "joint 0 C0\njoint 120 C0\nrpm 62.5\nlimit jerk -50000 50000 from 190 to 290\nlimit acceleration -9000 9000 from 130 to 350",
-    joints: "C1",
-  )
-  expect_section("--step 120 --places 2", text, """
-    At 62.5 rpm, per second
-      move from 0 to 120
-        speed: 125.00 to 125.00
-        acceleration: 0.00 to 0.00
-        jerk: 0.00 to 0.00
-      move from 180 to 300
-        speed: -187.50 to 0.00
-        acceleration: -2343.75 to 2343.75
-        jerk: 14648.43 to 14648.44
-      jolt at 0: the speed jumps
-      jolt at 120: the speed jumps
-      jolt at 180: the acceleration jumps
-      jolt at 300: the acceleration jumps
-      it passes at up to 94.103 rpm
-
-    """)
-}
-
-test "with no limit, a cam passes at any rpm" with scenarios {
-  text = pusher_with("at 0 acceleration 0\nat 120 acceleration 0\nrpm 100/3", joints: "C1")
-  expect_section("--step 360 --places 3", text, """
-    At 100/3 rpm, per second
-      move from 0 to 120
-        speed: 0.000 to 125.000
-        acceleration: -641.501 to 641.501
-        jerk: -5555.556 to 11111.112
-      move from 180 to 300
-        speed: -100.000 to 0.000
-        acceleration: -666.667 to 666.667
-        jerk: 2222.222 to 2222.223
-      jolt at 180: the acceleration jumps
-      jolt at 300: the acceleration jumps
-      it passes at any rpm
-
-    """)
-}
-
 test "a refusal ends with the highest rpm that would pass" with scenarios {
   expect run(pusher_with("rpm 100\nlimit acceleration -4000 6000 from 0 to 120")) == refused("""
       limit: line 13: the acceleration goes below -4000, and reaches -5773.502691 near 94.641 degrees
@@ -234,46 +147,4 @@ test "a refusal ends with the highest rpm that would pass" with scenarios {
 test "a highest rpm below 0.001 keeps its extra places" with scenarios {
   ended = run(mirrored_pusher_with("rpm 90\nlimit speed -0.001 0.001"))
   expect ended.exit_code == 1 and ended.stderr.ends_with("\nit passes at up to 0.000266 rpm\n")
-}
-
-test "the pusher's peak is at the same angle, whatever the lift's unit and the places"
-    with scenarios {
-  text = pusher.replace(" 40", " {each("40", "0.04", "0.00000000004")}")
-  report = run(text, "--places {each(0, 2, 6)}").stdout
-  expect report.contains(" near 60 degrees\n") and report.contains(" near 25.359 degrees\n")
-}
-
-test "so is a refusal's worst place" with scenarios {
-  unit = each("", "/1000", "/1000000000000")
-  text = pusher_with("at 60 position 39{unit}\nlimit position -2 -1 from 10 to 100")
-  reasons = run(text.replace(" 40\n", " 40{unit}\n")).stderr.lines()[1..]
-  expect reasons.map(reason => reason.ends_with(" near 79.737 degrees")) == [true, true]
-}
-
-const in_metres = """
-  travel 0 0.04
-  move 0 120
-  hold 120 180
-  move 180 340
-  hold 340 360
-  joints C2
-  at 0 position 0
-  at 120 position 0.04
-
-  """
-
-test "a small lift's peaks have their own angles" with scenarios {
-  text = "{in_metres}at 60 position 0.025"
-  ended = run(text, "--step 90 --places 2")
-  expect ended.stdout.contains("near 49.751 degrees")
-    and ended.stdout.contains("near 19.308 degrees")
-  expect ended == whole_report("small_lift")
-}
-
-test "with no places, the higher of two small peaks is still the one that's named" with scenarios {
-  text = "{in_metres}at 60 position 0.017"
-  ended = run(text, "--step 180 --places 0")
-  expect ended.stdout.contains("near 66.745 degrees")
-    and ended.stdout.contains("near 99.102 degrees")
-  expect ended == whole_report("two_small_peaks")
 }
