@@ -1,10 +1,13 @@
-import ./helpers { reasons_from, with_travel }
+import server/scenarios
+import ./helpers { pusher, pusher_with, reasons_from, refused, run, with_travel }
 
 const wrapping = "joints C1\nmove 30 300\nhold 300 30\n"
 
 fn chosen(text: Str) -> List<Degree> { choose(design.read(with_travel(text))) }
 
 fn problems(text: Str) -> List<Text> { reasons_from(() => chosen(text)) }
+
+const mirrored = "joints C1\nmove 0 90 mirror 180\nhold 90 180\nmove 180 300\nhold 300 360\n"
 
 test "a move's degree follows from its joints and conditions" {
   expect chosen(wrapping) == [3, 0]
@@ -25,6 +28,24 @@ test "it's higher only where one coefficient for each value can't meet them all"
 
   // A move that's joined to itself counts each of its ends.
   expect chosen("joints C2\nmove 0 360\nat 180 speed 1") == [7]
+}
+
+test "a speed in the middle of the rise lacks a position, and doesn't conflict" with scenarios {
+  text = pusher_with("at 60 speed {each("0.55", "5/8")}")
+  expect run(text) == refused("""
+    missing: 1 condition, such as
+      at 60 position VALUE  # for the move from 0 to 120, with "degree 7" added to line 4
+    """)
+
+  advised = "{text.replace("move 0 120", "move 0 120 degree 7")}at 60 position 20"
+  expect run(advised).exit_code == 0
+}
+
+test "a position with an acceleration in the middle of the rise lacks one too" with scenarios {
+  expect run(pusher_with("at 60 position 21 acceleration 0")) == refused("""
+    missing: 1 condition, such as
+      at 30 position VALUE  # for the move from 0 to 120, with "degree 8" added to line 4
+    """)
 }
 
 test "a stated degree is never raised" {
@@ -48,6 +69,19 @@ test "a degree may be 100, and no more, whatever it comes from" {
   expect chosen("move 0 120\nhold 120 360\njoints C48\nat 60 position 1 acceleration 0") == [100, 0]
 }
 
+test "a mistyped degree makes its line unreadable" with scenarios {
+  degree = each(101, 55555, 555555)
+  text = pusher.replace("move 0 120", "move 0 120 degree {degree}")
+  expect run(text) == refused("line 4: expected a degree from 0 to 100, but found \"{degree}\"")
+}
+
+test "each move that a mistyped smoothness would take above degree 100 is named" with scenarios {
+  expect run(pusher_with("", joints: each("C50", "C65535"))) == refused("""
+    line 4: the move from 0 to 120 needs a degree above 100
+    line 6: the move from 180 to 300 needs a degree above 100
+    """)
+}
+
 test "any smoothness is allowed where it sets no degree" {
   expect chosen("joints C65535\nmove 0 120 degree 100\nhold 120 360") == [100, 0]
 }
@@ -58,8 +92,6 @@ test "moves that need too high a degree are named in the pieces' order" {
     "line 3: the move from 300 to 30 needs a degree above 100",
   ]
 }
-
-const mirrored = "joints C1\nmove 0 90 mirror 180\nhold 90 180\nmove 180 300\nhold 300 360\n"
 
 test "a mirror has its move's degree, which is high enough for the values on both" {
   expect chosen(mirrored) == [3, 0, 3, 0]

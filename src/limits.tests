@@ -1,4 +1,5 @@
-import ./helpers { pusher_with }
+import server/scenarios
+import ./helpers { pusher_report, pusher_with, refused, run }
 import ./solver
 
 // The pusher at 90 rpm, where its acceleration peaks at 4676.5371804… The limits start on line 13.
@@ -19,6 +20,12 @@ test "touching a limit is allowed" {
       "limit jerk -218700 218700",
     )
   ) == []
+}
+
+test "a limit on position needs no rpm, and changes nothing in the report" with scenarios {
+  expect run(pusher_with("limit position 0 20 from 240 to 60")) == pusher_report()
+  expect run(pusher_with("limit speed -400 400"))
+    == refused("line 12: a limit on speed needs an rpm")
 }
 
 test "the least excess is caught, even at an irrational angle" {
@@ -67,4 +74,9 @@ test "a jump in speed breaks the limits on acceleration and jerk that cover it" 
   expect broken("limit speed -180 180\nlimit {quantity} 0 0 from 1 to 119", joints: "C0") == []
   expect broken("limit {quantity} -1 1 from 180 to 360", joints: "C0")
     == ["limit: line 13: the {quantity} is unbounded at 0, 180, 300"]
+}
+
+test "jolts break a limit on jerk, however slow the shaft is" with scenarios {
+  text = pusher_with("rpm 1\nlimit jerk -1000000 1000000 from 300 to 120", joints: "C1")
+  expect run(text) == refused("limit: line 13: the jerk is unbounded at 0, 120, 300")
 }

@@ -46,6 +46,18 @@ test "on a piece that runs through 360, the angle starts again from 0" {
   ]
 }
 
+test "every overshoot is named, however many there are" with scenarios {
+  var text = "travel 0 1\njoints C0\nat 0 position 2\n"
+  for angle in 0..360 by 45 { text.add("hold {angle} {angle + 45}\n") }
+  expect run(text).stderr.count("overshoot:") == 8
+}
+
+test "a cam that overshoots gets no table to be cut from" with scenarios {
+  expect run(pusher_with("at 60 position 39")) == refused(
+    "overshoot: line 4: the move from 0 to 120 goes above 40, and reaches 44.950113 near 79.737 degrees"
+  )
+}
+
 test "a refusal has six places, whatever --places is" with scenarios {
   expect run(pusher_with("at 60 position 39"), "--places {each(2, 20)}") == refused(
     "overshoot: line 4: the move from 0 to 120 goes above 40, and reaches 44.950113 near 79.737 degrees"

@@ -1,6 +1,7 @@
+import server/scenarios
 import ./cam { Cam }
 import ./fraction { ratio }
-import ./helpers { pusher_with, reasons_from }
+import ./helpers { mirrored_pusher_with, pusher_with, reasons_from, refused, run }
 import ./report
 import ./statement { Quantity }
 
@@ -21,6 +22,15 @@ fn rpm_in(text: Str) -> Text? {
 }
 
 fn smooth(lines: Str) -> Text? { offered(pusher_with("rpm {each(1, 1000)}\n{lines}")) }
+
+fn passes(text: Str, rpm: Fraction) -> Bool { reasons("{text}rpm {rpm}").is_empty() }
+
+test "a refusal ends with the highest rpm that would pass" with scenarios {
+  expect run(pusher_with("rpm 100\nlimit acceleration -4000 6000 from 0 to 120")) == refused("""
+    limit: line 13: the acceleration goes below -4000, and reaches -5773.502691 near 94.641 degrees
+    it passes at up to 83.235 rpm
+    """)
+}
 
 test "the tightest limit decides, whatever the design's own rpm is" {
   expect smooth("limit speed -400 400\nlimit acceleration -5000 6000") == "93.060"
@@ -45,6 +55,11 @@ test "an rpm below 0.001 gets more places, since 0 isn't one" {
   expect smooth("limit speed -0.000000001 1") == "0.000000000266"
 }
 
+test "a highest rpm below 0.001 keeps its extra places" with scenarios {
+  ended = run(mirrored_pusher_with("rpm 90\nlimit speed -0.001 0.001"))
+  expect ended.exit_code == 1 and ended.stderr.ends_with("\nit passes at up to 0.000266 rpm\n")
+}
+
 test "nothing limits the rpm where the limited values are all 0" {
   expect smooth(each("", "limit position 0 40", "limit acceleration -1 1 from 120 to 180")) is none
 }
@@ -63,8 +78,6 @@ test "no rpm is offered for what a slower shaft wouldn't mend" {
   )
   expect offered(pusher_with("rpm 90\nlimit speed -300 300\n{fault}")) is none
 }
-
-fn passes(text: Str, rpm: Fraction) -> Bool { reasons("{text}rpm {rpm}").is_empty() }
 
 type Hour = Int where 0 <= it < 12
 type Smoothness = Int where 0 <= it <= 3
