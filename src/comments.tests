@@ -1,8 +1,8 @@
 // Where a line and its comment end. Nothing that an editor shows as live may be skipped.
 import server/scenarios
-import ./design { problems }
+import ./design
 import ./fraction { whole }
-import ./helpers { pusher, pusher_report, pusher_with, refused, run }
+import ./helpers { problems, pusher, pusher_report, pusher_with, refused, run }
 
 test "a comment that ends with a lone CR doesn't hide the condition after it" with scenarios {
   expect run(pusher_with("# Clear the guide.\rat 60 position 39"))

@@ -1,13 +1,12 @@
-import ./helpers { pusher, pusher_with }
-import ./solver { refusal }
+import ./helpers { pusher, pusher_with, solver_refusal }
 
 test "a hold can't be given a speed, or two positions" {
-  expect refusal(pusher_with("at 150 speed 1")) == """
+  expect solver_refusal(pusher_with("at 150 speed 1")) == """
     conflict: these can't all hold
       line 5: the hold from 120 to 180 stays still
       line 12: speed is 1 at 150
     """
-  expect refusal(pusher_with("at 150 position 40.000000000000000000001")) == """
+  expect solver_refusal(pusher_with("at 150 position 40.000000000000000000001")) == """
     conflict: these can't all hold
       line 5: the hold from 120 to 180 stays still
       line 11: position is 40 at 120
@@ -16,7 +15,7 @@ test "a hold can't be given a speed, or two positions" {
 }
 
 test "a conflict across the wrap names that joint, once" {
-  expect refusal(pusher_with("at 330 position 1")) == """
+  expect solver_refusal(pusher_with("at 330 position 1")) == """
     conflict: these can't all hold
       line 4: the move from 0 to 120 has degree 5
       line 7: the hold from 300 to 360 stays still
@@ -27,26 +26,28 @@ test "a conflict across the wrap names that joint, once" {
 }
 
 test "a degree that's too low is named" {
-  expect refusal(pusher_with("", joints: "C1").replace("move 0 120", "move 0 120 degree 2")) == """
-    conflict: these can't all hold
-      line 4: the move from 0 to 120 has degree 2
-      line 5: the hold from 120 to 180 stays still
-      line 7: the hold from 300 to 360 stays still
-      line 8: position is continuous at 120
-      line 8: speed is continuous at 120
-      line 8: speed is continuous at 0
-      line 10: position is 0 at 0
-      line 11: position is 40 at 120
-    """
+  expect solver_refusal(pusher_with("", joints: "C1").replace("move 0 120", "move 0 120 degree 2"))
+    == """
+      conflict: these can't all hold
+        line 4: the move from 0 to 120 has degree 2
+        line 5: the hold from 120 to 180 stays still
+        line 7: the hold from 300 to 360 stays still
+        line 8: position is continuous at 120
+        line 8: speed is continuous at 120
+        line 8: speed is continuous at 0
+        line 10: position is 0 at 0
+        line 11: position is 40 at 120
+      """
 }
 
 test "two separate conflicts are both named" {
-  expect refusal(pusher_with("at 150 speed 1\nat 330 acceleration 1")).count("conflict:") == 2
+  expect solver_refusal(pusher_with("at 150 speed 1\nat 330 acceleration 1")).count("conflict:")
+    == 2
 }
 
 test "a conflict doesn't hide what's missing, even when the counts match" {
   // The seventh coefficient adds a symmetric bump, which has no speed in the middle.
-  text = refusal(pusher_with("at 60 speed 1").replace("move 0 120", "move 0 120 degree 6"))
+  text = solver_refusal(pusher_with("at 60 speed 1").replace("move 0 120", "move 0 120 degree 6"))
   expect text.starts_with("conflict:") and text.contains("the move from 0 to 120 has degree 6")
   expect text.ends_with("at 60 position VALUE  # for the move from 0 to 120")
 }
@@ -57,7 +58,7 @@ test "one mistake in a spline doesn't bury the designer in conflicts" {
     text.add("move {angle} {angle + 10} degree 3\nat {angle} position {angle * angle % 17}\n")
   }
 
-  reasons = refusal(text)
+  reasons = solver_refusal(text)
   expect reasons.count("conflict:") == 5
   expect reasons.ends_with("\nand 30 more conflicts")
 }
@@ -89,5 +90,5 @@ test "the first five conflicts are named whole, the rest are counted, and what's
     expected.push("  at 180 position VALUE  # for the move from 180 to 300")
   }
 
-  expect refusal(text) == expected.join("\n")
+  expect solver_refusal(text) == expected.join("\n")
 }

@@ -5,7 +5,7 @@ const wrapping = "joints C1\nmove 30 300\nhold 300 30\n"
 
 fn chosen(text: Str) -> List<Degree> { choose(design.read(with_travel(text))) }
 
-fn problems(text: Str) -> List<Text> { reasons_from(() => chosen(text)) }
+fn too_high(text: Str) -> List<Text> { reasons_from(() => chosen(text)) }
 
 const mirrored = "joints C1\nmove 0 90 mirror 180\nhold 90 180\nmove 180 300\nhold 300 360\n"
 
@@ -53,17 +53,17 @@ test "a stated degree is never raised" {
 }
 
 test "a degree may be 100, and no more, whatever it comes from" {
-  too_high: List<Text> = ["line 2: the move from 0 to 120 needs a degree above 100"]
+  expected: List<Text> = ["line 2: the move from 0 to 120 needs a degree above 100"]
   rise = "move 0 120\nhold 120 360\njoint 0 C49\n"
   expect chosen("{rise}joint 120 C50") == [100, 0]
-  expect problems("{rise}joint 120 C51") == too_high
+  expect too_high("{rise}joint 120 C51") == expected
   expect chosen("{rise}joint 120 C49\nat 59 speed 1") == [100, 0]
-  expect problems("{rise}joint 120 C49\nat 60 speed 1") == too_high
+  expect too_high("{rise}joint 120 C49\nat 60 speed 1") == expected
 
   var points = "{rise}joint 120 C0\n"
   for angle in 1..=50 { points.add("at {angle} position 1\n") }
   expect chosen(points) == [100, 0]
-  expect problems("{points}at 51 position 1") == too_high
+  expect too_high("{points}at 51 position 1") == expected
 
   // These 100 values need one coefficient more than that.
   expect chosen("move 0 120\nhold 120 360\njoints C48\nat 60 position 1 acceleration 0") == [100, 0]
@@ -87,7 +87,7 @@ test "any smoothness is allowed where it sets no degree" {
 }
 
 test "moves that need too high a degree are named in the pieces' order" {
-  expect problems("joints C50\nmove 300 30\nmove 30 90 degree 3\nmove 90 300") == [
+  expect too_high("joints C50\nmove 300 30\nmove 30 90 degree 3\nmove 90 300") == [
     "line 5: the move from 90 to 300 needs a degree above 100",
     "line 3: the move from 300 to 30 needs a degree above 100",
   ]
@@ -113,5 +113,5 @@ test "a value on both a move and its mirror counts once" {
 test "a mirror doesn't raise a stated degree, or take one above 100" {
   text = "{mirrored}joint 90 C99"
   expect chosen(text.replace("move 180 300", "move 180 300 degree 2")) == [2, 0, 2, 0]
-  expect problems(text) == ["line 5: the move from 180 to 300 needs a degree above 100"]
+  expect too_high(text) == ["line 5: the move from 180 to 300 needs a degree above 100"]
 }

@@ -1,6 +1,4 @@
-import ./helpers { reasons_from }
-
-pub fn problems(text: Str) -> List<Text> { reasons_from(() => read(text)) }
+import ./helpers { problems }
 
 test "pieces are put in order, and a joint's own line wins" {
   design = read("\u{feff}travel 0 1\r\nhold 300 30\njoints C2\nmove 30 300\njoint 300 C1\n")

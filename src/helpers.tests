@@ -1,7 +1,9 @@
 // What the tests of several modules share.
 import server/scenarios { CommandResult, run_command }
+import ./cam { Cam }
 import ./design { Refusal }
 import ./main
+import ./solver
 
 // Eleven lines. Its pieces are on lines 4 to 7, `joints C2` is on line 8, and its two positions are
 // on lines 10 and 11.
@@ -30,6 +32,9 @@ pub const quick_return = """
 
   """
 
+// The start of a design whose moves meet at corners.
+pub const corners = "joints C0\nat 0 position 0\n"
+
 // For a test that isn't about the travel. If the design has none, a wide one becomes its line 1.
 pub fn with_travel(text: Str) -> Text {
   if text.contains("travel") { text } else { "travel -100 100\n{text}" }
@@ -40,6 +45,20 @@ pub fn reasons_from<T>(attempt: fn() -> T fails Refusal) -> List<Text> {
   _ = attempt() catch refusal { return refusal.reasons }
   []
 }
+
+// Why the design is refused before it's solved.
+pub fn problems(text: Str) -> List<Text> { reasons_from(() => design.read(text)) }
+
+// Each piece's coefficients, with the constant first.
+pub fn solved(text: Str) -> List<Text> {
+  lifts = solver.solve(design.read(with_travel(text)))
+  lifts.map(lift => lift.coefficients().map(number => number.as_ratio()).join(" "))
+}
+
+// Why the solver refuses the design, as lines.
+pub fn solver_refusal(text: Str) -> Text { reasons_from(() => solved(text)).join("\n") }
+
+pub fn cam_from(text: Str) -> Cam { Cam(design.read(with_travel(text))) }
 
 // Runs the real main on a simulated machine that has these files. A test that calls this has to
 // say `with scenarios`.

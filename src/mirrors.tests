@@ -1,7 +1,8 @@
 // A move that's another played backward. degrees.tests has how mirrors count toward a degree.
 import server/scenarios
-import ./helpers { mirrored_pusher_with, pusher, refused, run, whole_report }
-import ./solver { refusal, solved }
+import ./helpers {
+  mirrored_pusher_with, pusher, refused, run, solved, solver_refusal, whole_report,
+}
 
 test "a return mirrors its rise" with scenarios {
   text = mirrored_pusher_with("at 40 position 10 speed 0.55")
@@ -105,7 +106,7 @@ test "a mirror with a degree is unreadable" with scenarios {
 }
 
 test "a conflict on a mirror names the mirror and its move" {
-  expect refusal(mirrored_pusher_with("at 30 position 5\nat 270 position 6")) == """
+  expect solver_refusal(mirrored_pusher_with("at 30 position 5\nat 270 position 6")) == """
     conflict: these can't all hold
       line 4: the move from 0 to 120 has degree 6
       line 6: the move from 180 to 300 mirrors the move from 0 to 120
@@ -116,7 +117,7 @@ test "a conflict on a mirror names the mirror and its move" {
 
 test "the move is named even where all of the conflict is on its mirror" {
   text = mirrored_pusher_with("at 200 speed -1/3\nat 220 speed -1", joints: "C0")
-  expect refusal(
+  expect solver_refusal(
     text.replace("move 0 120", "move 0 120 degree 1").replace("at 120 position 40", "")
   ) == """
     conflict: these can't all hold
@@ -129,7 +130,7 @@ test "the move is named even where all of the conflict is on its mirror" {
 
 test "a mirror that can't meet the next piece is refused" {
   pieces = "move 0 90 degree 1\nmove 90 180 mirror 0\nmove 180 360 mirror 0\n"
-  expect refusal("{pieces}joints C0\nafter 0 speed 1\nat 45 position 1") == """
+  expect solver_refusal("{pieces}joints C0\nafter 0 speed 1\nat 45 position 1") == """
     conflict: these can't all hold
       line 2: the move from 0 to 90 has degree 1
       line 3: the move from 90 to 180 mirrors the move from 0 to 90
@@ -149,7 +150,7 @@ test "a missing condition is counted once, and named for the original move" with
 test "a height that a mirrored move lacks is named for it, and not for its mirror or a hold" {
   angle = each(0, 120)
   text = mirrored_pusher_with("").replace("at {angle} position", "# at {angle} position")
-  expect refusal(text) == """
+  expect solver_refusal(text) == """
     missing: 1 condition, such as
       at {angle} position VALUE  # for the move from 0 to 120
     """
@@ -158,7 +159,7 @@ test "a height that a mirrored move lacks is named for it, and not for its mirro
 test "what a move lacks is counted once, even if its mirrors come first, and before the others'" {
   pieces =
     "move 0 60\nmove 60 120 mirror 240\nmove 120 180\nmove 180 240 mirror 240\nmove 240 360\n"
-  expect refusal("joints C0\n{pieces}".replace("120 180", "120 180 degree 2")) == """
+  expect solver_refusal("joints C0\n{pieces}".replace("120 180", "120 180 degree 2")) == """
     missing: 3 conditions, such as
       at 240 position VALUE  # for the move from 240 to 360
       at 0 position VALUE  # for the move from 240 to 360

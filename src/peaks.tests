@@ -1,10 +1,10 @@
 // The bounds on speed and acceleration, and the angle that's given for a peak.
 import server/scenarios
-import ./helpers { pusher, pusher_with, quick_return, run, whole_report }
-import ./report { corners }
+import ./helpers { cam_from, corners, pusher, pusher_with, quick_return, run, whole_report }
+import ./report
 
 fn bounds(text: Str, places: Size) -> List<Text> {
-  report.peak_bounds(report.cam(text), places).lines()[1..].map(line => "{line.trim()}")
+  report.peak_bounds(cam_from(text), places).lines()[1..].map(line => "{line.trim()}")
 }
 
 test "the peaks of a 3-4-5 return are 15/8 h/L and 10/sqrt(3) h/L^2" {

@@ -1,17 +1,12 @@
 // The report's pieces, turning points and table. peaks.tests and running.tests have the rest.
-import ./design
-import ./helpers { with_travel }
-
-pub fn cam(text: Str) -> Cam { Cam(design.read(with_travel(text))) }
+import ./helpers { cam_from, corners }
 
 fn turns(text: Str) -> List<Text> {
-  turning_points(cam(text), 3).lines()[1..].map(line => "{line.trim()}")
+  turning_points(cam_from(text), 3).lines()[1..].map(line => "{line.trim()}")
 }
 
-pub const corners = "joints C0\nat 0 position 0\n"
-
 test "coefficients are printed as exact ratios" {
-  expect pieces(cam("{corners}move 0 90\nmove 90 0\nat 90 position -0.5")).lines()[1..]
+  expect pieces(cam_from("{corners}move 0 90\nmove 90 0\nat 90 position -0.5")).lines()[1..]
     == ["  move from 0 to 90: lift = -1/2 u", "  move from 90 to 360: lift = -1/2 + 1/2 u"]
 }
 
@@ -49,7 +44,7 @@ expect turns("{corners}hold 0 360") == ["none, since the pusher never moves"]
 
 test "the table starts at 0, even inside a piece, and has the values after each joint" {
   var text = List<u8>()
-  wrapping = cam("joints C0\nmove 270 90\nmove 90 270\nat 270 position 0\nat 90 position 60")
+  wrapping = cam_from("joints C0\nmove 270 90\nmove 90 270\nat 270 position 0\nat 90 position 60")
   lift_table(wrapping, whole(90), 2, line => text.extend(line))
   expect text.utf8_lossy().lines()[2..].map(row => row.words().list().join(" "))
     == ["0 30.00 0.33 0.00", "90 60.00 -0.33 0.00", "180 30.00 -0.33 0.00", "270 0.00 0.33 0.00"]

@@ -1,12 +1,12 @@
 // The report's section for the running speed: each move's ranges, and the jolts.
 import server/scenarios { CommandResult }
 import ./fraction { whole }
-import ./helpers { pusher_with, quick_return, run }
-import ./report { Places, corners }
+import ./helpers { cam_from, corners, pusher_with, quick_return, run }
+import ./report { Places }
 import ./statement { Rpm }
 
 fn running(text: Str, rpm: Rpm, places: Places) -> List<Text> {
-  report.at_speed(report.cam(text), rpm, places).lines().map(line => "{line.trim()}")
+  report.at_speed(cam_from(text), rpm, places).lines().map(line => "{line.trim()}")
 }
 
 fn jolts(text: Str) -> List<Text> {

@@ -1,16 +1,15 @@
 import server/scenarios
-import ./cam { Cam }
 import ./fraction { ratio }
-import ./helpers { mirrored_pusher_with, pusher_with, reasons_from, refused, run }
+import ./helpers { cam_from, mirrored_pusher_with, pusher_with, reasons_from, refused, run }
 import ./report
 import ./statement { Quantity }
 
-fn reasons(text: Str) -> List<Text> { reasons_from(() => Cam(design.read(text))) }
+fn reasons(text: Str) -> List<Text> { reasons_from(() => cam_from(text)) }
 
 // The rpm after "up to", from the report or the refusal.
 fn offered(text: Str) -> Text? {
   last = reasons(text).last() else {
-    cam = Cam(design.read(text)) catch _ { panic("it passed") }
+    cam = cam_from(text) catch _ { panic("it passed") }
     return rpm_in(report.at_speed(cam, cam.design.checked_rpm(), 0).trim())
   }
 

@@ -1,12 +1,4 @@
-import ./helpers { pusher, pusher_with, reasons_from, with_travel }
-
-// Each piece's coefficients, with the constant first.
-pub fn solved(text: Str) -> List<Text> {
-  lifts = solve(design.read(with_travel(text)))
-  lifts.map(lift => lift.coefficients().map(number => number.as_ratio()).join(" "))
-}
-
-pub fn refusal(text: Str) -> Text { reasons_from(() => solved(text)).join("\n") }
+import ./helpers { pusher, pusher_with, solved, solver_refusal }
 
 test "between holds, the moves are the textbook's 2-3, 3-4-5 and 4-5-6-7 polynomials" {
   expect solved(pusher_with("", joints: "C0")) == ["0 40", "40", "40 -40", "0"]
@@ -44,6 +36,6 @@ test "a condition that the others imply is accepted" {
 
 test "a speed that a move has anyway still raises its degree, unless that's stated" {
   text = pusher_with("at 60 speed 5/8")
-  expect refusal(text).starts_with("missing: 1 condition")
+  expect solver_refusal(text).starts_with("missing: 1 condition")
   expect solved(text.replace("move 0 120", "move 0 120 degree 5"))[0] == "0 0 0 400 -600 240"
 }
