@@ -241,7 +241,7 @@ the angle. At N rpm, they're multiplied by 6N, its square and its cube to be per
 - Writing an exact number as a decimal, as in the angle of a piece or a joint, or a turning point's
   lift.
 
-test/reference.py runs the built program on 200 random designs, with random options, and checks all
+test/plain.py runs the built program on 200 random designs, with random options, and checks all
 that it prints against a solver that works another way. That includes the pieces, values, angles and
 conditions that a refusal names. It also fills in the missing conditions, and checks the result. Each
 design that it can solve is run again with a random rpm and limits. test/mirrors.py does the same for

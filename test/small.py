@@ -1,7 +1,7 @@
 #!/usr/bin/env python3
-"""Runs reference.py's checks on random designs whose lifts are far below the last place."""
+"""Checks random designs whose lifts are far below the last place against the reference."""
 from fractions import Fraction
 
-from reference import check_designs
+from support.reference import check_designs
 
 check_designs(80, has_mirrors=True, unit=Fraction(1, 10**10))

@@ -1,42 +1,14 @@
 #!/usr/bin/env python3
 """Times the built program on designs that a designer waits for, in seconds of processor time."""
-import os
 import random
 import re
-import resource
-import subprocess
 import sys
 from fractions import Fraction
 from hashlib import sha256
-from math import ceil, pi, sin
-from pathlib import Path
+from math import pi, sin
 
-from algebra import value
-
-PUSHER = (Path(__file__).parent.parent / "examples/pusher.cam").read_text().replace("0 40", "-1 41")
-
-
-def run(text, most_seconds, *options):
-    """Returns what the program printed, and the seconds that it took."""
-    def stop_when_late():
-        resource.setrlimit(resource.RLIMIT_CPU, (ceil(most_seconds) + 1,) * 2)
-
-    before = sum(os.times()[2:4])
-    ended = subprocess.run(
-        [os.environ["PROGRAM"], *options],
-        input=text, capture_output=True, text=True, preexec_fn=stop_when_late,
-    )
-    seconds = sum(os.times()[2:4]) - before
-    assert seconds <= most_seconds, f"this took over {most_seconds:.1f} seconds:\n{text[:2000]}"
-    assert ended.returncode == (0 if ended.stdout else 1), ended
-    return ended.stdout + ended.stderr, seconds
-
-
-def cycloid_points(count):
-    """Unevenly spaced points on the pusher's rise, as measured ones would be."""
-    angles = [round(120 * i / (count + 1) + sin(i * i) / 2, 3) for i in range(1, count + 1)]
-    lifts = [angle / 3 - 20 * sin(pi * angle / 60) / pi for angle in angles]
-    return "".join(f"at {angle:.3f} position {lift:.6f}\n" for angle, lift in zip(angles, lifts))
+from support.algebra import value
+from support.timing import PUSHER, cycloid_points, run
 
 
 def check_measured_pusher():
@@ -84,7 +56,6 @@ def check_drawn_moves():
         assert "\n  top at 120: lift 40\n" in report, text
 
 
-if __name__ == "__main__":
-    sys.set_int_max_str_digits(0)
-    check_measured_pusher()
-    check_drawn_moves()
+sys.set_int_max_str_digits(0)
+check_measured_pusher()
+check_drawn_moves()

@@ -3,7 +3,7 @@
 import random
 from math import cos
 
-from speed import PUSHER, cycloid_points, run
+from support.timing import PUSHER, cycloid_points, run
 
 MIRRORED = PUSHER.replace("move 180 300", "move 180 300 mirror 0") + "rpm 90\n"
 

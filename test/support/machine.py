@@ -2,8 +2,8 @@
 from collections import namedtuple
 from fractions import Fraction
 
-from algebra import rate, restricted, signs, value
-from designs import QUANTITIES, exactly
+from .algebra import rate, restricted, signs, value
+from .designs import QUANTITIES, exactly
 
 NAMES = QUANTITIES + ["jerk"]
 

@@ -1,7 +1,7 @@
-#!/usr/bin/env python3
 """Checks all that the built program prints for random designs against a plain reference.
 
-The reference works another way (see algebra.py). Set DESIGNS to try more of them.
+The reference works another way (see algebra.py). The scripts that call `check_designs` choose what
+kind of designs to draw. Set DESIGNS to try more of them.
 """
 import os
 import random
@@ -11,19 +11,19 @@ from fractions import Fraction
 from itertools import chain, combinations, product
 from math import ceil
 
-from algebra import (
+from .algebra import (
     brackets, eliminate, gets_to, is_least_conflict, rate, remainder, signs, stays_within, tops,
     value, without_end_roots,
 )
-from designs import QUANTITIES, Condition, Design, decimal, exactly
-from machine import NAMES, Machine
+from .designs import QUANTITIES, Condition, Design, decimal, exactly
+from .machine import NAMES, Machine
 
 REACHES = r"reaches (\S+) near (\S+) degrees"
 NEAR = Fraction(1, 2000)  # An angle after "near" is rounded to three places.
 
 
 def gets_to_near(piece, p, level, direction, angle):
-    """The same, at an angle on the piece that rounds to this one."""
+    """Whether p is at the level or beyond it, at an angle on the piece that rounds to this one."""
     assert 0 <= angle < 360 and angle == round(angle, 3), angle
     for lap in [-360, 0, 360, 720]:
         if piece.length == 0:  # A limit may cover just one end of a piece.
@@ -400,7 +400,3 @@ def check_designs(count, has_mirrors, unit=1):
             raise
     print(dict(tally))
     assert len(tally) == 8, "some outcome was never tried"
-
-
-if __name__ == "__main__":
-    check_designs(200, has_mirrors=False)

@@ -8,7 +8,7 @@ from functools import cache
 from itertools import chain
 from math import perm
 
-from algebra import eliminate
+from .algebra import eliminate
 
 QUANTITIES = ["position", "speed", "acceleration"]
 
