@@ -5,7 +5,8 @@ import ./design { Condition, Design, Spot, spans_of }
 import ./fraction { Fraction, whole }
 import ./layout
 import ./rational { Rational }
-import ./statement { Quantity, Target, is_in_turn }
+import ./span { is_in_turn }
+import ./statement { Quantity, Target }
 
 // The lift's derivative of this order by the angle, where u runs from 0 to 1 across the piece.
 pub spec fn motion(

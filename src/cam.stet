@@ -9,7 +9,8 @@ import ./overshoot
 import ./rational { Rational }
 import ./shaft
 import ./solver
-import ./statement { Quantity, is_in_turn }
+import ./span { is_in_turn }
+import ./statement { Quantity }
 
 pub type Cam { pub readonly design: Design, pub readonly lifts: List<Curve> }
   claim @lifts.size == @design.pieces.size

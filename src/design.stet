@@ -2,9 +2,8 @@
 import ./fraction { Fraction, whole }
 import ./layout { covers_turn, has_no_overlap, meets_next }
 import ./rational { Rational }
-import ./statement {
-  Quantity, Range, Rpm, Shape, Side, Span, Target, Travel, add_turn, full_turn, is_in_turn, wrapped,
-}
+import ./span { Span, add_turn, full_turn, is_in_turn, wrapped }
+import ./statement { Quantity, Range, Rpm, Shape, Side, Target, Travel }
 
 // Why a design can't be passed. Each reason is for the designer to read.
 pub type Refusal { pub reasons: List<Text> }

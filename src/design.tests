@@ -1,4 +1,4 @@
-import ./helpers { problems }
+import ./helpers { Hour, problems }
 
 test "pieces are put in order, and a joint's own line wins" {
   design = read("\u{feff}travel 0 1\r\nhold 300 30\njoints C2\nmove 30 300\njoint 300 C1\n")
@@ -97,8 +97,6 @@ test "pieces are accepted just if they cover each quarter once" (a: Quarter, len
 
   expect problems(text).is_empty() == (covers == [1; 4])
 }
-
-type Hour = Int where 0 <= it < 12
 
 // A piece from one hour to another, of 30 degrees each. If they're the same, it's the whole turn.
 data Hours { from: Hour, to: Hour }

@@ -2,8 +2,10 @@
 import server/scenarios { CommandResult, run_command }
 import ./cam { Cam }
 import ./design { Refusal }
+import ./fraction { whole }
 import ./main
 import ./solver
+import ./span { Span }
 
 // Eleven lines. Its pieces are on lines 4 to 7, `joints C2` is on line 8, and its two positions are
 // on lines 10 and 11.
@@ -34,6 +36,13 @@ pub const quick_return = """
 
 // The start of a design whose moves meet at corners.
 pub const corners = "joints C0\nat 0 position 0\n"
+
+// Generated angles are in steps of 30 degrees, so that they often coincide.
+pub type Hour = Int where 0 <= it < 12
+
+pub fn span_between(from: Int, to: Int) -> Span {
+  Span.between(whole(from), whole(to)) else panic("a span has a length")
+}
 
 // For a test that isn't about the travel. If the design has none, a wide one becomes its line 1.
 pub fn with_travel(text: Str) -> Text {

@@ -1,6 +1,6 @@
 // What it means for spans to cover the turn once. Only claims use this.
 import ./rational { Rational }
-import ./statement { Span, a_turn_after, is_in_turn }
+import ./span { Span, a_turn_after, is_in_turn, u_runs_from_0_to_1 }
 
 // Each span stops just where the next one starts, and the last a turn after the first one's start.
 pub spec fn covers_turn(spans: [Span]) -> Bool {
@@ -142,10 +142,10 @@ pub proof fn side_before(spans: [Span], index: Int, angle: Rational) {
   prove span.stop().equals(next_start(spans, index))
   spans_are_within_a_turn(spans, index)
   spans_are_within_a_turn(spans, previous(spans, index))
-  statement.u_runs_from_0_to_1(span, angle)
-  statement.u_runs_from_0_to_1(span, a_turn_after(angle))
-  statement.u_runs_from_0_to_1(earlier, angle)
-  statement.u_runs_from_0_to_1(earlier, a_turn_after(angle))
+  u_runs_from_0_to_1(span, angle)
+  u_runs_from_0_to_1(span, a_turn_after(angle))
+  u_runs_from_0_to_1(earlier, angle)
+  u_runs_from_0_to_1(earlier, a_turn_after(angle))
   if after.equals(rational.of(0)) {
     prove angle.equals(span.start.value())
     reached = if index == 0 { a_turn_after(angle) } else { angle }

@@ -3,7 +3,8 @@ import ./design { Design, Spot }
 import ./equations { Block }
 import ./fraction { whole }
 import ./linear { System }
-import ./statement { Quantity, Side, statable, wrapped }
+import ./span { wrapped }
+import ./statement { Quantity, Side, statable }
 
 data Candidate { spot: Spot, side: Side, quantity: Quantity }
 

@@ -3,7 +3,7 @@ import ./design { Design, spans_of }
 import ./fraction { Fraction, whole }
 import ./layout
 import ./rational { Rational }
-import ./statement { Span, a_turn_after, full_turn, is_in_turn }
+import ./span { Span, a_turn_after, full_turn, is_in_turn, u_runs_from_0_to_1 }
 
 // Whether the limit covers the place on the piece, where u runs from 0 to 1 across that. Both spans
 // have both of their ends, so an angle on a joint is covered on both of its pieces.
@@ -173,7 +173,7 @@ fn ends_in_turn(limit: Span, piece: Span, turns: Int) -> (Fraction, Fraction) {
   }
 
   (start, end) = angles_in_turn(limit, turns)
-  (u_at(piece, start), u_at(piece, end))
+  (unwrapped_u(piece, start), unwrapped_u(piece, end))
 }
 
 // The angle at each end of the limit, once it's moved on by so many turns.
@@ -195,8 +195,8 @@ fn angles_in_turn(limit: Span, turns: Int) -> (Fraction, Fraction) {
   (start, end)
 }
 
-// Unlike `Span.u_at`, this doesn't wrap, so it's below 0 before the piece, and above 1 after it.
-fn u_at(piece: Span, angle: Fraction) -> Fraction {
+// How far along the piece an angle is. It's below 0 before the piece, and above 1 after it.
+fn unwrapped_u(piece: Span, angle: Fraction) -> Fraction {
   claim angle_at(piece, result.value()).equals(angle.value())
   claim every u: Rational {
     u.is_at_most(result.value()) == angle_at(piece, u).is_at_most(angle.value())
@@ -283,7 +283,7 @@ pub proof fn both_sides_are_covered(limit: Span, piece: Span, angle: Rational, u
   prove u == piece.u_of(on_piece)
   prove on_piece.is_between(piece.start.value(), piece.stop())
   prove on_limit.is_between(limit.start.value(), limit.stop())
-  statement.u_runs_from_0_to_1(piece, on_piece)
+  u_runs_from_0_to_1(piece, on_piece)
   turned_angle_is_covered(limit, piece, on_limit, on_piece, piece_laps - limit_laps)
 }
 

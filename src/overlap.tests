@@ -1,25 +1,23 @@
 import ./fraction { ratio }
-
-type Hour = Int where 0 <= it < 12
+import ./helpers { Hour, span_between }
+import ./span { wrapped }
 
 // It's `extra + 1` hours long, of 30 degrees each.
-fn span(start: Hour, extra: Hour) -> Span {
-  angles = if extra == 11 { "0 360" } else { "{30 * start} {30 * ((start + extra + 1) % 12)}" }
-  some(:piece(span, _)) =
-    statement.read("hold {angles}") catch _ { none } else panic("it's a piece")
-  span
+fn hours(start: Hour, extra: Hour) -> Span {
+  if extra == 11 { return Span.whole_turn() }
+  span_between(30 * start, 30 * ((start + extra + 1) % 12))
 }
 
 test "the parts have each place whose angle the limit covers, and no other" (
   limit: (Hour, Hour),
   piece: (Hour, Hour),
 ) {
-  (limit_span, piece_span) = (span(limit.0, limit.1), span(piece.0, piece.1))
+  (limit_span, piece_span) = (hours(limit.0, limit.1), hours(piece.0, piece.1))
   found = parts(limit_span, piece_span)
   for half_hours in 0..=2 * (piece.1 + 1) {
     u = ratio(half_hours, 2 * (piece.1 + 1))
-    angle = statement.wrapped(piece_span.angle_at(u))
-    is_covered = limit_span.has(angle) or angle == statement.wrapped(limit_span.end())
+    angle = wrapped(piece_span.angle_at(u))
+    is_covered = limit_span.has(angle) or angle == wrapped(limit_span.end())
     expect found.any(part => not u.is_below(part.from) and not part.to.is_below(u)) == is_covered
     if half_hours == 0 { expect covers_start(limit_span, piece_span) == is_covered }
   }
@@ -38,7 +36,7 @@ test "the pieces near a limit are in order, have all that it covers, and are few
     text.add("hold {30 * start} {30 * end}\n")
   }
 
-  (holds, limit_span) = (design.read(text), span(limit.0, limit.1))
+  (holds, limit_span) = (design.read(text), hours(limit.0, limit.1))
   near = pieces_near(holds, limit_span)
   is_covered = holds.pieces.map(piece => not parts(limit_span, piece.span).is_empty())
   expect near.filter(index => is_covered[index])

@@ -10,7 +10,8 @@ import ./numerals
 import ./peaks
 import ./rational { Rational }
 import ./shaft
-import ./statement { Quantity, Rpm, full_turn, is_in_turn, rates, statable }
+import ./span { full_turn, is_in_turn }
+import ./statement { Quantity, Rpm, rates, statable }
 import ./turning
 
 pub type Places = Int where 0 <= it <= 100

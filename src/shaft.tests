@@ -1,6 +1,6 @@
 import server/scenarios
 import ./fraction { ratio }
-import ./helpers { cam_from, mirrored_pusher_with, pusher_with, reasons_from, refused, run }
+import ./helpers { Hour, cam_from, mirrored_pusher_with, pusher_with, reasons_from, refused, run }
 import ./report
 import ./statement { Quantity }
 
@@ -78,7 +78,6 @@ test "no rpm is offered for what a slower shaft wouldn't mend" {
   expect offered(pusher_with("rpm 90\nlimit speed -300 300\n{fault}")) is none
 }
 
-type Hour = Int where 0 <= it < 12
 type Smoothness = Int where 0 <= it <= 3
 data Drawn { quantity: Quantity, below: u8, above: u8, from: Hour, to: Hour }
 type Few = List<Drawn> where it.size <= 3

@@ -1,4 +1,4 @@
-fn span(start: Int, length: Int) -> Span { Span { start: whole(start), length: whole(length) } }
+import ./helpers { span_between }
 
 fn complaint(line: Str) -> Text {
   _ = read(line) catch e { return e.reason }
@@ -7,15 +7,15 @@ fn complaint(line: Str) -> Text {
 
 expect read(each("", " \t", "# move 0 90")) is none
 expect read("travel -1 40  # mm") == :travel(Travel { low: whole(-1), high: whole(40) })
-expect read("move 0 120") == :piece(span(0, 120), :move(none))
-expect read("move 0 360 degree 4") == :piece(span(0, 360), :move(4))
+expect read("move 0 120") == :piece(span_between(0, 120), :move(none))
+expect read("move 0 360 degree 4") == :piece(span_between(0, 360), :move(4))
 expect read("joint 360 C2") == :joint(whole(0), 2)
 expect read("joints C1") == :other_joints(1)
 
 test "a piece may run on through 360" {
-  expect read("hold 300 30") == :piece(span(300, 90), :hold)
-  expect read("hold 300 0") == :piece(span(300, 60), :hold)
-  expect read("hold 360 30") == :piece(span(0, 30), :hold)
+  expect read("hold 300 30") == :piece(span_between(300, 30), :hold)
+  expect read("hold 300 0") == :piece(span_between(300, 360), :hold)
+  expect read("hold 360 30") == :piece(span_between(0, 30), :hold)
 }
 
 test "one line may state several quantities" {
@@ -52,9 +52,9 @@ expect complaint("at 9 jerk 0") == `expected position, speed or acceleration, bu
 
 test "a limit covers the whole turn, or angles that are written like a piece's" {
   range = Range { quantity: :jerk, low: whole(-1), high: whole(0) }
-  expect read("limit jerk -1 0") == :limit(range, span(0, 360))
-  expect read("limit jerk -1 0 from 0 to 360") == :limit(range, span(0, 360))
-  expect read("limit jerk -1 0 from 300 to 30") == :limit(range, span(300, 90))
+  expect read("limit jerk -1 0") == :limit(range, span_between(0, 360))
+  expect read("limit jerk -1 0 from 0 to 360") == :limit(range, span_between(0, 360))
+  expect read("limit jerk -1 0 from 300 to 30") == :limit(range, span_between(300, 30))
 }
 
 test "a mistake in a limit is explained" {
@@ -76,8 +76,10 @@ test "only a range of position may leave out 0" {
 }
 
 test "the angle after mirror is written like a joint's" {
-  expect read("move 180 270 mirror {each(0, 360)}") == :piece(span(180, 90), :mirror(whole(0)))
-  expect read("move 300 40 mirror 100/3") == :piece(span(300, 100), :mirror(fraction.ratio(100, 3)))
+  expect read("move 180 270 mirror {each(0, 360)}")
+    == :piece(span_between(180, 270), :mirror(whole(0)))
+  expect read("move 300 40 mirror 100/3")
+    == :piece(span_between(300, 40), :mirror(fraction.ratio(100, 3)))
   expect complaint("move 0 90 mirror 361") == `expected an angle from 0 to 360, but found "361"`
 }
 

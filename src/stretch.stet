@@ -2,7 +2,7 @@
 import ./curve { Curve }
 import ./fraction { Fraction, last_place, whole }
 import ./rational { Rational }
-import ./statement { Span }
+import ./span { Span }
 import ./summit
 import ./turning
 

@@ -1,9 +1,10 @@
 import ./fraction { ratio }
+import ./helpers { span_between }
 
 // 27 u (1 - u)^2 rises to exactly 4 at u = 1/3, and falls back to 0.
 fn lopsided(from: Fraction, to: Fraction) -> Stretch {
-  some(:piece(span, _)) = statement.read("move 300 30") catch _ { none } else panic("it's a piece")
-  Stretch { span, curve: Curve([0, 27, -54, 27].map(number => whole(number))), from, to }
+  curve = Curve([0, 27, -54, 27].map(number => whole(number)))
+  Stretch { span: span_between(300, 30), curve, from, to }
 }
 
 type Twelfth = Int where 0 <= it <= 12

@@ -2,7 +2,7 @@
 // it, or on a lower peak, if the curve is flat or its values are small.
 import ./fraction { Fraction, last_place, whole }
 import ./roots { Crossing }
-import ./statement { full_turn, wrapped }
+import ./span { full_turn, wrapped }
 import ./stretch { Edge, Stretch }
 import ./turning
 

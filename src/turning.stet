@@ -4,7 +4,7 @@ import ./curve { Curve }
 import ./design { Design }
 import ./fraction { Fraction, last_place, whole }
 import ./roots { Crossing }
-import ./statement { Span, wrapped }
+import ./span { Span, wrapped }
 
 pub type Place =
   | at(Fraction)
