@@ -3,7 +3,7 @@
 import ./curve { Curve }
 import ./design { Condition, Design, Spot, spans_of }
 import ./fraction { Fraction, whole }
-import ./layout
+import ./tiling
 import ./rational { Rational }
 import ./span { is_in_turn }
 import ./statement { Quantity, Target }
@@ -65,7 +65,7 @@ pub spec fn sides_agree(design: Design, lifts: [Curve], piece: Int, order: Int) 
   require lifts.size == design.pieces.size, 0 <= piece < lifts.size
 
   arriving =
-    motion(design, lifts, layout.previous(spans_of(design.pieces), piece), order, rational.of(1))
+    motion(design, lifts, tiling.previous(spans_of(design.pieces), piece), order, rational.of(1))
   arriving.equals(motion(design, lifts, piece, order, rational.of(0)))
 }
 

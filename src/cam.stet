@@ -2,9 +2,9 @@
 import ./audit
 import ./curve { Curve }
 import ./design { Design, Limit, Refusal, spans_of }
-import ./layout
+import ./tiling
 import ./limits
-import ./overlap
+import ./coverage
 import ./overshoot
 import ./rational { Rational }
 import ./shaft
@@ -108,8 +108,8 @@ pub proof fn mirrors_play_backward(cam: Cam, piece: Int, other: Int, u: Rational
 
   claim cam.motion(piece, :position, u) == cam.motion(other, :position, rational.of(1).minus(u))
 
-  layout.spans_are_in_order(spans_of(pieces), other, pieces[piece].original)
-  layout.spans_are_in_order(spans_of(pieces), pieces[piece].original, other)
+  tiling.spans_are_in_order(spans_of(pieces), other, pieces[piece].original)
+  tiling.spans_are_in_order(spans_of(pieces), pieces[piece].original, other)
   prove other == pieces[piece].original
   curve.value_is_derivative_0(cam.lifts[piece], pieces[piece].span.length.value(), u)
   curve.value_is_derivative_0(
@@ -137,7 +137,7 @@ pub proof fn limit_is_kept(cam: Cam, limit: Limit, angle: Rational, piece: Int, 
       .is_between(range.low.value(), range.high.value())
   }
 
-  overlap.both_sides_are_covered(limit.span, span, angle, u)
+  coverage.both_sides_are_covered(limit.span, span, angle, u)
   rpm = cam.design.checked_rpm().value()
   prove limits.is_in_range(cam.design, cam.lifts, limit, rpm)
   prove limits.value_at(cam.design, cam.lifts, limit, rpm, piece, u)

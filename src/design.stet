@@ -1,6 +1,6 @@
 // What the designer asks for: pieces that cover the turn once, and the conditions on them.
 import ./fraction { Fraction, whole }
-import ./layout { covers_turn, has_no_overlap, meets_next }
+import ./tiling { covers_turn, has_no_overlap, meets_next }
 import ./rational { Rational }
 import ./span { Span, add_turn, full_turn, is_in_turn, wrapped }
 import ./statement { Quantity, Range, Rpm, Shape, Side, Target, Travel }
@@ -218,7 +218,7 @@ fn coverage_problems(outlines: [Outline]) -> List<Text> {
   }
 
   // With no overlap anywhere, no gap was let off as covered.
-  proof if problems.is_empty() { layout.meeting_spans_cover_turn(spans) }
+  proof if problems.is_empty() { tiling.meeting_spans_cover_turn(spans) }
   problems
 }
 
@@ -229,7 +229,7 @@ fn overlap_of(first: Outline, second: Outline) -> Text {
 // Where the next piece starts, which is a turn later if that's the first.
 fn start_after(outlines: [Outline], index: Size) -> Fraction {
   proved require index < outlines.size
-  claim result.value().equals(layout.next_start(outlines.map(outline => outline.span), index))
+  claim result.value().equals(tiling.next_start(outlines.map(outline => outline.span), index))
 
   if index + 1 == outlines.size {
     add_turn(outlines[0].span.start)
@@ -278,9 +278,9 @@ fn problem_after(outlines: [Outline], index: Size) -> Text? {
 
   gap = wrapped(end)
   proof if has_no_overlap(spans) {
-    layout.gap_is_within_two_turns(spans, index)
+    tiling.gap_is_within_two_turns(spans, index)
     prove is_in_turn(gap.value())
-    layout.gap_is_uncovered(spans, index, gap.value())
+    tiling.gap_is_uncovered(spans, index, gap.value())
     prove every other, each in outlines { each.span.u_after(gap.value()) is none }
   }
 
@@ -344,7 +344,7 @@ pub spec fn Condition.u_on(self, span: Span, is_after: Bool) -> Rational? {
 // The end of the piece before this one, which is the other side of this one's joint.
 pub fn Design.before_joint(self, piece: Size) -> Spot {
   claim if piece < @pieces.size {
-    result.is_at(layout.previous(spans_of(@pieces), piece), rational.of(1))
+    result.is_at(tiling.previous(spans_of(@pieces), piece), rational.of(1))
   }
 
   Spot { piece: (piece + @pieces.size - 1) % @pieces.size, u: whole(1) }
@@ -360,7 +360,7 @@ pub fn Design.locate(self, angle: Fraction) -> Spot {
   started = @pieces.partition_point(piece => not angle.is_below(piece.span.start))
   piece = if started == 0 { @pieces.size - 1 } else { started - 1 }
   proof if is_in_turn(angle.value()) {
-    layout.last_started_has_angle(spans_of(@pieces), started, angle.value())
+    tiling.last_started_has_angle(spans_of(@pieces), started, angle.value())
   }
 
   Spot { piece, u: @pieces[piece].span.u_at(angle) }
@@ -391,18 +391,18 @@ pub fn Design.spots(self, condition: Condition) -> List<Spot> {
   proof {
     (spans, angle) = (spans_of(@pieces), condition.angle.value())
     prove spot.u.is_zero() == spot.u.value().equals(rational.of(0))
-    earlier = if spot.u.is_zero() { layout.previous(spans, spot.piece) } else { spot.piece }
-    layout.side_before(spans, spot.piece, angle)
+    earlier = if spot.u.is_zero() { tiling.previous(spans, spot.piece) } else { spot.piece }
+    tiling.side_before(spans, spot.piece, angle)
     prove every other, piece in @pieces {
       other == spot.piece or piece.span.u_after(angle) is none
     } by {
-      layout.one_span_goes_on(spans, spot.piece, other, angle)
+      tiling.one_span_goes_on(spans, spot.piece, other, angle)
     }
 
     prove every other, piece in @pieces {
       other == earlier or piece.span.u_before(angle) is none
     } by {
-      layout.one_span_leads_up(spans, earlier, other, angle)
+      tiling.one_span_leads_up(spans, earlier, other, angle)
     }
   }
 

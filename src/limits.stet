@@ -3,7 +3,7 @@ import ./audit
 import ./curve { Curve, per_second }
 import ./design { Design, Limit }
 import ./fraction { Fraction }
-import ./overlap
+import ./coverage
 import ./rational { Rational }
 import ./statement { Rpm }
 import ./stretch { Edge, Stretch }
@@ -24,7 +24,7 @@ pub spec fn has_no_jolt(design: Design, lifts: [Curve], limit: Limit) -> Bool {
 spec fn allows_joint(design: Design, lifts: [Curve], limit: Limit, piece: Int) -> Bool {
   require lifts.size == design.pieces.size, 0 <= piece < lifts.size
 
-  if overlap.covers(limit.span, design.pieces[piece].span, rational.of(0)) {
+  if coverage.covers(limit.span, design.pieces[piece].span, rational.of(0)) {
     every order in 1..limit.range.quantity.order { audit.sides_agree(design, lifts, piece, order) }
   }
 }
@@ -35,7 +35,7 @@ pub spec fn is_in_range(design: Design, lifts: [Curve], limit: Limit, rpm: Ratio
 
   every index, piece in design.pieces {
     every u: Rational {
-      if overlap.covers(limit.span, piece.span, u) {
+      if coverage.covers(limit.span, piece.span, u) {
         value_at(design, lifts, limit, rpm, index, u)
           .is_between(limit.range.low.value(), limit.range.high.value())
       }
@@ -66,7 +66,7 @@ pub spec fn ignores_rpm(design: Design, lifts: [Curve], limit: Limit) -> Bool {
 
   limit.range.quantity is :position or every index, piece in design.pieces {
     every u: Rational {
-      if overlap.covers(limit.span, piece.span, u) {
+      if coverage.covers(limit.span, piece.span, u) {
         value_at(design, lifts, limit, rational.of(1), index, u).equals(rational.of(0))
       }
     }
@@ -123,13 +123,13 @@ pub fn forbidden_jolts(design: Design, lifts: [Curve], limit: Limit) -> List<Fra
   claim result.is_empty() == has_no_jolt(design, lifts, limit)
 
   var angles = List<Fraction>()
-  near = overlap.pieces_near(design, limit.span)
+  near = coverage.pieces_near(design, limit.span)
   for position, index in near {
     invariant angles.is_empty()
       == every done in near[..position] { allows_joint(design, lifts, limit, done) }
 
     piece = design.pieces[index]
-    if not overlap.covers_start(limit.span, piece.span) { continue }
+    if not coverage.covers_start(limit.span, piece.span) { continue }
     jumping = audit.jolt(design, lifts, index) else continue
     if jumping.order < limit.range.quantity.order { angles.push(piece.span.start) }
   }
@@ -147,7 +147,7 @@ pub fn covered(design: Design, lifts: [Curve], limit: Limit, rpm: Rpm) -> List<S
   }
 
   var stretches = List<Stretch>()
-  near = overlap.pieces_near(design, limit.span)
+  near = coverage.pieces_near(design, limit.span)
   for position, index in near {
     invariant every edge: Edge, end: Fraction {
       (any each in stretches { each.passes(edge, end) }) == any done in near[..position] {
@@ -175,7 +175,7 @@ fn covered_on(
   }
 
   (span, order) = (design.pieces[piece].span, limit.range.quantity.order)
-  parts = overlap.parts(limit.span, span)
+  parts = coverage.parts(limit.span, span)
   if parts.is_empty() { return [] }
   curve = lifts[piece].differentiated(order, span.length).per_second(order, rpm)
   prove every u: Rational {
@@ -184,7 +184,7 @@ fn covered_on(
 
   stretches = parts.map(part => Stretch { span, curve, from: part.from, to: part.to })
   prove every u: Rational {
-    overlap.covers(limit.span, span, u) == any each in stretches { each.has(u) }
+    coverage.covers(limit.span, span, u) == any each in stretches { each.has(u) }
   }
 
   prove every each in stretches { each.curve == curve }
@@ -204,7 +204,7 @@ pub spec fn passes_on(
   require lifts.size == design.pieces.size, 0 <= piece < lifts.size
 
   any u: Rational {
-    overlap.covers(limit.span, design.pieces[piece].span, u)
+    coverage.covers(limit.span, design.pieces[piece].span, u)
       and edge.is_passed(end.value(), value_at(design, lifts, limit, rpm, piece, u))
   }
 }
@@ -216,7 +216,7 @@ pub proof fn slower_holds(design: Design, lifts: [Curve], rpm: Rational, slower:
   prove every limit in design.limits {
     every index, piece in design.pieces {
       every u: Rational {
-        if overlap.covers(limit.span, piece.span, u) {
+        if coverage.covers(limit.span, piece.span, u) {
           value_at(design, lifts, limit, slower, index, u)
             .is_between(limit.range.low.value(), limit.range.high.value())
         }
@@ -266,7 +266,7 @@ pub proof fn any_rpm_holds(design: Design, lifts: [Curve], rpm: Rational, other:
   prove every limit in design.limits {
     every index, piece in design.pieces {
       every u: Rational {
-        if overlap.covers(limit.span, piece.span, u) {
+        if coverage.covers(limit.span, piece.span, u) {
           value_at(design, lifts, limit, other, index, u)
             .equals(value_at(design, lifts, limit, rpm, index, u))
         }

@@ -4,7 +4,7 @@ import ./cam { Cam }
 import ./curve { Curve }
 import ./design { Spot, spans_of }
 import ./fraction { Fraction, whole }
-import ./layout
+import ./tiling
 import ./limits
 import ./numerals
 import ./peaks
@@ -202,7 +202,7 @@ fn row_values(cam: Cam, angle: Fraction, places: Size) -> List<Text> {
     prove every other, piece in cam.design.pieces {
       other == spot.piece or piece.span.u_after(angle.value()) is none
     } by {
-      layout.one_span_goes_on(spans_of(cam.design.pieces), spot.piece, other, angle.value())
+      tiling.one_span_goes_on(spans_of(cam.design.pieces), spot.piece, other, angle.value())
     }
   }
 

@@ -1,7 +1,7 @@
 // Which parts of a piece a limit covers. Either may run through 360.
 import ./design { Design, spans_of }
 import ./fraction { Fraction, whole }
-import ./layout
+import ./tiling
 import ./rational { Rational }
 import ./span { Span, a_turn_after, full_turn, is_in_turn, u_runs_from_0_to_1 }
 
@@ -91,12 +91,12 @@ fn pieces_near_in_turn(design: Design, limit: Span, turns: Int) -> (Size, Size) 
     (spans, angle) = (spans_of(design.pieces), angle_at(piece.span, u))
     angle_is_on_piece(piece.span, u)
     if index < earlier - 1 {
-      layout.angle_is_in_order(spans, index, angle, earlier - 1)
+      tiling.angle_is_in_order(spans, index, angle, earlier - 1)
       prove angle.is_at_most(design.pieces[earlier - 1].span.start.value())
     }
 
     if started <= index {
-      layout.angle_is_in_order(spans, index, angle, started)
+      tiling.angle_is_in_order(spans, index, angle, started)
       prove design.pieces[started].span.start.value().is_at_most(angle)
     }
   }

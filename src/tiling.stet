@@ -1,4 +1,4 @@
-// What it means for spans to cover the turn once. Only claims use this.
+// What it means for spans to tile the turn: to cover it just once. Only claims use this.
 import ./rational { Rational }
 import ./span { Span, a_turn_after, is_in_turn, u_runs_from_0_to_1 }
 
