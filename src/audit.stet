@@ -1,12 +1,13 @@
 // Checks a solved motion against its design by evaluating the curves. It shares neither the
 // equations nor the elimination with the solver, and looks at both sides of every joint.
 import ./curve { Curve }
-import ./design { Condition, Design, Spot, spans_of }
+import ./design { Condition, Design, spans_of }
 import ./fraction { Fraction, whole }
-import ./tiling
 import ./rational { Rational }
 import ./span { is_in_turn }
+import ./spots { Spot }
 import ./statement { Quantity, Target }
+import ./tiling
 
 // The lift's derivative of this order by the angle, where u runs from 0 to 1 across the piece.
 pub spec fn motion(
@@ -32,7 +33,7 @@ spec fn holds(design: Design, lifts: [Curve], condition: Condition) -> Bool {
 
   every index, piece in design.pieces {
     every is_after: Bool {
-      if condition.u_on(piece.span, is_after) is some(u) {
+      if spots.u_on(condition, piece.span, is_after) is some(u) {
         is_on_target(design, lifts, index, u, condition.target)
       }
     }
@@ -80,7 +81,8 @@ fn meets(design: Design, lifts: [Curve], condition: Condition) -> Bool {
   proved require lifts.size == design.pieces.size, is_in_turn(condition.angle.value())
   claim if result { holds(design, lifts, condition) }
 
-  design.spots(condition).all(spot => has_target(design, lifts, spot, condition.target))
+  spots.of_condition(design, condition)
+    .all(spot => has_target(design, lifts, spot, condition.target))
 }
 
 fn has_target(design: Design, lifts: [Curve], spot: Spot, target: Target) -> Bool {
@@ -108,7 +110,7 @@ fn is_smooth(design: Design, lifts: [Curve], piece: Size) -> Bool {
   }
 
   // Higher derivatives than this are zero on both sides.
-  before = design.before_joint(piece).piece
+  before = spots.before_joint(design, piece).piece
   degree = max(lifts[before].numerator.degree(), lifts[piece].numerator.degree())
   smoothness = Int(design.pieces[piece].joint.smoothness)
   prove every order in degree + 1..=smoothness { sides_agree(design, lifts, piece, order) } by {
@@ -133,7 +135,7 @@ pub fn is_continuous(design: Design, lifts: [Curve], piece: Size, order: Size) -
   proved require lifts.size == design.pieces.size, piece < lifts.size
   claim result == sides_agree(design, lifts, piece, order)
 
-  arriving = measure(design, lifts, design.before_joint(piece), order)
+  arriving = measure(design, lifts, spots.before_joint(design, piece), order)
   arriving.equals(measure(design, lifts, Spot { piece, u: whole(0) }, order))
 }
 

@@ -1,6 +1,7 @@
 // Explains, in the designer's terms, equations that contradict each other.
 import ./design { Design }
 import ./equations { Block, Source }
+import ./spots
 import ./statement { statable }
 
 // The pieces are listed too, since a higher degree is often the cure.
@@ -21,7 +22,7 @@ pub fn explain(design: Design, blocks: [Block], sources: [Source]) -> Text {
         entries.push(
           (piece.joint.line, "{derivative_name(order)} is continuous at {piece.span.start}")
         )
-        pieces.add(design.before_joint(index).piece)
+        pieces.add(spots.before_joint(design, index).piece)
         pieces.add(index)
       }
     }

@@ -5,6 +5,7 @@ import ./design { Design, Refusal }
 import ./fraction { Fraction, whole }
 import ./linear { Equation, System, Term }
 import ./polynomial { Polynomial }
+import ./spots
 import ./statement { Degree, max_degree }
 
 // Stands for the lift's derivative of this order, at a place on a move.
@@ -67,7 +68,7 @@ fn counted_values(design: Design) -> List<Counted> {
   }
 
   for condition in design.conditions {
-    for spot in design.spots(condition) {
+    for spot in spots.of_condition(design, condition) {
       piece = design.pieces[spot.piece]
       u = if piece.is_mirror() { whole(1).sub(spot.u) } else { copy spot.u }
       counted[piece.original].add(Value { u, order: condition.target.quantity.order })

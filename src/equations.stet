@@ -1,8 +1,9 @@
 // Turns a design into linear equations. The unknowns are the coefficients of its moves and holds.
 import ./degrees
-import ./design { Design, Spot }
+import ./design { Design }
 import ./fraction { Fraction, whole }
 import ./linear { Equation, Term }
+import ./spots { Spot }
 
 // Where an equation comes from. `order` is the derivative that the joint keeps continuous.
 pub type Source = condition(index: Size, spot: Spot) | joint(piece: Size, order: Size)
@@ -74,12 +75,12 @@ pub fn demands(design: Design, blocks: [Block]) -> List<Demand> {
   var demands = List<Demand>()
   for index, condition in design.conditions {
     target = condition.target
-    for spot in design.spots(condition) {
+    for spot in spots.of_condition(design, condition) {
       equation = blocks[spot.piece].equation(spot.u, target.quantity.order, target.value)
       demands.push(Demand { source: :condition(index, spot), equation })
 
       // The joint carries the value to its other side, and one mistake should be one conflict.
-      if design.is_joined(spot, target.quantity) { break }
+      if spots.is_joined(design, spot, target.quantity) { break }
     }
   }
 

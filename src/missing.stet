@@ -1,9 +1,10 @@
 // Names conditions that would fix a motion which the design leaves open.
-import ./design { Design, Spot }
+import ./design { Design }
 import ./equations { Block }
 import ./fraction { whole }
 import ./linear { System }
 import ./span { wrapped }
+import ./spots { Spot }
 import ./statement { Quantity, Side, statable }
 
 data Candidate { spot: Spot, side: Side, quantity: Quantity }
@@ -29,7 +30,7 @@ pub fn explain(design: Design, blocks: [Block], take system: System) -> Text {
         block.equation(candidate.spot.u, candidate.quantity.order, whole(0))
       ) {
         lines.push("  {suggestion(design, block, candidate)}")
-        if design.joint_at(candidate.spot) is none { positions += 1 }
+        if spots.joint_at(design, candidate.spot) is none { positions += 1 }
       }
     }
   }
@@ -45,7 +46,7 @@ fn at_ends(design: Design, piece: Size) -> List<Candidate> {
   for quantity in statable {
     for (u, one_side) in [(0, Side.after), (1, Side.before)] {
       spot = Spot { piece, u: whole(u) }
-      side = if design.is_joined(spot, quantity) { Side.at } else { one_side }
+      side = if spots.is_joined(design, spot, quantity) { Side.at } else { one_side }
       candidates.push(Candidate { spot, side, quantity })
     }
   }
@@ -78,7 +79,8 @@ fn suggestion(design: Design, block: Block, candidate: Candidate) -> Text {
   line = "{candidate.side} {angle} {candidate.quantity} VALUE  # for the {piece.name()}"
 
   // Otherwise the new condition would raise the move's degree, and leave it as open as before.
-  if piece.shape is :move(none) and not design.is_joined(candidate.spot, candidate.quantity) {
+  if piece.shape is :move(none)
+      and not spots.is_joined(design, candidate.spot, candidate.quantity) {
     return "{line}, with \"degree {block.degree}\" added to line {piece.line}"
   }
 

@@ -2,16 +2,17 @@
 import ./audit
 import ./cam { Cam }
 import ./curve { Curve }
-import ./design { Spot, spans_of }
+import ./design { spans_of }
 import ./fraction { Fraction, whole }
-import ./tiling
 import ./limits
 import ./numerals
 import ./peaks
 import ./rational { Rational }
 import ./shaft
 import ./span { full_turn, is_in_turn }
+import ./spots { Spot }
 import ./statement { Quantity, Rpm, rates, statable }
+import ./tiling
 import ./turning
 
 pub type Places = Int where 0 <= it <= 100
@@ -197,7 +198,7 @@ fn row_values(cam: Cam, angle: Fraction, places: Size) -> List<Text> {
     }
   }
 
-  spot = cam.design.locate(angle)
+  spot = spots.locate(cam.design, angle)
   proof if is_in_turn(angle.value()) {
     prove every other, piece in cam.design.pieces {
       other == spot.piece or piece.span.u_after(angle.value()) is none

@@ -5,6 +5,7 @@ import ./design { Design }
 import ./fraction { Fraction, last_place, whole }
 import ./roots { Crossing }
 import ./span { Span, wrapped }
+import ./spots
 
 pub type Place =
   | at(Fraction)
@@ -33,7 +34,7 @@ pub fn points(design: Design, lifts: [Curve], places: Size) -> List<TurningPoint
     place = if next == (index + 1) % lifts.size {
       Place.at(from)
     } else {
-      Place.resting(from, design.pieces[design.before_joint(next).piece].end())
+      Place.resting(from, design.pieces[spots.before_joint(design, next).piece].end())
     }
 
     points.push(TurningPoint { is_top: direction > 0, place, lift: lift.at(whole(1)) })
