@@ -1,8 +1,12 @@
+import ./design_file
+
 fn curves(pieces: [List<Int>]) -> List<Curve> {
   pieces.map(coefficients => Curve(coefficients.map(number => whole(number))))
 }
 
-fn halves(more: Str) -> Design { design.read("travel 0 9\nmove 0 180\nmove 180 360\n{more}") }
+fn halves(more: Str) -> Design {
+  design_file.read("travel 0 9\nmove 0 180\nmove 180 360\n{more}")
+}
 
 test "a wrong value is caught on either side of a joint" {
   lifts = curves([[0, 180], [180, -180]])

@@ -1,5 +1,5 @@
 // Solves generated designs, and measures the answers with a model that's written from the README.
-import ./design
+import ./design_file
 import ./fraction { Fraction, ratio, whole }
 import ./helpers { reasons_from }
 import ./statement { Quantity, Side }
@@ -45,7 +45,7 @@ fn design_lines(angles: [Int], stretches: Stretches, wishes: [Wish]) -> List<Tex
 
 // Why the solver refuses the design, if it does.
 fn first_reason(lines: [Text]) -> Text? {
-  reasons_from(() => solver.solve(design.read(lines.join("\n")))).first()
+  reasons_from(() => solver.solve(design_file.read(lines.join("\n")))).first()
 }
 
 // Does what the reasons say: fills in each missing line, and states a degree where one is asked
@@ -99,7 +99,7 @@ test "with the missing conditions added, a design solves, and all that it states
     follow_advice(edit lines, reason)
   }
 
-  cam = Cam(design.read(lines.join("\n")))
+  cam = Cam(design_file.read(lines.join("\n")))
   for wish in wishes {
     for is_before in [true, false] {
       if wish.side == (if is_before { Side.after } else { Side.before }) { continue }
@@ -160,7 +160,7 @@ test "a degree that's left to the program is the lowest that takes any values on
   var lines = copy choices.first() else return
   if first_reason(lines) is some(reason) { follow_advice(edit lines, reason) }
 
-  degree = solver.solve(design.read(lines.join("\n")))[0].numerator.degree()
+  degree = solver.solve(design_file.read(lines.join("\n")))[0].numerator.degree()
   lower: List<Text> = ["move 0 120 degree {degree - 1}"]
   expect choices.any(choice => has_conflict(lower + choice[1..]))
 }

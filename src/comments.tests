@@ -1,6 +1,6 @@
 // Where a line and its comment end. Nothing that an editor shows as live may be skipped.
 import server/scenarios
-import ./design
+import ./design_file
 import ./fraction { whole }
 import ./helpers { problems, pusher, pusher_report, pusher_with, refused, run }
 
@@ -68,7 +68,7 @@ test "each condition is read, with its line's number, unless a comment could hid
   expect problems(text) == hiding
   if not hiding.is_empty() { return }
 
-  conditions = design.read(text).conditions
+  conditions = design_file.read(text).conditions
   expect conditions.map(condition => (condition.line, condition.target.value))
     == List.filled_by(lines.size, index => (index + 1, whole(index + 1)))
 }

@@ -1,3 +1,4 @@
+import ./design_file
 import ./fraction { ratio }
 import ./helpers { Hour, span_between }
 import ./span { wrapped }
@@ -36,7 +37,7 @@ test "the pieces near a limit are in order, have all that it covers, and are few
     text.add("hold {30 * start} {30 * end}\n")
   }
 
-  (holds, limit_span) = (design.read(text), hours(limit.0, limit.1))
+  (holds, limit_span) = (design_file.read(text), hours(limit.0, limit.1))
   near = pieces_near(holds, limit_span)
   is_covered = holds.pieces.map(piece => not parts(limit_span, piece.span).is_empty())
   expect near.filter(index => is_covered[index])

@@ -1,9 +1,10 @@
 import server/scenarios
+import ./design_file
 import ./helpers { pusher, pusher_with, reasons_from, refused, run, with_travel }
 
 const wrapping = "joints C1\nmove 30 300\nhold 300 30\n"
 
-fn chosen(text: Str) -> List<Degree> { choose(design.read(with_travel(text))) }
+fn chosen(text: Str) -> List<Degree> { choose(design_file.read(with_travel(text))) }
 
 fn too_high(text: Str) -> List<Text> { reasons_from(() => chosen(text)) }
 

@@ -2,6 +2,7 @@
 import server/scenarios { CommandResult, run_command }
 import ./cam { Cam }
 import ./design { Refusal }
+import ./design_file
 import ./fraction { whole }
 import ./main
 import ./solver
@@ -56,18 +57,18 @@ pub fn reasons_from<T>(attempt: fn() -> T fails Refusal) -> List<Text> {
 }
 
 // Why the design is refused before it's solved.
-pub fn problems(text: Str) -> List<Text> { reasons_from(() => design.read(text)) }
+pub fn problems(text: Str) -> List<Text> { reasons_from(() => design_file.read(text)) }
 
 // Each piece's coefficients, with the constant first.
 pub fn solved(text: Str) -> List<Text> {
-  lifts = solver.solve(design.read(with_travel(text)))
+  lifts = solver.solve(design_file.read(with_travel(text)))
   lifts.map(lift => lift.coefficients().map(number => number.as_ratio()).join(" "))
 }
 
 // Why the solver refuses the design, as lines.
 pub fn solver_refusal(text: Str) -> Text { reasons_from(() => solved(text)).join("\n") }
 
-pub fn cam_from(text: Str) -> Cam { Cam(design.read(with_travel(text))) }
+pub fn cam_from(text: Str) -> Cam { Cam(design_file.read(with_travel(text))) }
 
 // Runs the real main on a simulated machine that has these files. A test that calls this has to
 // say `with scenarios`.

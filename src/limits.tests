@@ -1,10 +1,11 @@
 import server/scenarios
+import ./design_file
 import ./helpers { pusher_report, pusher_with, refused, run }
 import ./solver
 
 // The pusher at 90 rpm, where its acceleration peaks at 4676.5371804… The limits start on line 13.
 fn broken(limits: Str, joints: Str = "C2") -> List<Text> {
-  design = design.read(pusher_with("rpm 90\n{limits}", joints))
+  design = design_file.read(pusher_with("rpm 90\n{limits}", joints))
   explain_all(design, solver.solve(design), design.checked_rpm())
 }
 

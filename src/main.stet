@@ -5,7 +5,7 @@
 import cli
 import io
 import ./cam { Cam }
-import ./design
+import ./design_file
 import ./fraction { Fraction, whole }
 import ./report
 
@@ -36,7 +36,7 @@ fn main() -> u8 {
   input = read_input(options.file) catch e { return io.report(2, "cam: {e}") }
 
   // Only comments can hold more than ASCII, so bytes that aren't UTF-8 do no harm.
-  cam = Cam(design.read(input.utf8_lossy())) catch refusal {
+  cam = Cam(design_file.read(input.utf8_lossy())) catch refusal {
     io.print_error("cam: the design is refused\n{refusal.reasons.join("\n")}")
     return 1
   }

@@ -1,9 +1,10 @@
 import server/scenarios
+import ./design_file
 import ./helpers { pusher_with, refused, run }
 import ./solver
 
 fn overshoots(text: Str) -> List<Text> {
-  design = design.read(text)
+  design = design_file.read(text)
   explain_all(design, solver.solve(design))
 }
 

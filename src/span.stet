@@ -30,6 +30,11 @@ pub fn wrapped(angle: Fraction) -> Fraction {
   if angle.is_below(whole(full_turn)) { angle } else { subtract_turn(angle) }
 }
 
+// People write the end of the turn as 360, and not as 0.
+pub fn as_end(angle: Fraction) -> Fraction {
+  if angle.is_zero() { whole(full_turn) } else { angle }
+}
+
 pub fn add_turn(angle: Fraction) -> Fraction {
   claim result.value().equals(a_turn_after(angle.value()))
 

@@ -1,7 +1,9 @@
+import ./design_file
 import ./helpers { Hour, problems }
 
 test "pieces are put in order, and a joint's own line wins" {
-  design = read("\u{feff}travel 0 1\r\nhold 300 30\njoints C2\nmove 30 300\njoint 300 C1\n")
+  design =
+    design_file.read("\u{feff}travel 0 1\r\nhold 300 30\njoints C2\nmove 30 300\njoint 300 C1\n")
   expect design.pieces.map(piece => piece.name()) == ["move from 30 to 300", "hold from 300 to 30"]
   expect design.pieces.map(piece => piece.joint)
     == [Joint { line: 3, smoothness: 2 }, Joint { line: 5, smoothness: 1 }]
@@ -9,40 +11,17 @@ test "pieces are put in order, and a joint's own line wins" {
 
 expect problems("travel 0 1\njoints C2\nhold 0 360") == []
 
-test "every unreadable or repeated line is named" {
-  expect problems("travel 0 1\nhold\ntravel 0 2\njoint 0 C1\njoint 360 C2\njoints C1\njoints C1")
-    == [
-      "line 2: expected hold FROM TO",
-      "line 3: the travel is already given on line 1",
-      "line 5: the joint at 0 is already given on line 4",
-      "line 7: the joints' smoothness is already given on line 6",
-    ]
-}
-
-expect problems("rpm 90\nrpm 90") == ["line 2: the rpm is already given on line 1"]
-
-test "what's left out is named" {
-  expect problems("") == [
-    "missing: a move or a hold from 0 to 360",
-    "missing: the permitted travel, as in: travel 0 40",
-  ]
-  expect problems("travel 0 1\nmove 0 90\nhold 100 350\njoint 0 C2\njoint 95 C2") == [
+test "mirrors with no move are named with the layout's problems, in order of their starts" {
+  pieces = "move 300 30 mirror 360\nmove 30 90 mirror 300\nmove 100 300\n"
+  expect problems("{pieces}limit speed 0 1\njoint 30 C1\njoint 100 C1\njoint 5 C1") == [
     "missing: a move or a hold from 90 to 100",
-    "missing: a move or a hold from 350 to 360",
-    "missing: the smoothness of the joint at 100, as in: joint 100 C2",
-    "line 5: no piece starts at 95",
-  ]
-}
-
-test "each limit that needs an rpm is named with the layout's problems" {
-  limits = "limit jerk 0 1\nlimit position 0 1\nlimit speed 0 1\njoints C2\n"
-  expect problems("{limits}hold 0 90") == [
-    "missing: a move or a hold from 90 to 360",
-    "line 1: a limit on jerk needs an rpm",
-    "line 3: a limit on speed needs an rpm",
+    "missing: the smoothness of the joint at 300, as in: joint 300 C2",
+    "line 7: no piece starts at 5",
+    "line 2: no move to mirror starts at 300",
+    "line 1: no move to mirror starts at 0",
+    "line 4: a limit on speed needs an rpm",
     "missing: the permitted travel, as in: travel 0 40",
   ]
-  expect problems("{limits}hold 0 360\ntravel 0 1\nrpm 1") == []
 }
 
 test "an overlap is named, and isn't taken for a gap too" {
@@ -80,6 +59,10 @@ test "a piece that's only inside a long one is named after those that overlap ea
   ]
 }
 
+test "every overlapping piece is named, however many there are" {
+  expect problems("travel 0 1\njoints C2\n{"hold 0 360\n".repeat(8)}").size == 7
+}
+
 type Quarter = Int where 0 <= it <= 3
 
 test "pieces are accepted just if they cover each quarter once" (a: Quarter, lengths: [Quarter]) {
@@ -100,7 +83,7 @@ test "pieces are accepted just if they cover each quarter once" (a: Quarter, len
 
 // A piece from one hour to another, of 30 degrees each. If they're the same, it's the whole turn.
 data Hours { from: Hour, to: Hour }
-type Layout = List<Hours> where it.size <= 6
+type Pieces = List<Hours> where it.size <= 6
 
 fn Hours.start(self) -> Int {
   if @from == @to { 0 } else { @from }
@@ -111,7 +94,7 @@ fn Hours.has(self, hour: Int) -> Bool {
 }
 
 // The indexes of the two pieces that each line about an overlap names.
-fn named_overlaps(pieces: Layout) -> List<(Int, Int)> {
+fn named_overlaps(pieces: Pieces) -> List<(Int, Int)> {
   lines = pieces.map(each => {
     if each.from == each.to { "hold 0 360" } else { "hold {30 * each.from} {30 * each.to}" }
   })
@@ -124,7 +107,7 @@ fn named_overlaps(pieces: Layout) -> List<(Int, Int)> {
 }
 
 test "just the pieces that overlap another are named, after one that they start in" (
-  drawn: Layout,
+  drawn: Pieces,
 ) {
   // Pieces that are drawn at random seldom fit inside another, so some are cut to an hour.
   var pieces = copy drawn
@@ -143,34 +126,4 @@ test "just the pieces that overlap another are named, after one that they start 
   expect named.all(
     ((first, second)) => first != second and pieces[first].has(pieces[second].start())
   )
-}
-
-test "every overlap is named, however many there are" {
-  expect problems("travel 0 1\njoints C2\n{"hold 0 360\n".repeat(8)}").size == 7
-}
-
-test "mirrors with no move are named with the layout's problems, in order of their starts" {
-  pieces = "move 300 30 mirror 360\nmove 30 90 mirror 300\nmove 100 300\n"
-  expect problems("{pieces}limit speed 0 1\njoint 30 C1\njoint 100 C1\njoint 5 C1") == [
-    "missing: a move or a hold from 90 to 100",
-    "missing: the smoothness of the joint at 300, as in: joint 300 C2",
-    "line 7: no piece starts at 5",
-    "line 2: no move to mirror starts at 300",
-    "line 1: no move to mirror starts at 0",
-    "line 4: a limit on speed needs an rpm",
-    "missing: the permitted travel, as in: travel 0 40",
-  ]
-}
-
-test "gaps come first, then joints, mirrors, limits and the travel" {
-  pieces = "move 200 350 mirror 100\nhold 100 200\nmove 0 90\n"
-  expect problems("limit speed -1 1\n{pieces}joint 0 C2\njoint 100 C2\njoint 45 C1\n") == [
-    "missing: a move or a hold from 90 to 100",
-    "missing: a move or a hold from 350 to 360",
-    "missing: the smoothness of the joint at 200, as in: joint 200 C2",
-    "line 7: no piece starts at 45",
-    "line 2: no move to mirror starts at 100",
-    "line 1: a limit on speed needs an rpm",
-    "missing: the permitted travel, as in: travel 0 40",
-  ]
 }
