@@ -18,7 +18,7 @@ test "the parts have each place whose angle the limit covers, and no other" (
   for half_hours in 0..=2 * (piece.1 + 1) {
     u = ratio(half_hours, 2 * (piece.1 + 1))
     angle = wrapped(piece_span.angle_at(u))
-    is_covered = limit_span.has(angle) or angle == wrapped(limit_span.end())
+    is_covered = not limit_span.length.is_below(limit_span.distance_to(angle))
     expect found.any(part => not u.is_below(part.from) and not part.to.is_below(u)) == is_covered
     if half_hours == 0 { expect covers_start(limit_span, piece_span) == is_covered }
   }

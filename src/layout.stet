@@ -1,7 +1,7 @@
 // Checks how a design's pieces are laid out: its gaps and overlaps, its joints and its mirrors.
 import ./design { Joint, Piece, spans_of }
-import ./fraction { Fraction, whole }
-import ./span { Span, add_turn, as_end, full_turn, is_in_turn, wrapped }
+import ./fraction { Fraction }
+import ./span { Span, add_turn, as_end, subtract_turn, wrapped }
 import ./statement { Shape }
 import ./tiling { covers_turn, has_no_overlap, meets_next }
 
@@ -25,7 +25,7 @@ pub spec fn Layout.spans(self) -> [Span] { @outlines.map(outline => outline.span
 pub fn Layout.problems(self) -> List<Text> {
   claim if result.is_empty() { covers_turn(@spans()) }
 
-  coverage_problems(@outlines) + @joint_problems() + mirror_problems(@outlines)
+  gaps_and_overlaps(@outlines) + @joint_problems() + mirror_problems(@outlines)
 }
 
 // This is only for a layout that has no problems.
@@ -44,6 +44,98 @@ pub fn Layout.pieces(self) -> List<Piece> {
       original: originals[index] else panic("every mirror has a move"),
     }
   })
+}
+
+// Of the pieces so far, the one that goes farthest, and the angle where it ends.
+data Front { piece: Size, end: Fraction }
+
+// Goes once around the turn. A piece that starts behind the front overlaps an earlier one, and one
+// that starts ahead of it leaves a gap.
+fn gaps_and_overlaps(outlines: [Outline]) -> List<Text> {
+  spec spans = outlines.map(outline => outline.span)
+  claim if result.is_empty() { covers_turn(spans) }
+
+  if outlines.is_empty() { return ["missing: a move or a hold from 0 to 360"] }
+
+  var front = front_from_turn_before(outlines), problems = List<Text>()
+  for index, outline in outlines {
+    invariant if has_no_overlap(spans) and index < spans.size {
+      front.end.value().is_at_most(spans[index].start.value())
+    }
+
+    invariant if problems.is_empty() {
+      every done in 0..index { meets_next(spans, done) }
+    }
+
+    end = outline.span.end()
+    if front.end.is_below(end) { front = Front { piece: index, end } }
+    if problem_after(outlines, index, front) is some(problem) { problems.push(problem) }
+  }
+
+  // With no overlap anywhere, no gap went unnamed.
+  proof if problems.is_empty() { tiling.meeting_spans_cover_turn(spans) }
+  problems
+}
+
+// A piece that runs through 360 may still be going when the first one starts.
+fn front_from_turn_before(outlines: [Outline]) -> Front {
+  spec spans = outlines.map(outline => outline.span)
+  proved require outlines.size > 0
+  claim if has_no_overlap(spans) { result.end.value().is_at_most(spans[0].start.value()) }
+
+  ends = outlines.map(outline => outline.span.end())
+  var last: Size = 0
+  for index, end in ends {
+    if ends[last].is_below(end) { last = index }
+  }
+
+  proof if has_no_overlap(spans) { tiling.spans_are_within_a_turn(spans, last) }
+  Front { piece: last, end: subtract_turn(ends[last]) }
+}
+
+// What's wrong where the next piece starts, given the front up to and including this one.
+fn problem_after(outlines: [Outline], index: Size, front: Front) -> Text? {
+  spec spans = outlines.map(outline => outline.span)
+  proved require index < outlines.size, spans[index].stop().is_at_most(front.end.value())
+  proved require if has_no_overlap(spans) { front.end.value().is_at_most(spans[index].stop()) }
+  claim if result is none { meets_next(spans, index) }
+
+  (next, next_start) = ((index + 1) % outlines.size, start_after(outlines, index))
+  if next_start.is_below(front.end) {
+    // Neighbors are named together. The front is named only for a piece that no such line has.
+    if runs_into_next(outlines, index) { return overlap_of(outlines[index], outlines[next]) }
+    if runs_into_next(outlines, next) { return none }
+    return overlap_of(outlines[front.piece], outlines[next])
+  }
+
+  // A gap after an earlier, longer piece goes unnamed until that one's overlap is mended.
+  end = outlines[index].span.end()
+  if end.is_below(front.end) or not end.is_below(next_start) { return none }
+  "missing: a move or a hold from {wrapped(end)} to {as_end(outlines[next].span.start)}"
+}
+
+// Where the next piece starts, which is a turn later if that's the first.
+fn start_after(outlines: [Outline], index: Size) -> Fraction {
+  proved require index < outlines.size
+  claim result.value().equals(tiling.next_start(outlines.map(outline => outline.span), index))
+
+  if index + 1 == outlines.size {
+    add_turn(outlines[0].span.start)
+  } else {
+    outlines[index + 1].span.start
+  }
+}
+
+fn runs_into_next(outlines: [Outline], index: Size) -> Bool {
+  spec spans = outlines.map(outline => outline.span)
+  proved require index < outlines.size
+  claim result == tiling.next_start(spans, index).is_below(spans[index].stop())
+
+  start_after(outlines, index).is_below(outlines[index].span.end())
+}
+
+fn overlap_of(first: Outline, second: Outline) -> Text {
+  "conflict: the pieces on lines {first.line} and {second.line} overlap"
 }
 
 fn Layout.joint_at(self, angle: Fraction) -> Joint? { @joints.get(angle) else @other_joints }
@@ -107,104 +199,4 @@ fn find_originals(outlines: [Outline]) -> List<Size?> {
   List.filled_by(outlines.size, index => {
     if outlines[index].shape is :mirror(angle) { moves.get(angle) } else { index }
   })
-}
-
-// Names the gaps and overlaps among pieces that are in order of their starts.
-fn coverage_problems(outlines: [Outline]) -> List<Text> {
-  spec spans = outlines.map(outline => outline.span)
-  claim if result.is_empty() { covers_turn(spans) }
-
-  if outlines.is_empty() { return ["missing: a move or a hold from 0 to 360"] }
-
-  enclosers = find_enclosers(outlines)
-  var problems = List<Text>()
-  for index in 0..outlines.size {
-    invariant if problems.is_empty() {
-      every done in 0..index { meets_next(spans, done) }
-    }
-
-    if problem_after(outlines, index) is some(problem) { problems.push(problem) }
-    if enclosers[index] is some(outer) {
-      problems.push(overlap_of(outlines[outer], outlines[(index + 1) % outlines.size]))
-    }
-  }
-
-  // With no overlap anywhere, no gap was let off as covered.
-  proof if problems.is_empty() { tiling.meeting_spans_cover_turn(spans) }
-  problems
-}
-
-fn overlap_of(first: Outline, second: Outline) -> Text {
-  "conflict: the pieces on lines {first.line} and {second.line} overlap"
-}
-
-// Where the next piece starts, which is a turn later if that's the first.
-fn start_after(outlines: [Outline], index: Size) -> Fraction {
-  proved require index < outlines.size
-  claim result.value().equals(tiling.next_start(outlines.map(outline => outline.span), index))
-
-  if index + 1 == outlines.size {
-    add_turn(outlines[0].span.start)
-  } else {
-    outlines[index + 1].span.start
-  }
-}
-
-// An overlap between neighbors names every piece that another starts in. That leaves those that are
-// only inside an earlier, longer one. For each index, this has that one, if the next piece is such.
-fn find_enclosers(outlines: [Outline]) -> List<Size?> {
-  ends = outlines.map(outline => outline.span.end())
-  runs_into_next =
-    List.filled_by(ends.size, index => start_after(outlines, index).is_below(ends[index]))
-
-  // The piece that reaches farthest so far. At first, it's one that may run on through 360.
-  var outer: Size = 0
-  for index, end in ends {
-    if ends[outer].is_below(end) { outer = index }
-  }
-
-  var reach = ends[outer].sub(whole(full_turn)), enclosers = List<Size?>()
-  for index, end in ends {
-    if reach.is_below(end) {
-      outer = index
-      reach = end
-    }
-
-    is_named = runs_into_next[index] or runs_into_next[(index + 1) % ends.size]
-    is_enclosed = start_after(outlines, index).is_below(reach)
-    enclosers.push(if is_enclosed and not is_named { outer } else { none })
-  }
-
-  enclosers
-}
-
-fn problem_after(outlines: [Outline], index: Size) -> Text? {
-  spec spans = outlines.map(outline => outline.span)
-  proved require index < outlines.size
-  claim if result is none { meets_next(spans, index) }
-
-  (outline, next) = (outlines[index], outlines[(index + 1) % outlines.size])
-  (end, next_start) = (outline.span.end(), start_after(outlines, index))
-  if next_start.is_below(end) { return overlap_of(outline, next) }
-  if not end.is_below(next_start) { return none }
-
-  gap = wrapped(end)
-  proof if has_no_overlap(spans) {
-    tiling.gap_is_within_two_turns(spans, index)
-    prove is_in_turn(gap.value())
-    tiling.gap_is_uncovered(spans, index, gap.value())
-    prove every other, each in outlines { each.span.u_after(gap.value()) is none }
-  }
-
-  if is_covered(outlines, gap) { return none }
-  "missing: a move or a hold from {gap} to {as_end(next.span.start)}"
-}
-
-// An earlier piece may overlap a short one, and go on past its end.
-fn is_covered(outlines: [Outline], angle: Fraction) -> Bool {
-  claim if result and is_in_turn(angle.value()) {
-    any outline in outlines { outline.span.u_after(angle.value()) is not none }
-  }
-
-  outlines.any(outline => outline.span.has(angle))
 }

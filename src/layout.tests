@@ -31,6 +31,15 @@ test "an overlap is named, and isn't taken for a gap too" {
     == ["conflict: the pieces on lines 4 and 3 overlap"]
 }
 
+test "a gap is named unless it starts inside a piece, even one that runs through 360" {
+  expect problems("travel 0 1\njoints C2\nmove 300 100\nhold 10 20\nhold 150 200") == [
+    "missing: a move or a hold from 200 to 300",
+    "conflict: the pieces on lines 3 and 4 overlap",
+  ]
+  expect problems("travel 0 1\njoints C2\nmove 300 20\nhold 10 20\nhold 150 300")
+    == ["missing: a move or a hold from 20 to 150", "conflict: the pieces on lines 3 and 4 overlap"]
+}
+
 test "each of two holds inside a move is named, also through 360" {
   expect problems("travel 0 40\nmove 0 200\nhold 50 60\nhold 100 120\nmove 200 360\njoints C2") == [
     "conflict: the pieces on lines 2 and 3 overlap",

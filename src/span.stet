@@ -41,7 +41,7 @@ pub fn add_turn(angle: Fraction) -> Fraction {
   angle.add(whole(full_turn))
 }
 
-fn subtract_turn(angle: Fraction) -> Fraction {
+pub fn subtract_turn(angle: Fraction) -> Fraction {
   claim a_turn_after(result.value()).equals(angle.value()) by {
     turns_cancel(result.value(), angle.value())
   }
@@ -112,15 +112,6 @@ pub fn Span.distance_to(self, angle: Fraction) -> Fraction {
   wrapped(difference)
 }
 
-pub fn Span.has(self, angle: Fraction) -> Bool {
-  claim if is_in_turn(angle.value()) { result == (@u_after(angle.value()) is not none) } by {
-    stop_is_a_length_away(self, angle.value())
-    stop_is_a_length_away(self, a_turn_after(angle.value()))
-  }
-
-  @distance_to(angle).is_below(@length)
-}
-
 // How far along the span an angle is, going forward from its start, and on through 360 if need be.
 pub fn Span.u_at(self, angle: Fraction) -> Fraction {
   spec given = angle.value()
@@ -171,10 +162,6 @@ proof fn difference_is_within_a_turn(end: Rational, start: Rational, difference:
   rational.sums_keep_order(rational.of(0), rational.of(-360), end, start.negated())
   prove rational.of(-360).is_at_most(difference)
   prove end.minus(start).is_at_most(end)
-}
-
-proof fn stop_is_a_length_away(span: Span, angle: Rational) {
-  claim angle.minus(span.start.value()).is_below(span.length.value()) == angle.is_below(span.stop())
 }
 
 proof fn turns_cancel(earlier: Rational, angle: Rational) {

@@ -62,29 +62,6 @@ pub proof fn spans_are_within_a_turn(spans: [Span], index: Int) {
   spans_are_in_order(spans, 0, index)
 }
 
-pub proof fn gap_is_within_two_turns(spans: [Span], index: Int) {
-  require has_no_overlap(spans), 0 <= index < spans.size
-  claim rational.of(0).is_at_most(spans[index].stop())
-  claim spans[index].stop().is_below(rational.of(720))
-}
-
-// Where spans don't overlap, an angle that's between one and the next is on none of them.
-pub proof fn gap_is_uncovered(spans: [Span], index: Int, angle: Rational) {
-  require has_no_overlap(spans), 0 <= index < spans.size
-
-  spec stop = spans[index].stop()
-
-  require is_in_turn(angle), stop.equals(angle) or stop.equals(a_turn_after(angle))
-  require stop.is_below(next_start(spans, index))
-
-  claim every other, span in spans { span.u_after(angle) is none } by {
-    spans_are_in_order(spans, index, other)
-    spans_are_in_order(spans, other, index)
-    spans_are_within_a_turn(spans, index)
-    spans_are_within_a_turn(spans, other)
-  }
-}
-
 pub proof fn meeting_spans_cover_turn(spans: [Span]) {
   require spans.size > 0, every index in 0..spans.size { meets_next(spans, index) }
   claim covers_turn(spans)
