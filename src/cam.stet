@@ -95,7 +95,6 @@ pub proof fn travel_is_kept(cam: Cam) {
     }
   } by {
     curve.value_is_derivative_0(cam.lifts[piece], cam.design.pieces[piece].span.length.value(), u)
-    curve.limits_hold_at(cam.lifts[piece], travel.low, travel.high, u)
   }
 }
 

@@ -3,7 +3,6 @@ import big { Integer }
 import ./fraction { Fraction, exact_quotient }
 import ./polynomial { Point, Polynomial, scaled_derivative, scaled_value }
 import ./rational { Rational }
-import ./signs
 
 pub data Curve { numerator: Polynomial, denominator: Integer } where denominator.sign() > 0
 
@@ -157,52 +156,20 @@ pub fn Curve.per_second(self, order: Size, rpm: Fraction) -> Curve {
 
 // Whether the curve is at least `limit` at every u from 0 to 1.
 pub spec fn Curve.never_below(self, limit: Fraction) -> Bool {
-  every u: Point {
-    if signs.is_from_0_to_1(u) {
-      @numerator.at(u) * limit.bottom.value() >= limit.top.value() * @divisor(u)
-    }
+  every u: Rational {
+    if u.is_from_0_to_1() { limit.value().is_at_most(@value(u)) }
   }
 }
 
 // Whether the curve is at most `limit` at every u from 0 to 1.
 pub spec fn Curve.never_above(self, limit: Fraction) -> Bool {
-  every u: Point {
-    if signs.is_from_0_to_1(u) {
-      @numerator.at(u) * limit.bottom.value() <= limit.top.value() * @divisor(u)
-    }
+  every u: Rational {
+    if u.is_from_0_to_1() { @value(u).is_at_most(limit.value()) }
   }
-}
-
-pub fn Curve.goes_below(self, limit: Fraction) -> Bool {
-  claim result or @never_below(limit)
-
-  not signs.is_never_negative(@excess_over(limit))
-}
-
-pub fn Curve.goes_above(self, limit: Fraction) -> Bool {
-  claim result or @never_above(limit)
-
-  not signs.is_never_negative(@excess_over(limit).scaled(Integer.from_int(-1)))
-}
-
-pub fn Curve.goes_below_between(self, limit: Fraction, from: Fraction, to: Fraction) -> Bool {
-  claim result or every u: Rational {
-    if u.is_between(from.value(), to.value()) { limit.value().is_at_most(@value(u)) }
-  }
-
-  not signs.is_never_negative_between(@excess_over(limit), from, to)
-}
-
-pub fn Curve.goes_above_between(self, limit: Fraction, from: Fraction, to: Fraction) -> Bool {
-  claim result or every u: Rational {
-    if u.is_between(from.value(), to.value()) { @value(u).is_at_most(limit.value()) }
-  }
-
-  not signs.is_never_negative_between(@excess_over(limit).scaled(Integer.from_int(-1)), from, to)
 }
 
 // A positive multiple of the curve minus the limit.
-fn Curve.excess_over(self, limit: Fraction) -> Polynomial {
+pub fn Curve.excess_over(self, limit: Fraction) -> Polynomial {
   claim every u: Point {
     result.at(u) == @numerator.at(u) * limit.bottom.value() - limit.top.value() * @divisor(u)
   }
@@ -273,9 +240,4 @@ pub proof fn value_is_derivative_0(curve: Curve, length: Rational, u: Rational) 
   claim curve.derivative(0, length, u) == curve.value(u)
 
   polynomial.value_is_derivative_0(curve.numerator.coefficients, point_of(u))
-}
-
-pub proof fn limits_hold_at(curve: Curve, low: Fraction, high: Fraction, u: Rational) {
-  require curve.never_below(low), curve.never_above(high)
-  claim if u.is_from_0_to_1() { curve.value(u).is_between(low.value(), high.value()) }
 }

@@ -106,15 +106,13 @@ fn explain(design: Design, lifts: [Curve], limit: Limit, rpm: Rpm) -> List<Text>
     }
   }
 
-  describe(stretches, :low, limit.range.low) + describe(stretches, :high, limit.range.high)
-}
+  var excesses = List<Text>()
+  if stretch.describe_excess(stretches, :low, limit.range.low) is some(low) { excesses.push(low) }
+  if stretch.describe_excess(stretches, :high, limit.range.high) is some(high) {
+    excesses.push(high)
+  }
 
-// It's empty unless one of the stretches goes past this end of the range.
-fn describe(stretches: [Stretch], edge: Edge, end: Fraction) -> List<Text> {
-  claim result.is_empty() == not any each in stretches { each.passes(edge, end) }
-
-  beyond = stretches.filter(each => each.goes_past(edge, end))
-  if beyond.is_empty() { [] } else { [stretch.describe_excess(beyond, edge, end)] }
+  excesses
 }
 
 // The angles of the jolts that break a limit, in rising order.

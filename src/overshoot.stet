@@ -2,22 +2,15 @@
 import ./curve { Curve }
 import ./design { Design, Piece }
 import ./fraction { Fraction }
-import ./rational { Rational }
 import ./stretch { Edge }
 
 pub spec fn leaves_travel(design: Design, lifts: [Curve]) -> Bool {
   any lift in lifts {
-    passes(lift, :low, design.travel.low) or passes(lift, :high, design.travel.high)
+    not (lift.never_below(design.travel.low) and lift.never_above(design.travel.high))
   }
 }
 
-spec fn passes(lift: Curve, edge: Edge, limit: Fraction) -> Bool {
-  any u: Rational {
-    u.is_from_0_to_1() and edge.is_passed(limit.value(), lift.value(u))
-  }
-}
-
-// Returns a reason for each limit that each piece passes.
+// Returns a reason for each end of the travel that each piece passes.
 pub fn explain_all(design: Design, lifts: [Curve]) -> List<Text> {
   spec travel = design.travel
   claim if result.is_empty() {
@@ -29,20 +22,20 @@ pub fn explain_all(design: Design, lifts: [Curve]) -> List<Text> {
   // So a motion that only touches a limit is never refused.
   claim result.is_empty() or leaves_travel(design, lifts)
 
-  (low, high) = (design.travel.low, design.travel.high)
   var reasons = List<Text>()
   for index, lift in lifts {
     piece = design.pieces[index]
-    if lift.goes_below(low) { reasons.push(explain(piece, lift, :low, low)) }
-    if lift.goes_above(high) { reasons.push(explain(piece, lift, :high, high)) }
+    if explain(piece, lift, :low, design.travel.low) is some(reason) { reasons.push(reason) }
+    if explain(piece, lift, :high, design.travel.high) is some(reason) { reasons.push(reason) }
   }
 
   reasons
 }
 
-fn explain(piece: Piece, lift: Curve, edge: Edge, limit: Fraction) -> Text {
-  claim passes(lift, edge, limit)
+fn explain(piece: Piece, lift: Curve, edge: Edge, limit: Fraction) -> Text? {
+  claim (result is none)
+    == if edge is :low { lift.never_below(limit) } else { lift.never_above(limit) }
 
-  excess = stretch.describe_excess([stretch.whole_piece(piece.span, lift)], edge, limit)
+  excess = try stretch.describe_excess([stretch.whole_piece(piece.span, lift)], edge, limit)
   "overshoot: line {piece.line}: the {piece.name()} {excess}"
 }

@@ -1,11 +1,11 @@
 // Guaranteed bounds on the pusher's speed, acceleration and jerk.
 import ./audit
 import ./cam { Cam }
-import ./curve { Curve, per_second }
+import ./curve { per_second }
 import ./fraction { Fraction, last_place, whole }
 import ./rational { Rational }
 import ./statement { Quantity, Rpm }
-import ./stretch { Edge }
+import ./stretch { Edge, Stretch }
 import ./summit
 import ./turning
 
@@ -16,27 +16,26 @@ pub data Peak { bound: Fraction, reached: Fraction, angle: Fraction }
 pub fn peak(cam: Cam, quantity: Quantity, places: Size) -> Peak {
   claim is_bound(result.bound.value(), cam, quantity)
 
-  curves = List.filled_by(cam.lifts.size, index => cam.curve(index, quantity))
+  stretches = List.filled_by(
+    cam.lifts.size,
+    index => stretch.whole_piece(cam.design.pieces[index].span, cam.curve(index, quantity)),
+  )
   tolerance = last_place(places + 3)
   var reached = whole(0), sample_angle = whole(0)
-  for index, curve in curves {
-    (lowest, highest) = turning.extremes(curve, tolerance)
+  for each in stretches {
+    (lowest, highest) = turning.extremes(each.curve, tolerance)
     for sample in [highest, lowest] {
       if reached.is_below(sample.value.abs()) {
         reached = sample.value.abs()
-        sample_angle = cam.design.pieces[index].span.angle_at(sample.u)
+        sample_angle = each.span.angle_at(sample.u)
       }
     }
   }
 
   // The samples only propose a bound. They're close enough that it's raised once at most.
   var bound = reached.rounded(places, :ceiling)
-  while curves.any(curve => exceeds(curve, bound)) { bound = bound.add(last_place(places)) }
+  while stretches.any(each => exceeds(each, bound)) { bound = bound.add(last_place(places)) }
 
-  stretches = List.filled_by(
-    curves.size,
-    index => stretch.whole_piece(cam.design.pieces[index].span, curves[index]),
-  )
   angle = summit.angle(stretches, Edge.all, reached, sample_angle, tolerance)
   Peak { bound, reached, angle }
 }
@@ -46,14 +45,14 @@ pub spec fn is_bound(bound: Rational, cam: Cam, quantity: Quantity) -> Bool {
   cam.stays_within(quantity, bound.negated(), bound)
 }
 
-fn exceeds(curve: Curve, bound: Fraction) -> Bool {
+fn exceeds(piece: Stretch, bound: Fraction) -> Bool {
   claim result or every u: Rational {
-    if u.is_from_0_to_1() {
-      curve.value(u).is_between(bound.value().negated(), bound.value())
+    if piece.has(u) {
+      piece.curve.value(u).is_between(bound.value().negated(), bound.value())
     }
   }
 
-  curve.goes_above(bound) or curve.goes_below(bound.neg())
+  piece.goes_past(:high, bound) or piece.goes_past(:low, bound.neg())
 }
 
 // The narrowest range with this many decimal places that has all of a piece's values, per second.
@@ -70,9 +69,10 @@ pub fn range(
   // As for a peak, the samples only propose each end.
   curve = cam.curve(piece, quantity).per_second(quantity.order, rpm)
   (lowest, highest) = turning.extremes(curve, last_place(places + 3))
+  values = stretch.whole_piece(cam.design.pieces[piece].span, curve)
   var low = lowest.value.rounded(places, :floor), high = highest.value.rounded(places, :ceiling)
-  while curve.goes_below(low) { low = low.sub(last_place(places)) }
-  while curve.goes_above(high) { high = high.add(last_place(places)) }
+  while values.goes_past(:low, low) { low = low.sub(last_place(places)) }
+  while values.goes_past(:high, high) { high = high.add(last_place(places)) }
   (low, high)
 }
 

@@ -1,13 +1,11 @@
 // Decides a polynomial's sign from 0 to 1, exactly.
 import big { Integer }
-import ./fraction { Fraction }
+import ./fraction { Fraction, whole }
 import ./polynomial { Point, Polynomial, line, scaled_value }
 import ./rational { Rational }
 import ./squares
 
-pub spec fn is_from_0_to_1(point: Point) -> Bool {
-  0 <= point.top <= point.bottom and point.bottom > 0
-}
+spec fn is_from_0_to_1(point: Point) -> Bool { 0 <= point.top <= point.bottom and point.bottom > 0 }
 
 pub spec fn never_negative(given: Polynomial) -> Bool {
   every point: Point {
@@ -15,7 +13,7 @@ pub spec fn never_negative(given: Polynomial) -> Bool {
   }
 }
 
-pub fn is_never_negative(given: Polynomial) -> Bool {
+fn is_never_negative(given: Polynomial) -> Bool {
   claim if result { never_negative(given) }
 
   if has_no_negative_weight(given) { return true }
@@ -63,6 +61,9 @@ pub fn between(given: Polynomial, from: Fraction, to: Fraction) -> Polynomial {
   claim every point: Point {
     result.at(point) == given.at(place_of(point, from.value(), to.value()))
   }
+
+  // This is only for speed. Most parts are a whole piece, which substituting wouldn't change.
+  if from == whole(0) and to == whole(1) { return given }
 
   given.substitute(line_through(from.top, to.top), line_through(from.bottom, to.bottom))
 }

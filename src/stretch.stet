@@ -1,7 +1,9 @@
 // A quantity on part of a piece, and how far it goes there.
+import big { Integer }
 import ./curve { Curve }
 import ./fraction { Fraction, last_place, whole }
 import ./rational { Rational }
+import ./signs
 import ./span { Span }
 import ./summit
 import ./turning
@@ -20,7 +22,10 @@ pub spec fn Edge.is_passed(self, limit: Rational, value: Rational) -> Bool {
 pub data Stretch { span: Span, curve: Curve, from: Fraction, to: Fraction }
   where not to.is_below(from)
 
-pub fn whole_piece(span: Span, curve: Curve) -> Stretch {
+pub fn whole_piece(span: Span, take curve: Curve) -> Stretch {
+  claim result.curve == curve
+  claim every u: Rational { result.has(u) == u.is_from_0_to_1() }
+
   Stretch { span, curve, from: whole(0), to: whole(1) }
 }
 
@@ -33,10 +38,9 @@ pub spec fn Stretch.passes(self, edge: Edge, limit: Fraction) -> Bool {
 pub fn Stretch.goes_past(self, edge: Edge, limit: Fraction) -> Bool {
   claim result or not @passes(edge, limit)
 
-  match edge {
-    :low => @curve.goes_below_between(limit, @from, @to)
-    :high => @curve.goes_above_between(limit, @from, @to)
-  }
+  excess = @curve.excess_over(limit)
+  room = if edge is :low { excess } else { excess.scaled(Integer.from_int(-1)) }
+  not signs.is_never_negative_between(room, @from, @to)
 }
 
 // A value that's really taken, at an angle that may be past 360.
@@ -67,9 +71,16 @@ fn Stretch.farthest(self, edge: Edge, tolerance: Fraction) -> Reach {
   Reach { value: sample.value, angle: @span.angle_at(sample.u) }
 }
 
-// Says how far stretches go past a limit. It uses more decimal places until that shows, however
-// little it is.
-pub fn describe_excess(stretches: [Stretch], edge: Edge, limit: Fraction) -> Text {
+// Says how far stretches go past a limit. It's none if they don't.
+pub fn describe_excess(stretches: [Stretch], edge: Edge, limit: Fraction) -> Text? {
+  claim (result is none) == not any each in stretches { each.passes(edge, limit) }
+
+  beyond = stretches.filter(each => each.goes_past(edge, limit))
+  if beyond.is_empty() { none } else { describe_worst(beyond, edge, limit) }
+}
+
+// It uses more decimal places until the excess shows, however little it is.
+fn describe_worst(stretches: [Stretch], edge: Edge, limit: Fraction) -> Text {
   claim any stretch in stretches { stretch.passes(edge, limit) }
 
   var places: Size = 6
