@@ -4,10 +4,10 @@ import ./cam { Cam }
 import ./curve { per_second }
 import ./fraction { Fraction, last_place, whole }
 import ./rational { Rational }
+import ./samples
 import ./statement { Quantity, Rpm }
 import ./stretch { Edge, Stretch }
 import ./summit
-import ./turning
 
 // The peak is at least `reached`, and at most `bound`. Its angle is rounded to three places.
 pub data Peak { bound: Fraction, reached: Fraction, angle: Fraction }
@@ -20,10 +20,10 @@ pub fn peak(cam: Cam, quantity: Quantity, places: Size) -> Peak {
     cam.lifts.size,
     index => stretch.whole_piece(cam.design.pieces[index].span, cam.curve(index, quantity)),
   )
-  tolerance = last_place(places + 3)
+  tolerance = samples.tolerance_for(places)
   var reached = whole(0), sample_angle = whole(0)
   for each in stretches {
-    (lowest, highest) = turning.extremes(each.curve, tolerance)
+    (lowest, highest) = samples.extremes(each.curve, tolerance)
     for sample in [highest, lowest] {
       if reached.is_below(sample.value.abs()) {
         reached = sample.value.abs()
@@ -68,7 +68,7 @@ pub fn range(
 
   // As for a peak, the samples only propose each end.
   curve = cam.curve(piece, quantity).per_second(quantity.order, rpm)
-  (lowest, highest) = turning.extremes(curve, last_place(places + 3))
+  (lowest, highest) = samples.extremes(curve, samples.tolerance_for(places))
   values = stretch.whole_piece(cam.design.pieces[piece].span, curve)
   var low = lowest.value.rounded(places, :floor), high = highest.value.rounded(places, :ceiling)
   while values.goes_past(:low, low) { low = low.sub(last_place(places)) }

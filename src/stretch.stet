@@ -1,12 +1,12 @@
 // A quantity on part of a piece, and how far it goes there.
 import big { Integer }
 import ./curve { Curve }
-import ./fraction { Fraction, last_place, whole }
+import ./fraction { Fraction, whole }
 import ./rational { Rational }
+import ./samples
 import ./signs
 import ./span { Span }
 import ./summit
-import ./turning
 
 // One end of a permitted range.
 pub table Edge | passing: Str | outward: Int | inward: Round {
@@ -66,7 +66,7 @@ spec fn Stretch.takes(self, value: Fraction) -> Bool {
 fn Stretch.farthest(self, edge: Edge, tolerance: Fraction) -> Reach {
   claim @takes(result.value)
 
-  (lowest, highest) = turning.extremes(@curve, tolerance, @from, @to)
+  (lowest, highest) = samples.extremes(@curve, tolerance, @from, @to)
   sample = if edge is :low { lowest } else { highest }
   Reach { value: sample.value, angle: @span.angle_at(sample.u) }
 }
@@ -85,7 +85,7 @@ fn describe_worst(stretches: [Stretch], edge: Edge, limit: Fraction) -> Text {
 
   var places: Size = 6
   loop {
-    tolerance = last_place(places + 3)
+    tolerance = samples.tolerance_for(places)
     worst = farthest(stretches, edge, tolerance)
     reached = worst.value.rounded(places, edge.inward)
     if reached.compare(limit) == edge.outward {

@@ -1,4 +1,4 @@
-import ./fraction { ratio }
+import ./fraction { last_place, ratio }
 import ./helpers { span_between }
 
 // 27 u (1 - u)^2 rises to exactly 4 at u = 1/3, and falls back to 0.

@@ -2,9 +2,9 @@
 // it, or on a lower peak, if the curve is flat or its values are small.
 import ./fraction { Fraction, last_place, whole }
 import ./roots { Crossing }
+import ./samples
 import ./span { full_turn, wrapped }
 import ./stretch { Edge, Stretch }
-import ./turning
 
 // Where a stretch stops going toward an edge, and turns back. `height` is how far it's been seen to
 // go there, once it's been narrowed.
@@ -75,7 +75,7 @@ fn keep_to_one_side(edit crossing: Crossing, u: Fraction) {
 
 // Afterward, the peak is no more than `error` beyond `height`.
 fn Summit.narrow_to(edit self, error: Fraction) {
-  @crossing.narrow_to(error.div(turning.steepest(@stretch.curve)))
+  @crossing.narrow_to(error.div(samples.steepest(@stretch.curve)))
   @height = toward(@edge, @stretch.curve.at(@crossing.middle()))
 }
 
