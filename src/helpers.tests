@@ -1,12 +1,14 @@
 // What the tests of several modules share.
 import server/scenarios { CommandResult, run_command }
 import ./cam { Cam }
+import ./curve { Curve }
 import ./design { Refusal }
 import ./design_file
-import ./fraction { whole }
+import ./fraction { Fraction, whole }
 import ./main
 import ./solver
 import ./span { Span }
+import ./stretch { Stretch }
 
 // Eleven lines. Its pieces are on lines 4 to 7, `joints C2` is on line 8, and its two positions are
 // on lines 10 and 11.
@@ -43,6 +45,12 @@ pub type Hour = Int where 0 <= it < 12
 
 pub fn span_between(from: Int, to: Int) -> Span {
   Span.between(whole(from), whole(to)) else panic("a span has a length")
+}
+
+// 27 u (1 - u)^2 rises to exactly 4 at u = 1/3, and falls back to 0.
+pub fn lopsided(from: Fraction, to: Fraction) -> Stretch {
+  curve = Curve([0, 27, -54, 27].map(number => whole(number)))
+  Stretch { span: span_between(300, 30), curve, from, to }
 }
 
 // For a test that isn't about the travel. If the design has none, a wide one becomes its line 1.

@@ -1,9 +1,10 @@
 // Checks a motion against the machine's limits, with the shaft at some rpm.
 import ./audit
+import ./coverage
 import ./curve { Curve, per_second }
 import ./design { Design, Limit }
+import ./excess
 import ./fraction { Fraction }
-import ./coverage
 import ./rational { Rational }
 import ./statement { Rpm }
 import ./stretch { Edge, Stretch }
@@ -107,10 +108,8 @@ fn explain(design: Design, lifts: [Curve], limit: Limit, rpm: Rpm) -> List<Text>
   }
 
   var excesses = List<Text>()
-  if stretch.describe_excess(stretches, :low, limit.range.low) is some(low) { excesses.push(low) }
-  if stretch.describe_excess(stretches, :high, limit.range.high) is some(high) {
-    excesses.push(high)
-  }
+  if excess.describe(stretches, :low, limit.range.low) is some(low) { excesses.push(low) }
+  if excess.describe(stretches, :high, limit.range.high) is some(high) { excesses.push(high) }
 
   excesses
 }

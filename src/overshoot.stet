@@ -1,6 +1,7 @@
 // Checks that a motion stays within its permitted travel.
 import ./curve { Curve }
 import ./design { Design, Piece }
+import ./excess
 import ./fraction { Fraction }
 import ./stretch { Edge }
 
@@ -36,6 +37,6 @@ fn explain(piece: Piece, lift: Curve, edge: Edge, limit: Fraction) -> Text? {
   claim (result is none)
     == if edge is :low { lift.never_below(limit) } else { lift.never_above(limit) }
 
-  excess = try stretch.describe_excess([stretch.whole_piece(piece.span, lift)], edge, limit)
-  "overshoot: line {piece.line}: the {piece.name()} {excess}"
+  what = try excess.describe([stretch.whole_piece(piece.span, lift)], edge, limit)
+  "overshoot: line {piece.line}: the {piece.name()} {what}"
 }

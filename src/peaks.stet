@@ -6,8 +6,8 @@ import ./fraction { Fraction, last_place, whole }
 import ./rational { Rational }
 import ./samples
 import ./statement { Quantity, Rpm }
-import ./stretch { Edge, Stretch }
-import ./summit
+import ./stretch { Stretch }
+import ./summit { Search }
 
 // The peak is at least `reached`, and at most `bound`. Its angle is rounded to three places.
 pub data Peak { bound: Fraction, reached: Fraction, angle: Fraction }
@@ -20,24 +20,20 @@ pub fn peak(cam: Cam, quantity: Quantity, places: Size) -> Peak {
     cam.lifts.size,
     index => stretch.whole_piece(cam.design.pieces[index].span, cam.curve(index, quantity)),
   )
-  tolerance = samples.tolerance_for(places)
-  var reached = whole(0), sample_angle = whole(0)
-  for each in stretches {
-    (lowest, highest) = samples.extremes(each.curve, tolerance)
-    for sample in [highest, lowest] {
-      if reached.is_below(sample.value.abs()) {
-        reached = sample.value.abs()
-        sample_angle = each.span.angle_at(sample.u)
-      }
-    }
-  }
 
-  // The samples only propose a bound. They're close enough that it's raised once at most.
+  // With the high edge first, an upward peak is named before an equal downward one on its piece.
+  search = Search { stretches, edges: [:high, :low], tolerance: samples.tolerance_for(places) }
+  var sample = search.farthest()
+  reached = sample.height()
+
+  // A quantity that's 0 all around is named at 0, even if no piece starts there.
+  if reached.is_zero() { sample.angle = whole(0) }
+
+  // The sample only proposes a bound. It's close enough that the bound is raised once at most.
   var bound = reached.rounded(places, :ceiling)
   while stretches.any(each => exceeds(each, bound)) { bound = bound.add(last_place(places)) }
 
-  angle = summit.angle(stretches, Edge.all, reached, sample_angle, tolerance)
-  Peak { bound, reached, angle }
+  Peak { bound, reached, angle: search.peak_angle(sample) }
 }
 
 // Whether the quantity never exceeds the bound, in either direction.

@@ -9,6 +9,7 @@ import ./numerals
 import ./rational { Rational }
 import ./statement { Rpm }
 import ./stretch { Edge }
+import ./summit { Search }
 
 // Whether the limits all hold at some rpm.
 pub fn can_pass(design: Design, lifts: [Curve]) -> Bool {
@@ -122,7 +123,8 @@ fn propose(design: Design, lifts: [Curve], places: Size, tolerance: Fraction) ->
     if limit.range.quantity is :position { continue }
     stretches = limits.covered(design, lifts, limit, whole(1))
     for (edge, end) in ends(limit) {
-      at_1_rpm = stretch.farthest(stretches, edge, tolerance).value
+      search = Search { stretches, edges: [edge], tolerance: copy tolerance }
+      at_1_rpm = search.farthest().value
       if at_1_rpm.sign() != edge.outward { continue }
       rpm = end.div(at_1_rpm).root(limit.range.quantity.order, places)
       if lowest is not some(other) or rpm.is_below(other) { lowest = rpm }

@@ -17,8 +17,8 @@ fn below(top: Fraction, size: Fraction, dip: Polynomial) -> Curve {
 fn squared(factor: Polynomial) -> Polynomial { factor.times(factor) }
 
 fn highest_angle(stretches: [Stretch], places: Size) -> Text {
-  sample = stretch.farthest(stretches, :high, last_place(places))
-  "{angle(stretches, [:high], sample.value, sample.angle, last_place(places))}"
+  search = Search { stretches, edges: [:high], tolerance: last_place(places) }
+  "{search.peak_angle(search.farthest())}"
 }
 
 type Seventh = Int where 0 <= it <= 7
@@ -69,8 +69,18 @@ test "peaks that are exactly 0 tie with each other, and with nothing that's lowe
 test "of peaks that tie, the one that's nearest to the sample is chosen" {
   curve = below(whole(1), whole(1), squared(of([-1, 3])))
   stretches = [on(0, 90, curve), on(180, 270, curve)]
+  search = Search { stretches, edges: [:high], tolerance: last_place(3) }
   for (sample_angle, expected) in [(0, 30), (180, 210), (359, 30)] {
-    expect angle(stretches, [:high], whole(0), whole(sample_angle), last_place(3))
-      == whole(expected)
+    sample = Reach { edge: :high, value: whole(0), angle: whole(sample_angle) }
+    expect search.peak_angle(sample) == whole(expected)
   }
+}
+
+test "of samples that go equally far, the earliest stretch's is kept, and then the first edge's" {
+  (rising, falling) = (Curve([whole(-1), whole(2)]), Curve([whole(1), whole(-2)]))
+  stretches = [on(0, 90, rising), on(180, 270, falling)]
+  upward = Search { stretches, edges: [:high, :low], tolerance: last_place(3) }
+  downward = Search { stretches, edges: [:low, :high], tolerance: last_place(3) }
+  expect upward.farthest() == Reach { edge: :high, value: whole(1), angle: whole(90) }
+  expect downward.farthest() == Reach { edge: :low, value: whole(-1), angle: whole(0) }
 }
