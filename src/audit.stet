@@ -1,26 +1,12 @@
 // Checks a solved motion against its design by evaluating the curves. It shares neither the
 // equations nor the elimination with the solver, and looks at both sides of every joint.
 import ./curve { Curve }
-import ./design { Condition, Design, spans_of }
-import ./fraction { Fraction, whole }
+import ./design { Condition, Design }
+import ./motion { sides_agree }
 import ./rational { Rational }
 import ./span { is_in_turn }
 import ./spots { Spot }
-import ./statement { Quantity, Target }
-import ./tiling
-
-// The lift's derivative of this order by the angle, where u runs from 0 to 1 across the piece.
-pub spec fn motion(
-  design: Design,
-  lifts: [Curve],
-  piece: Int,
-  order: Int,
-  u: Rational,
-) -> Rational {
-  require lifts.size == design.pieces.size, 0 <= piece < lifts.size
-
-  lifts[piece].derivative(order, design.pieces[piece].span.length.value(), u)
-}
+import ./statement { Target }
 
 pub spec fn conditions_hold(design: Design, lifts: [Curve]) -> Bool {
   lifts.size == design.pieces.size
@@ -51,7 +37,7 @@ spec fn is_on_target(
 
   require lifts.size == design.pieces.size, 0 <= piece < lifts.size
 
-  motion(design, lifts, piece, target.quantity.order, u).equals(target.value.value())
+  motion.derivative(design, lifts, piece, target.quantity.order, u).equals(target.value.value())
 }
 
 // The first piece's joint is the one with the last piece.
@@ -59,15 +45,6 @@ pub spec fn joints_are_smooth(design: Design, lifts: [Curve]) -> Bool {
   lifts.size == design.pieces.size and every index, piece in design.pieces {
     every order in 0..=Int(piece.joint.smoothness) { sides_agree(design, lifts, index, order) }
   }
-}
-
-// Whether this derivative is the same on both sides of the joint where the piece starts.
-pub spec fn sides_agree(design: Design, lifts: [Curve], piece: Int, order: Int) -> Bool {
-  require lifts.size == design.pieces.size, 0 <= piece < lifts.size
-
-  arriving =
-    motion(design, lifts, tiling.previous(spans_of(design.pieces), piece), order, rational.of(1))
-  arriving.equals(motion(design, lifts, piece, order, rational.of(0)))
 }
 
 pub fn meets_conditions(design: Design, lifts: [Curve]) -> Bool {
@@ -91,7 +68,7 @@ fn has_target(design: Design, lifts: [Curve], spot: Spot, target: Target) -> Boo
     if result and spot.is_at(spot.piece, u) { is_on_target(design, lifts, spot.piece, u, target) }
   }
 
-  measure(design, lifts, spot, target.quantity.order) == target.value
+  motion.measure(design, lifts, spot, target.quantity.order) == target.value
 }
 
 pub fn has_smooth_joints(design: Design, lifts: [Curve]) -> Bool {
@@ -128,43 +105,5 @@ fn is_smooth(design: Design, lifts: [Curve], piece: Size) -> Bool {
     )
   }
 
-  every order in 0..=min(smoothness, degree) { is_continuous(design, lifts, piece, order) }
-}
-
-pub fn is_continuous(design: Design, lifts: [Curve], piece: Size, order: Size) -> Bool {
-  proved require lifts.size == design.pieces.size, piece < lifts.size
-  claim result == sides_agree(design, lifts, piece, order)
-
-  arriving = measure(design, lifts, spots.before_joint(design, piece), order)
-  arriving.equals(measure(design, lifts, Spot { piece, u: whole(0) }, order))
-}
-
-// What really jumps at the joint where the piece starts: the speed, or else the acceleration.
-pub fn jolt(design: Design, lifts: [Curve], piece: Size) -> Quantity? {
-  proved require lifts.size == design.pieces.size, piece < lifts.size
-  claim match result {
-    none => sides_agree(design, lifts, piece, 1) and sides_agree(design, lifts, piece, 2)
-    some(:speed) => not sides_agree(design, lifts, piece, 1)
-    some(:acceleration) =>
-      sides_agree(design, lifts, piece, 1) and not sides_agree(design, lifts, piece, 2)
-    some(:position | :jerk) => false
-  }
-
-  if not is_continuous(design, lifts, piece, Quantity.speed.order) { return :speed }
-  if is_continuous(design, lifts, piece, Quantity.acceleration.order) {
-    none
-  } else {
-    :acceleration
-  }
-}
-
-fn measure(design: Design, lifts: [Curve], spot: Spot, order: Size) -> Fraction {
-  proved require lifts.size == design.pieces.size, spot.piece < lifts.size
-  claim every u: Rational {
-    if spot.u.value().equals(u) {
-      result.value().equals(motion(design, lifts, spot.piece, order, u))
-    }
-  }
-
-  lifts[spot.piece].differentiated(order, design.pieces[spot.piece].span.length).at(spot.u)
+  every order in 0..=min(smoothness, degree) { motion.is_continuous(design, lifts, piece, order) }
 }

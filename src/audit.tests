@@ -1,4 +1,5 @@
 import ./design_file
+import ./fraction { whole }
 
 fn curves(pieces: [List<Int>]) -> List<Curve> {
   pieces.map(coefficients => Curve(coefficients.map(number => whole(number))))

@@ -1,16 +1,17 @@
 // A cam that has passed. Only this module can make one, and only a Cam can be reported.
 import ./audit
+import ./coverage
 import ./curve { Curve }
 import ./design { Design, Limit, Refusal, spans_of }
-import ./tiling
 import ./limits
-import ./coverage
+import ./motion
 import ./overshoot
 import ./rational { Rational }
 import ./shaft
 import ./solver
 import ./span { is_in_turn }
 import ./statement { Quantity }
+import ./tiling
 
 pub type Cam { pub readonly design: Design, pub readonly lifts: List<Curve> }
   claim @lifts.size == @design.pieces.size
@@ -60,7 +61,7 @@ pub fn Cam.new(take design: Design) -> Cam {
 pub spec fn Cam.motion(self, piece: Int, quantity: Quantity, u: Rational) -> Rational {
   require 0 <= piece < @lifts.size
 
-  audit.motion(@design, @lifts, piece, quantity.order, u)
+  motion.derivative(@design, @lifts, piece, quantity.order, u)
 }
 
 // Whether the quantity is from `low` to `high`, all the way across every piece.

@@ -1,10 +1,10 @@
 // Checks a motion against the machine's limits, with the shaft at some rpm.
-import ./audit
 import ./coverage
 import ./curve { Curve, per_second }
 import ./design { Design, Limit }
 import ./excess
 import ./fraction { Fraction }
+import ./motion
 import ./rational { Rational }
 import ./statement { Rpm }
 import ./stretch { Edge, Stretch }
@@ -26,7 +26,7 @@ spec fn allows_joint(design: Design, lifts: [Curve], limit: Limit, piece: Int) -
   require lifts.size == design.pieces.size, 0 <= piece < lifts.size
 
   if coverage.covers(limit.span, design.pieces[piece].span, rational.of(0)) {
-    every order in 1..limit.range.quantity.order { audit.sides_agree(design, lifts, piece, order) }
+    every order in 1..limit.range.quantity.order { motion.sides_agree(design, lifts, piece, order) }
   }
 }
 
@@ -58,7 +58,7 @@ pub spec fn value_at(
   require lifts.size == design.pieces.size, 0 <= piece < lifts.size
 
   order = limit.range.quantity.order
-  per_second(audit.motion(design, lifts, piece, order, u), order, rpm)
+  per_second(motion.derivative(design, lifts, piece, order, u), order, rpm)
 }
 
 // The limit is on position, or its quantity is 0 at every angle that it covers.
@@ -127,7 +127,7 @@ pub fn forbidden_jolts(design: Design, lifts: [Curve], limit: Limit) -> List<Fra
 
     piece = design.pieces[index]
     if not coverage.covers_start(limit.span, piece.span) { continue }
-    jumping = audit.jolt(design, lifts, index) else continue
+    jumping = motion.jolt(design, lifts, index) else continue
     if jumping.order < limit.range.quantity.order { angles.push(piece.span.start) }
   }
 
@@ -224,7 +224,7 @@ pub proof fn slower_holds(design: Design, lifts: [Curve], rpm: Rational, slower:
     prove value_at(design, lifts, limit, rpm, index, u)
       .is_between(limit.range.low.value(), limit.range.high.value())
     slower_is_between(
-      audit.motion(design, lifts, index, order, u),
+      motion.derivative(design, lifts, index, order, u),
       order,
       rpm,
       slower,
@@ -273,7 +273,7 @@ pub proof fn any_rpm_holds(design: Design, lifts: [Curve], rpm: Rational, other:
     order = limit.range.quantity.order
     prove order == 0
       or value_at(design, lifts, limit, rational.of(1), index, u).equals(rational.of(0))
-    rpm_changes_nothing(audit.motion(design, lifts, index, order, u), order, rpm, other)
+    rpm_changes_nothing(motion.derivative(design, lifts, index, order, u), order, rpm, other)
   }
 }
 

@@ -1,8 +1,8 @@
 // Guaranteed bounds on the pusher's speed, acceleration and jerk.
-import ./audit
 import ./cam { Cam }
 import ./curve { per_second }
 import ./fraction { Fraction, last_place, whole }
+import ./motion
 import ./rational { Rational }
 import ./samples
 import ./statement { Quantity, Rpm }
@@ -98,7 +98,7 @@ pub fn speed_jumps(cam: Cam) -> List<Fraction> {
   for index, piece in cam.design.pieces {
     invariant angles == jumping(cam, index).map(each => cam.design.pieces[each].span.start)
 
-    if not audit.is_continuous(cam.design, cam.lifts, index, Quantity.speed.order) {
+    if not motion.is_continuous(cam.design, cam.lifts, index, Quantity.speed.order) {
       angles.push(piece.span.start)
     }
   }
@@ -110,7 +110,7 @@ pub fn speed_jumps(cam: Cam) -> List<Fraction> {
 pub spec fn jumping(cam: Cam, count: Int) -> [Int] {
   require count <= cam.lifts.size
 
-  range_list(0, count).filter(piece => not audit.sides_agree(cam.design, cam.lifts, piece, 1))
+  range_list(0, count).filter(piece => not motion.sides_agree(cam.design, cam.lifts, piece, 1))
 }
 
 pub proof fn higher_is_bound(higher: Rational, bound: Rational, cam: Cam, quantity: Quantity) {

@@ -1,10 +1,10 @@
 // What's printed for a cam that has passed.
-import ./audit
 import ./cam { Cam }
 import ./curve { Curve }
 import ./design { spans_of }
 import ./fraction { Fraction, whole }
 import ./limits
+import ./motion
 import ./numerals
 import ./peaks
 import ./rational { Rational }
@@ -129,7 +129,7 @@ pub fn at_speed(cam: Cam, rpm: Rpm, places: Places) -> Text {
   }
 
   for index, piece in cam.design.pieces {
-    quantity = audit.jolt(cam.design, cam.lifts, index) else continue
+    quantity = motion.jolt(cam.design, cam.lifts, index) else continue
     text.add("  jolt at {piece.span.start}: the {quantity} jumps\n")
   }
 
