@@ -7,9 +7,9 @@ import ./statement { Quantity, Side }
 type Small = Int where 0 <= it <= 3
 type Kind = hold | move | cubic | quintic
 
-// A piece is `extra + 1` steps of 15 degrees long, except that the last one fills the turn.
-data Stretch { kind: Kind, extra: Small, smoothness: Small }
-type Stretches = List<Stretch> where 1 <= it.size <= 4
+// A generated piece. It's `extra + 1` steps of 15 degrees long, but the last one fills the turn.
+data Sketch { kind: Kind, extra: Small, smoothness: Small }
+type Sketches = List<Sketch> where 1 <= it.size <= 4
 
 type Statable = Quantity where it is not :jerk
 type Step = Int where 0 <= it < 24
@@ -17,27 +17,27 @@ data Wish { side: Side, step: Step, quantity: Statable, value: Small }
 type Wishes = List<Wish> where it.size <= 4
 
 // The angles of the joints, with the first repeated a turn later.
-fn joint_angles(offset: Step, stretches: Stretches) -> List<Int> {
+fn joint_angles(offset: Step, sketches: Sketches) -> List<Int> {
   var angles: List<Int> = [15 * offset]
-  for index, stretch in stretches[..stretches.size - 1] {
-    angles.push(angles[index] + 15 * (stretch.extra + 1))
+  for index, sketch in sketches[..sketches.size - 1] {
+    angles.push(angles[index] + 15 * (sketch.extra + 1))
   }
 
   angles + [15 * offset + 360]
 }
 
-fn design_lines(angles: [Int], stretches: Stretches, wishes: [Wish]) -> List<Text> {
+fn design_lines(angles: [Int], sketches: Sketches, wishes: [Wish]) -> List<Text> {
   var lines: List<Text> = ["travel -1{"0".repeat(40)} 1{"0".repeat(40)}"]
-  for index, stretch in stretches {
+  for index, sketch in sketches {
     span = "{angles[index] % 360} {(angles[index + 1] - 1) % 360 + 1}"
-    lines.push(match stretch.kind {
+    lines.push(match sketch.kind {
       :hold => "hold {span}"
       :move => "move {span}"
       :cubic => "move {span} degree 3"
       :quintic => "move {span} degree 5"
     })
 
-    lines.push("joint {angles[index] % 360} C{stretch.smoothness}")
+    lines.push("joint {angles[index] % 360} C{sketch.smoothness}")
   }
 
   lines + wishes.map(wish => "{wish.side} {15 * wish.step} {wish.quantity} {wish.value}")
@@ -89,11 +89,11 @@ fn model_value(cam: Cam, angle: Int, is_before: Bool, order: Int) -> Fraction {
 
 test "with the missing conditions added, a design solves, and all that it states holds" (
   offset: Step,
-  stretches: Stretches,
+  sketches: Sketches,
   wishes: Wishes,
 ) {
-  angles = joint_angles(if stretches.size == 1 { 0 } else { offset }, stretches)
-  var lines = design_lines(angles, stretches, wishes)
+  angles = joint_angles(if sketches.size == 1 { 0 } else { offset }, sketches)
+  var lines = design_lines(angles, sketches, wishes)
   if first_reason(lines) is some(reason) {
     if reason.starts_with("conflict: these can't all hold") { return }
     follow_advice(edit lines, reason)
@@ -107,13 +107,13 @@ test "with the missing conditions added, a design solves, and all that it states
     }
   }
 
-  for index, stretch in stretches {
+  for index, sketch in sketches {
     joint = angles[index]
-    for order in 0..=stretch.smoothness {
+    for order in 0..=sketch.smoothness {
       expect model_value(cam, joint, true, order) == model_value(cam, joint, false, order)
     }
 
-    if stretch.kind is :hold { expect model_value(cam, joint + 7, false, 1).is_zero() }
+    if sketch.kind is :hold { expect model_value(cam, joint + 7, false, 1).is_zero() }
   }
 }
 

@@ -83,7 +83,6 @@ pub fn Fraction.div(self, divisor: Fraction) -> Fraction {
 }
 
 pub fn Fraction.is_below(self, other: Fraction) -> Bool {
-  claim result == (@top.value() * other.bottom.value() < other.top.value() * @bottom.value())
   claim result == @value().is_below(other.value())
 
   @top.mul(other.bottom).compare(other.top.mul(@bottom)) < 0

@@ -40,8 +40,6 @@ pub fn of(coefficients: [Int]) -> Polynomial {
 
 pub fn Polynomial.degree(self) -> Size { @coefficients.size - 1 }
 
-pub fn Polynomial.is_zero(self) -> Bool { @coefficients.all(coefficient => coefficient.is_zero()) }
-
 // Returns the value at top / bottom, times bottom^degree.
 pub fn Polynomial.evaluate(self, top: Integer, bottom: Integer) -> Integer {
   claim result.value() == @at(Point { top: top.value(), bottom: bottom.value() })
