@@ -61,9 +61,10 @@ fn repeated(what: Str, earlier_line: Int) -> statement.Unreadable {
   statement.Unreadable { reason: "{what} is already given on line {earlier_line}" }
 }
 
-fn Draft.finish(self) -> Design {
-  layout = Layout(@outlines, @joints, @other_joints)
-  problems = layout.problems() + @rpm_problems()
+fn Draft.finish(take self) -> Design {
+  rpm_problems = @rpm_problems()
+  layout = Layout(take @outlines, take @joints, @other_joints)
+  problems = layout.problems() + rpm_problems
   some((_, travel)) = @travel
     else fail Refusal { reasons: problems + ["missing: the permitted travel, as in: travel 0 40"] }
 

@@ -7,12 +7,19 @@ import ./summit { Search }
 // A refusal has this many decimal places, whatever --places is, or more if the excess needs them.
 const fewest_places = 6
 
-// It's none unless one of the stretches goes past the limit.
-pub fn describe(stretches: [Stretch], edge: Edge, limit: Fraction) -> Text? {
-  claim (result is none) == not any each in stretches { each.passes(edge, limit) }
+// Says how far the stretches go below a range, and then above it. It's empty if they stay inside.
+pub fn describe_both(stretches: [Stretch], low: Fraction, high: Fraction) -> List<Text> {
+  claim result.is_empty()
+    == not any each in stretches { each.passes(:low, low) or each.passes(:high, high) }
+
+  describe(stretches, :low, low) + describe(stretches, :high, high)
+}
+
+fn describe(stretches: [Stretch], edge: Edge, limit: Fraction) -> List<Text> {
+  claim result.is_empty() == not any each in stretches { each.passes(edge, limit) }
 
   beyond = stretches.filter(each => each.goes_past(edge, limit))
-  if beyond.is_empty() { none } else { describe_worst(beyond, edge, limit) }
+  if beyond.is_empty() { [] } else { [describe_worst(beyond, edge, limit)] }
 }
 
 // It uses more decimal places until the excess shows, however little it is.

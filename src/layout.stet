@@ -108,10 +108,11 @@ fn problem_after(outlines: [Outline], index: Size, front: Front) -> Text? {
     return overlap_of(outlines[front.piece], outlines[next])
   }
 
+  if not front.end.is_below(next_start) { return none }
+
   // A gap after an earlier, longer piece goes unnamed until that one's overlap is mended.
-  end = outlines[index].span.end()
-  if end.is_below(front.end) or not end.is_below(next_start) { return none }
-  "missing: a move or a hold from {wrapped(end)} to {as_end(outlines[next].span.start)}"
+  if outlines[index].span.end().is_below(front.end) { return none }
+  "missing: a move or a hold from {wrapped(front.end)} to {as_end(outlines[next].span.start)}"
 }
 
 // Where the next piece starts, which is a turn later if that's the first.

@@ -107,11 +107,7 @@ fn explain(design: Design, lifts: [Curve], limit: Limit, rpm: Rpm) -> List<Text>
     }
   }
 
-  var excesses = List<Text>()
-  if excess.describe(stretches, :low, limit.range.low) is some(low) { excesses.push(low) }
-  if excess.describe(stretches, :high, limit.range.high) is some(high) { excesses.push(high) }
-
-  excesses
+  excess.describe_both(stretches, limit.range.low, limit.range.high)
 }
 
 // The angles of the jolts that break a limit, in rising order.

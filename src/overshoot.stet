@@ -2,8 +2,8 @@
 import ./curve { Curve }
 import ./design { Design, Piece }
 import ./excess
-import ./fraction { Fraction }
-import ./stretch { Edge }
+import ./statement { Travel }
+import ./stretch
 
 pub spec fn leaves_travel(design: Design, lifts: [Curve]) -> Bool {
   any lift in lifts {
@@ -25,18 +25,15 @@ pub fn explain_all(design: Design, lifts: [Curve]) -> List<Text> {
 
   var reasons = List<Text>()
   for index, lift in lifts {
-    piece = design.pieces[index]
-    if explain(piece, lift, :low, design.travel.low) is some(reason) { reasons.push(reason) }
-    if explain(piece, lift, :high, design.travel.high) is some(reason) { reasons.push(reason) }
+    reasons += explain(design.pieces[index], lift, design.travel)
   }
 
   reasons
 }
 
-fn explain(piece: Piece, lift: Curve, edge: Edge, limit: Fraction) -> Text? {
-  claim (result is none)
-    == if edge is :low { lift.never_below(limit) } else { lift.never_above(limit) }
+fn explain(piece: Piece, lift: Curve, travel: Travel) -> List<Text> {
+  claim result.is_empty() == (lift.never_below(travel.low) and lift.never_above(travel.high))
 
-  what = try excess.describe([stretch.whole_piece(piece.span, lift)], edge, limit)
-  "overshoot: line {piece.line}: the {piece.name()} {what}"
+  excess.describe_both([stretch.whole_piece(piece.span, lift)], travel.low, travel.high)
+    .map(what => "overshoot: line {piece.line}: the {piece.name()} {what}")
 }
