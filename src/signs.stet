@@ -56,6 +56,9 @@ pub fn is_never_negative_between(given: Polynomial, from: Fraction, to: Fraction
   is_never_negative(stretched)
 }
 
+const piece_start = whole(0)
+const piece_end = whole(1)
+
 // Has the same signs from 0 to 1 as the given polynomial has from `from` to `to`.
 pub fn between(given: Polynomial, from: Fraction, to: Fraction) -> Polynomial {
   claim every point: Point {
@@ -63,7 +66,7 @@ pub fn between(given: Polynomial, from: Fraction, to: Fraction) -> Polynomial {
   }
 
   // This is only for speed. Most parts are a whole piece, which substituting wouldn't change.
-  if from == whole(0) and to == whole(1) { return given }
+  if from == piece_start and to == piece_end { return given }
 
   given.substitute(line_through(from.top, to.top), line_through(from.bottom, to.bottom))
 }
