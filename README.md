@@ -1,20 +1,18 @@
 # cam
 
-Solves a cam's piecewise polynomial motion from positions, speeds, accelerations and the smoothness of
-its joints, and checks that it never leaves its permitted travel or breaks the machine's limits. It
-prints exact coefficients, the turning points, guaranteed bounds on peak speed and acceleration, their
-ranges at the running speed, and a lift table. All its arithmetic is in exact fractions.
+A packaging machine's cam has to lift a pusher, hold it still and bring it back, all without a jolt.
+Its designer knows where the pusher must be at a few angles, and how smooth the motion must be. The
+curves between those angles still have to be worked out, and a curve that meets every stated point can
+swing outside the pusher's travel on the way.
 
-    stet release -o out/cam
-    out/cam examples/pusher.cam
-    out/cam --step 0.5 --places 4 < examples/pusher.cam
+`cam` is a command that works out those curves, as one polynomial for each piece of the turn, and
+checks them at every angle. If the cam passes, it prints the exact coefficients, the turning points,
+guaranteed bounds on speed and acceleration, and a lift table. If it doesn't, it says why. All its
+arithmetic is in exact fractions.
 
-`--step` is the degrees between the table's rows (10), and `--places` is the decimal places of what's
-rounded (6), from 0 to 100. It exits with 0 if the cam passes, 1 if the design is refused, 2 for a
-wrong option or a file that can't be read, and 3 if output was lost, or 141 if that's because a pipe
-was closed. A refused design prints only its reasons.
+## A first cam
 
-## A design
+This design is in [examples/pusher.cam](examples/pusher.cam):
 
     # Lift a pusher by 40 mm, hold it, return it and rest.
     travel 0 40
@@ -27,6 +25,69 @@ was closed. A refused design prints only its reasons.
 
     at 0 position 0
     at 120 position 40
+
+The pusher rises over the first 120 degrees, waits, returns and rests, and has to stay between 0 and
+40. `joints C2` asks that its position, speed and acceleration never jump where two pieces meet.
+
+Build the command, and run it on that design. The commands on this page are all run from the project's
+top folder.
+
+    stet release -o out/cam
+
+    $ out/cam examples/pusher.cam --step 60
+    Pieces (u runs from 0 to 1 across each)
+      move from 0 to 120: lift = 400 u^3 - 600 u^4 + 240 u^5
+      hold from 120 to 180: lift = 40
+      move from 180 to 300: lift = 40 - 400 u^3 + 600 u^4 - 240 u^5
+      hold from 300 to 360: lift = 0
+
+    Turning points
+      top from 120 to 180: lift 40
+      bottom from 300 to 360: lift 0
+
+    Peaks, in either direction
+      speed per degree: at most 0.625000, and reaches 0.625000 near 60 degrees
+      acceleration per degree^2: at most 0.016038, and reaches 0.016037 near 25.359 degrees
+
+    Lift table
+        angle          lift         speed  acceleration
+            0      0.000000      0.000000      0.000000
+           60     20.000000      0.625000      0.000000
+          120     40.000000      0.000000      0.000000
+          180     40.000000      0.000000      0.000000
+          240     20.000000     -0.625000      0.000000
+          300      0.000000      0.000000      0.000000
+
+Now add a line to the end of that design, which asks for a lift of 39 halfway through the rise. Every
+stated position is inside the travel, but the motion between them isn't:
+
+    $ { cat examples/pusher.cam; echo "at 60 position 39"; } | out/cam
+    cam: the design is refused
+    overshoot: line 4: the move from 0 to 120 goes above 40, and reaches 44.950113 near 79.737 degrees
+
+It's proved that a cam which passes keeps its holds still, and stays within its travel, its limits and
+its printed bounds. Those proofs rest on one step that checks its own answer. The solver is only
+tested, but its answer is checked exactly against every condition and joint, on every run. Reading the
+design and putting the report together are mostly only tested. [How sure it is](#how-sure-it-is) has
+the whole list.
+
+## Running it
+
+    cam [FILE] [--step DEGREES] [--places N]
+
+With no file, it reads the design from standard input. `--step` is the number of degrees between the
+table's rows, and is 10 unless you give it.
+
+`--places` is the number of decimal places of what's rounded in the report. It can be from 0 to 100,
+and is 6 unless you give it. A refusal ignores it, and rounds to six places, or to more if the excess
+is too small to show in six. The angle after "near" is the peak's own, and is always rounded to three
+places. The rpm after "up to" doesn't depend on `--places` either.
+
+The command exits with 0 if the cam passes, and with 1 if the design is refused, in which case it
+prints only the reasons. It exits with 2 for a wrong option or a file that can't be read. If output was
+lost it exits with 3, or with 141 if that's because a pipe was closed.
+
+## Writing a design
 
 | Line | Meaning |
 |-|-|
@@ -44,11 +105,13 @@ was closed. A refused design prints only its reasons.
 
 Lines come in any order. Numbers look like `12`, `-0.375` or `100/3`. Angles are in degrees. In a
 condition, speeds are per degree, and accelerations per degree squared. Limits are per second, second
-squared and second cubed.
+squared and second cubed. Jerk is the acceleration's rate of change, and can be limited but not stated.
 
 A comment runs from `#` to the end of its line. Some editors also break a line at a vertical tab, a
 form feed, U+0085, U+2028 or U+2029, so a comment with one of those is refused, as in
 `line 12: a comment has a hidden line break`.
+
+### The degree of a move
 
 A move with no stated degree counts the values that its two joints keep continuous, and the others
 that are stated on it. Its degree is the lowest at which it could, taken alone, meet every choice of
@@ -61,32 +124,12 @@ A degree can be at most 100, whether it's stated or follows from the conditions.
 up to C65535, but a move between two C50 joints already needs a degree above 100, and is refused
 unless it states a lower one.
 
-## What it prints
+### Conflicting and missing conditions
 
-    Pieces (u runs from 0 to 1 across each)
-      move from 0 to 120: lift = 400 u^3 - 600 u^4 + 240 u^5
-      hold from 120 to 180: lift = 40
-      move from 180 to 300: lift = 40 - 400 u^3 + 600 u^4 - 240 u^5
-      hold from 300 to 360: lift = 0
+This takes the line `at 120 position 40` out of examples/pusher.cam, so that nothing says how high the
+pusher goes. It then adds a line that asks for a speed during a hold, which becomes line 11:
 
-    Turning points
-      top from 120 to 180: lift 40
-      bottom from 300 to 360: lift 0
-
-    Peaks, in either direction
-      speed per degree: at most 0.625000, and reaches 0.625000 near 60 degrees
-      acceleration per degree^2: at most 0.016038, and reaches 0.016037 near 25.359 degrees
-
-The angle after "near" is the peak's own, rounded to three places, whatever `--places` is.
-
-The lift table follows, as in [examples/pusher.out](examples/pusher.out). With `at 60 position 39`
-added, every stated position is inside the travel, but the motion between them isn't:
-
-    cam: the design is refused
-    overshoot: line 4: the move from 0 to 120 goes above 40, and reaches 44.950113 near 79.737 degrees
-
-With `at 150 speed 1` added, and the line `at 120 position 40` taken out:
-
+    $ { grep -v "at 120" examples/pusher.cam; echo "at 150 speed 1"; } | out/cam
     cam: the design is refused
     conflict: these can't all hold
       line 5: the hold from 120 to 180 stays still
@@ -99,6 +142,8 @@ in `and 2 more conflicts`, and any missing conditions follow. Every overshoot is
 piece that overlaps another is named at least once.
 
 ## A return that mirrors its rise
+
+This design is in [examples/mirror.cam](examples/mirror.cam):
 
     travel 0 40
     move 0 120
@@ -113,17 +158,22 @@ piece that overlaps another is named at least once.
 The return's lift at u is the rise's at 1 - u, so nothing has to be stated for it. Here it passes 240
 at position 10 and speed -11/15. The report shows it like any other move:
 
-    move from 0 to 120: lift = 4487/8 u^3 - 2253/2 u^4 + 3417/4 u^5 - 585/2 u^6 + 351/8 u^7
-    hold from 120 to 180: lift = 40
-    move from 180 to 270: lift = 40 - 283 u^3 + 2343/8 u^4 - 165/8 u^5 + 117/8 u^6 - 351/8 u^7
+    $ out/cam examples/mirror.cam | head -4
+    Pieces (u runs from 0 to 1 across each)
+      move from 0 to 120: lift = 4487/8 u^3 - 2253/2 u^4 + 3417/4 u^5 - 585/2 u^6 + 351/8 u^7
+      hold from 120 to 180: lift = 40
+      move from 180 to 270: lift = 40 - 283 u^3 + 2343/8 u^4 - 165/8 u^5 + 117/8 u^6 - 351/8 u^7
 
-Either piece may come first or run through 360, and several mirrors may copy one move. A hold or another
-mirror can't be copied: `mirror 120` would give `line 4: no move to mirror starts at 120`.
+Either piece may come first or run through 360, and several mirrors may copy one move. A hold or
+another mirror can't be copied, so `mirror 120` in that design would give
+`line 4: no move to mirror starts at 120`.
 
 A mirror has its move's degree, and can't state one. Its joints, and any values that are stated on it,
 still hold. So they shape its move too, and count toward that move's degree if it isn't stated. A
-missing condition is counted once, and named for the original move. With `at 240 position 12` added:
+missing condition is counted once, and named for the original move. This adds a tenth line to
+examples/mirror.cam, which contradicts the ninth:
 
+    $ { cat examples/mirror.cam; echo "at 240 position 12"; } | out/cam
     cam: the design is refused
     conflict: these can't all hold
       line 2: the move from 0 to 120 has degree 7
@@ -133,7 +183,9 @@ missing condition is counted once, and named for the original move. With `at 240
 
 ## At the running speed
 
-These lines add a machine to the pusher's design, and keep it clear of a carton from 240 to 60:
+[examples/machine.cam](examples/machine.cam) is the first design with four more lines, which are its
+lines 12 to 15. They give the machine's speed and limits, and keep the pusher clear of a carton from
+240 to 60:
 
     rpm 90
     limit speed -400 400
@@ -142,11 +194,12 @@ These lines add a machine to the pusher's design, and keep it clear of a carton 
 
 Limits only check the motion, and never change it. They may overlap, and all apply. Their angles may
 run through 360, and needn't be joints. Both ends are covered, and at a joint both sides count. A limit
-on speed, acceleration or jerk (the acceleration's rate of change) needs an rpm, and has to permit 0,
-since the machine starts from rest.
+on speed, acceleration or jerk needs an rpm, and has to permit 0, since the machine starts from rest.
 
-With an rpm, this comes between the peaks and the lift table, which stay per degree:
+With an rpm, the report has one more section. It comes between the peaks and the lift table, which stay
+per degree:
 
+    $ out/cam examples/machine.cam | grep -A 9 "^At 90"
     At 90 rpm, per second
       move from 0 to 120
         speed: 0.000000 to 337.500000
@@ -162,21 +215,24 @@ Each range is the narrowest with `--places` places that has all of that move's v
 has the highest passing rpm, rounded down to three places, or to more if that would be 0. If nothing
 limits the rpm, it's `it passes at any rpm`.
 
-A broken limit refuses the design, after any overshoots. It gives its worst place below, and then its
-worst above. The last line is there if a slower shaft would pass. With `rpm 100`:
+A broken limit refuses the design, and is named after any overshoots. It gives its worst place below,
+and then its worst above, across all the pieces that it covers. The last line is there just if a slower
+shaft would pass. This runs examples/machine.cam at 100 rpm:
 
+    $ sed "s/rpm 90/rpm 100/" examples/machine.cam | out/cam
     cam: the design is refused
     limit: line 14: the acceleration goes below -5000, and reaches -5773.502691 near 94.641 degrees
     it passes at up to 93.060 rpm
 
 A jolt is a joint where the speed or the acceleration really jumps, whatever smoothness was asked for.
-Each is listed after the moves, as in `jolt at 180: the acceleration jumps`, and is passed unless a
-limit forbids it. A jump in speed breaks every limit on acceleration or jerk that covers the joint,
-and a jump in acceleration breaks those on jerk. With `joints C1` and `limit jerk -250000 250000` on
-line 13:
+That section lists each one after the moves, as in `jolt at 180: the acceleration jumps`. A jolt is
+passed unless a limit forbids it. A jump in speed breaks every limit on acceleration or jerk that
+covers the joint, and a jump in acceleration breaks those on jerk. This gives examples/machine.cam
+`joints C1`, and adds a limit on jerk as line 16:
 
+    $ { sed s/C2/C1/ examples/machine.cam; echo "limit jerk -250000 250000"; } | out/cam
     cam: the design is refused
-    limit: line 13: the jerk is unbounded at 0, 120, 180, 300
+    limit: line 16: the jerk is unbounded at 0, 120, 180, 300
 
 ## How sure it is
 
@@ -241,8 +297,8 @@ the angle. At N rpm, they're multiplied by 6N, its square and its cube to be per
 - Writing an exact number as a decimal, as in the angle of a piece or a joint, or a turning point's
   lift.
 
-test/plain.py runs the built program on 200 random designs, with random options, and checks all
-that it prints against a solver that works another way. That includes the pieces, values, angles and
+test/plain.py runs the built program on 200 random designs, with random options, and checks all that it
+prints against a reference solver that works another way. That includes the pieces, values, angles and
 conditions that a refusal names. It also fills in the missing conditions, and checks the result. Each
 design that it can solve is run again with a random rpm and limits. test/mirrors.py does the same for
 120 designs that are drawn with mirrors, and test/small.py for 80 whose lifts are tiny.
@@ -270,3 +326,29 @@ that have no position beside them, which takes seconds.
 
 test/speed.py checks that moves through up to 35 points take at most 10 seconds. test/tables.py checks
 that its tables of limits take at most twice as long as one limit that says the same, or 5 seconds.
+
+## Changing the program
+
+[SPEC.md](SPEC.md) is the owner's brief, and [NOTES.md](NOTES.md) has the rules that must always hold,
+with the finer ones that this page leaves out. A change has to pass `stet prove --thorough` and then
+`stet test --thorough --scripts`.
+
+A design goes through the modules of src/ in this order. cam.stet is a good place to start reading,
+since its claims say what's true of every cam that passes.
+
+| Job | Modules |
+|-|-|
+| Reading the design | `statement` reads a line, `design_file` reads the file, and `layout` checks how the pieces fit. The result is a `design`, and `spots` finds places on its pieces. |
+| Solving it | `degrees`, `equations`, `linear` and `solver` find the curves. If they can't, `conflicts` and `missing` say why. |
+| Checking the answer | `cam` runs `audit`, `overshoot` and `limits`. `coverage` finds what a limit covers, `excess` says how far it's broken, and `shaft` finds the highest rpm. |
+| Reporting | `report` writes what `turning` and `peaks` find. |
+
+The other modules serve several of those jobs. `span` has the arithmetic of angles, and `motion`
+measures a solved motion and finds its jolts. `stretch` decides whether a curve goes past a limit, and
+`summit` finds its peak from `samples`. Under those are `curve`, `roots`, `signs`, `squares`,
+`polynomial` and `fraction`. Only claims use `rational`, `numerals` and `tiling`.
+
+A module's tests are beside it. Those of mirrors, of comments and of the running speed span several
+modules, and have files of their own. What tests share is in src/helpers.tests, and the whole reports
+that they compare with are in test/reports. Each file directly in test/ is a script that runs the built
+program, and their libraries are in test/support.
