@@ -63,6 +63,7 @@ fn gaps_and_overlaps(outlines: [Outline]) -> List<Text> {
       front.end.value().is_at_most(spans[index].start.value())
     }
 
+    // Until a problem is named, each piece meets the next, or there's an overlap still to come.
     invariant if problems.is_empty() {
       every done in 0..index { meets_next(spans, done) }
     }

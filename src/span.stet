@@ -158,7 +158,6 @@ proof fn difference_is_within_a_turn(end: Rational, start: Rational, difference:
   claim rational.of(0).is_at_most(a_turn_after(difference))
   claim difference.is_at_most(rational.of(360))
 
-  rational.negating_reverses_order(start, rational.of(360))
   rational.sums_keep_order(rational.of(0), rational.of(-360), end, start.negated())
   prove rational.of(-360).is_at_most(difference)
   prove end.minus(start).is_at_most(end)
